@@ -1,0 +1,17 @@
+// Positions on the map's grid. x grows to the east, and y to the south.
+
+// The jump flood keeps a position in two 16-bit halves, and needs room beyond the grid for "no
+// tap".
+pub const max_side = 16_384
+
+pub type Side = Int where 1 <= it <= max_side
+pub type Coordinate = Int where 0 <= it < max_side
+pub data Pixel { x: Coordinate, y: Coordinate }
+
+pub fn Pixel.squared_distance(self, other: Pixel) -> Size {
+  dx = @x - other.x
+  dy = @y - other.y
+  dx * dx + dy * dy
+}
+
+expect Pixel { x: 1, y: 6 }.squared_distance(Pixel { x: 4, y: 2 }) == 25
