@@ -1,0 +1,67 @@
+import ./plan { Tap }
+
+fn plan_of(boundary: Outline, tap: Point) -> Plan {
+  Plan { name: "", boundary, camps: [], taps: [Tap { name: "", at: tap }] }
+}
+
+const field: Outline = [(0.0, 0.0), (100.0, 0.0), (100.0, 40.0), (0.0, 40.0)]
+
+test "the longer side gets the pixels, and north is up" {
+  grid = fit(plan_of(field, (1.0, 1.0)), 200)
+  expect grid == Grid { width: 200, height: 80, pixel_mm: 500, west_mm: 0, north_mm: 40_000 }
+  expect grid.pixel_at((0.0, 40.0)) == Pixel { x: 0, y: 0 }
+  expect grid.pixel_at((10.2, 38.9)) == Pixel { x: 20, y: 2 }
+  expect grid.pixel_at((100.0, 0.0)) == Pixel { x: 199, y: 79 }
+}
+
+test "the grid grows to hold a tap beyond the boundary" {
+  grid = fit(plan_of(field, (-100.0, 50.0)), 200)
+  expect grid
+    == Grid { width: 200, height: 50, pixel_mm: 1000, west_mm: -100_000, north_mm: 50_000 }
+}
+
+test "any plan fits its grid" (a: Point, b: Point, c: Point, tap: Point, size: Side) {
+  grid = fit(plan_of([a, b, c], tap), size)
+  expect grid.width <= size and grid.height <= size
+  for point in [a, b, c, tap] {
+    (x, y) = grid.offset(point)
+    expect 0 <= x <= grid.width * grid.pixel_mm and 0 <= y <= grid.height * grid.pixel_mm
+  }
+
+  expect grid.spans([a, b, c]).all(span => span.y < grid.height and span.to <= grid.width)
+}
+
+test "the largest plan doesn't overflow" {
+  far = 100_000_000.0
+  square: Outline = [(-far, -far), (far, -far), (far, far), (-far, far)]
+  size = each(1, 16_384)
+  spans = fit(plan_of(square, (0.0, 0.0)), size).spans(square)
+  expect spans == List.filled_by(size, y => Span { y, from: 0, to: size })
+}
+
+// Corners on a lattice of half pixels, in and around the grid, often meet pixel centers exactly.
+type Half = Int where -4 <= it <= 20
+type Corners = List<(Half, Half)> where it.size >= 3
+
+// Casts a ray to the west from one point, and counts the edges that it meets.
+fn is_inside(corners: Corners, x: Int, y: Int) -> Bool {
+  var edges = 0
+  for i, (ax, ay) in corners {
+    (bx, by_) = corners[(i + 1) % corners.size]
+    side = (x - ax) * (by_ - ay) - (y - ay) * (bx - ax)
+    if (ay <= y < by_ and side >= 0) or (by_ <= y < ay and side <= 0) { edges += 1 }
+  }
+
+  edges % 2 == 1
+}
+
+test "spans hold each pixel that a ray finds inside, once" (corners: Corners) {
+  grid = Grid { width: 8, height: 7, pixel_mm: 2000, west_mm: 0, north_mm: 0 }
+  spans = grid.spans(corners.map(((x, y)) => (F64(x), -F64(y))))
+  for y in 0..7 {
+    for x in -1..=8 {
+      expected = 0 <= x < 8 and is_inside(corners, 2 * x + 1, 2 * y + 1)
+      expect spans.count(span => span.y == y and span.from <= x < span.to) == Int(expected)
+    }
+  }
+}
