@@ -83,3 +83,12 @@ fn Grid.centers_before(self, top: i128, bottom: i128, count: Side) -> Int {
   pixel = bottom * @pixel_mm
   Int(min((2 * top + pixel - 1) / (2 * pixel), i128(count)))
 }
+
+// Returns the largest squared distance, in pixels, that's no more than `mm` on the ground.
+pub fn Grid.reach(self, mm: Size) -> i128 {
+  claim every squared: Size {
+    (squared <= result) == (squared * @pixel_mm * @pixel_mm <= mm * mm)
+  }
+
+  (i128(mm) * mm) / (i128(@pixel_mm) * @pixel_mm)
+}

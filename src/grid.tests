@@ -1,13 +1,9 @@
-import ./plan { Tap }
-
-fn plan_of(boundary: Outline, tap: Point) -> Plan {
-  Plan { name: "", boundary, camps: [], taps: [Tap { name: "", at: tap }] }
-}
+import ./fixtures { plan_of }
 
 const field: Outline = [(0.0, 0.0), (100.0, 0.0), (100.0, 40.0), (0.0, 40.0)]
 
 test "the longer side gets the pixels, and north is up" {
-  grid = fit(plan_of(field, (1.0, 1.0)), 200)
+  grid = fit(plan_of(field, [(1.0, 1.0)]), 200)
   expect grid == Grid { width: 200, height: 80, pixel_mm: 500, west_mm: 0, north_mm: 40_000 }
   expect grid.pixel_at((0.0, 40.0)) == Pixel { x: 0, y: 0 }
   expect grid.pixel_at((10.2, 38.9)) == Pixel { x: 20, y: 2 }
@@ -15,13 +11,13 @@ test "the longer side gets the pixels, and north is up" {
 }
 
 test "the grid grows to hold a tap beyond the boundary" {
-  grid = fit(plan_of(field, (-100.0, 50.0)), 200)
+  grid = fit(plan_of(field, [(-100.0, 50.0)]), 200)
   expect grid
     == Grid { width: 200, height: 50, pixel_mm: 1000, west_mm: -100_000, north_mm: 50_000 }
 }
 
 test "any plan fits its grid" (a: Point, b: Point, c: Point, tap: Point, size: Side) {
-  grid = fit(plan_of([a, b, c], tap), size)
+  grid = fit(plan_of([a, b, c], [tap]), size)
   expect grid.width <= size and grid.height <= size
   for point in [a, b, c, tap] {
     (x, y) = grid.offset(point)
@@ -35,7 +31,7 @@ test "the largest plan doesn't overflow" {
   far = 100_000_000.0
   square: Outline = [(-far, -far), (far, -far), (far, far), (-far, far)]
   size = each(1, 16_384)
-  spans = fit(plan_of(square, (0.0, 0.0)), size).spans(square)
+  spans = fit(plan_of(square, [(0.0, 0.0)]), size).spans(square)
   expect spans == List.filled_by(size, y => Span { y, from: 0, to: size })
 }
 
