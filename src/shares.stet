@@ -1,0 +1,15 @@
+// Splits a whole number in proportion, so that rounding loses nothing.
+
+type Whole = Decimal(0)
+
+// Uses the largest remainder method. Of equal remainders, the earlier is rounded up first.
+pub fn split(total: Size, weights: [Int]) -> List<Int> {
+  require weights.all(weight => weight >= 0), weights.sum() > 0
+  claim result.size == weights.size and result.sum() == total
+
+  shares = Whole.units(total).split_by_weights(weights) else panic("a weight is positive")
+  shares.map(share => share.units)
+}
+
+expect split(100, [1, 1, 1]) == [34, 33, 33]
+expect split(1, [0, 2, 3]) == [0, 0, 1]
