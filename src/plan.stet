@@ -4,6 +4,9 @@ import json { Json }
 // The range takes in any national map grid, and keeps the geometry exact in whole millimeters.
 pub type Meters = F64 where -100_000_000.0 <= it <= 100_000_000.0, "must be within 100,000 km of 0"
 
+// How far from a tap water is too far away, in meters.
+pub type Limit = Int where 1 <= it <= 100_000_000
+
 // Meters to the east and to the north of any origin.
 pub type Point = (Meters, Meters)
 

@@ -1,0 +1,54 @@
+import ./catchments { assign }
+import ./fixtures { plan_of, rectangle, strip }
+import ./plan { Camp }
+
+fn report_of(plan: Plan, size: Int, limit: Limit) -> Text {
+  write(plan, assign(plan, size), limit, 1000)
+}
+
+test "a whole report" {
+  plan = strip([Camp { name: "Oak", campers: 2000, outline: rectangle(0.0, 0.0, 10.0, 2.0) }])
+  expect report_of(plan, 10, 3) == """
+    Fair
+    10 x 2 pixels of 1 m
+
+    #  Tap         Pixels  Area m²  Campers  Farthest m  Too far m²  Campers too far
+    1  T1               6        6      600        2.24           0                0
+    2  T2              14       14    1,400        5.10           5              500
+       Whole site      20       20    2,000        5.10           5              500
+
+    25.0% of the ground is more than 3 m from a tap, with 500 of the campers.
+    Checked 20 of 20 pixels against an exhaustive search: none missed its nearest tap.
+
+    """
+}
+
+test "says so when all of the ground is near enough" {
+  expect report_of(strip(), 10, 6).contains("No ground is more than 6 m from a tap.\n")
+}
+
+test "areas add up to the site's, though none is a whole number" {
+  plan = plan_of(rectangle(0.0, 0.0, 7.5, 2.5), [(1.0, 1.0), (3.0, 1.0), (6.0, 1.0)])
+  catchments = assign(plan, 3)
+  rows = rows_of(catchments.grid, catchments.measure(0), [Crowd {}; 3])
+  expect rows.map(row => row.area) == [7, 6, 6]  // Each is 6.25, and the site is 18.75.
+}
+
+test "explains a tap that has no catchment because it shares a pixel" {
+  report = report_of(plan_of(rectangle(0.0, 0.0, 4.0, 4.0), [(1.2, 1.2), (1.7, 1.7)]), 4, 100)
+  expect report.contains("2  T2               0        0        0           -  ")
+  expect report.contains("Tap 2 is on the same pixel as tap 1, whose row counts for both.\n")
+}
+
+test "the smallest miss is still reported" {
+  grid = Grid { width: 1, height: 1, pixel_mm: 1, west_mm: 0, north_mm: 0 }
+  expect audit_line(Audit { checked: 1000, misses: 1, worst_excess: 0.0001 }, grid, 2000)
+    == "Checked 1,000 of 2,000 pixels against an exhaustive search: 1 missed the nearest tap, by at most 0.01 m."
+}
+
+test "names can't send escape codes to the terminal" {
+  var plan = strip()
+  plan.name = "\u{1b}[2J"
+  plan.taps[0].name = "\u{1b}[2J"
+  expect not report_of(plan, 10, 3).contains("\u{1b}")
+}
