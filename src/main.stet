@@ -7,23 +7,34 @@ import ./crowds
 import ./pixel { Side, max_side }
 import ./plan { Limit, Plan }
 import ./report
+import ./sample
 
 // Shades a festival site by distance to the nearest water tap, and reports what each tap serves.
-type Command =
-  | map(plan: cli.File, Options)  // map a site plan
-
 data Options {
   size: Side = 2000,            // pixels along the longer side
   limit: Limit = 100,           // water is too far beyond this distance
   check: SampleSize = 100_000,  // pixels to compare with an exhaustive search
+  command: Command,
+}
+
+type Command =
+  | map(plan: cli.File)  // map a site plan
+  | sample(Sample)       // invent a site and map it
+
+data Sample {
+  seed: Int = 1,         // which site to invent
+  save_plan: cli.File?,  // also write its plan
 }
 
 type SampleSize = Int where 1 <= it <= max_side * max_side
 
-Command is cli.Cli
+Sample is cli.Cli
 
 Options is cli.Cli {
-  size as "--size PIXELS", limit as "--limit METERS", check as "--check PIXELS"
+  size as "--size PIXELS"
+  limit as "--limit METERS"
+  check as "--check PIXELS"
+  command as "COMMAND"
 }
 
 // The ways that a run can fail. Each one holds the message for the user.
@@ -32,6 +43,10 @@ type Failure = bad_plan(Text) | unreadable(Text) | unwritable(Text)
 fn read_plan(file: cli.File) -> Plan {
   contents = io.read(file.path()) catch e { fail Failure.unreadable("{e}") }
   plan.parse(contents) catch e { fail Failure.bad_plan("{file.text()}: {e}") }
+}
+
+fn save(path: Path, contents: [u8]) {
+  io.save_or_print(path, add => add(contents)) catch e { fail Failure.unwritable("{e}") }
 }
 
 fn map_site(site: Plan, options: Options) {
@@ -52,9 +67,14 @@ fn map_site(site: Plan, options: Options) {
   }
 }
 
-fn run(command: Command) {
-  match command {
-    :map(file, options) => map_site(read_plan(file), options)
+fn run(options: Options) {
+  match options.command {
+    :map(file) => map_site(read_plan(file), options)
+    :sample(request) => {
+      site = sample.invent(request.seed)
+      if request.save_plan is some(file) { save(file.path(), plan.to_json(site)) }
+      map_site(site, options)
+    }
   }
 }
 
@@ -64,8 +84,8 @@ fn report_error(exit_code: u8, message: Str) -> u8 {
 }
 
 fn main() -> u8 {
-  command = cli.read<Command>("tapmap") catch e { return cli.report(e) }
-  run(command) catch failure {
+  options = cli.read<Options>("tapmap") catch e { return cli.report(e) }
+  run(options) catch failure {
     return match failure {
       :bad_plan(message) => report_error(1, message)
       :unreadable(message) => report_error(2, message)

@@ -73,3 +73,11 @@ test "a damaged plan is mapped or refused, and never crashes" (position: u16, ne
     expect result.exit_code == if result.stdout.contains("exhaustive search") { 0 } else { 1 }
   })
 }
+
+test "the sample's saved plan gives the same report as the sample" with scenarios {
+  with_tool(() => {
+    invented = run_command("sample --seed 5 --save-plan site.json --size 40")
+    expect invented.exit_code == 0 and invented.stdout.starts_with("Sample festival 5\n")
+    expect run_command("map site.json --size 40") == invented
+  })
+}

@@ -19,7 +19,26 @@ pub data Tap { name: Text, at: Point }
 pub data Camp { name: Text, campers: u32, outline: Outline }
 pub data Plan { name: Text, boundary: Outline, camps: List<Camp>, taps: Taps }
 
-pub Plan is Json
+Tap is Json
+Camp is Json
+Plan is Json
 
 // Unknown fields are refused, so that a misspelled one can't go unnoticed.
 pub fn parse(file: [u8]) -> Plan { json.decode_strict<Plan>(file) }
+
+// Puts each camping area and tap on a line of its own, so that the file is easy to edit.
+pub fn to_json(plan: Plan) -> Text {
+  """
+    \{
+      "name": {json.encode(plan.name)},
+      "boundary": {json.encode(plan.boundary)},
+      "camps": [
+        {plan.camps.map(camp => json.encode(camp)).join(",\n    ")}
+      ],
+      "taps": [
+        {plan.taps.map(tap => json.encode(tap)).join(",\n    ")}
+      ]
+    }
+
+    """
+}

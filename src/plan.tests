@@ -28,3 +28,5 @@ test "says where a plan is wrong, and why" {
   expect refusal("campers", "people")
     == `"camps[0]": line 2: the name at column 27 isn't allowed here`
 }
+
+test "any plan reads back from its JSON" (plan: Plan) { expect parse(to_json(plan)) == plan }
