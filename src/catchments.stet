@@ -36,9 +36,11 @@ pub fn Catchments.pixel(self, index: Size) -> Pixel {
   Pixel { x: index % @grid.width, y: index / @grid.width }
 }
 
+pub fn Catchments.tap_at(self, pixel: Pixel) -> u32 { @nearest[pixel.y * @grid.width + pixel.x] }
+
 // Returns the squared distance from a pixel to the tap that it was given.
 pub fn Catchments.squared_distance(self, pixel: Pixel) -> Size {
-  pixel.squared_distance(@taps[@nearest[pixel.y * @grid.width + pixel.x]])
+  pixel.squared_distance(@taps[@tap_at(pixel)])
 }
 
 // Returns each tap's ground. A pixel is too far if its squared distance is above `reach`.

@@ -4,13 +4,17 @@ import io
 import system
 import ./catchments
 import ./crowds
+import ./palette
+import ./picture
 import ./pixel { Side, max_side }
 import ./plan { Limit, Plan }
+import ./png
 import ./report
 import ./sample
 
 // Shades a festival site by distance to the nearest water tap, and reports what each tap serves.
 data Options {
+  out: cli.File,                // where to write the map, as a PNG
   size: Side = 2000,            // pixels along the longer side
   limit: Limit = 100,           // water is too far beyond this distance
   check: SampleSize = 100_000,  // pixels to compare with an exhaustive search
@@ -31,6 +35,7 @@ type SampleSize = Int where 1 <= it <= max_side * max_side
 Sample is cli.Cli
 
 Options is cli.Cli {
+  out as "-o --out IMAGE"
   size as "--size PIXELS"
   limit as "--limit METERS"
   check as "--check PIXELS"
@@ -38,15 +43,26 @@ Options is cli.Cli {
 }
 
 // The ways that a run can fail. Each one holds the message for the user.
-type Failure = bad_plan(Text) | unreadable(Text) | unwritable(Text)
+type Failure = bad_plan(Text) | bad_file(Text) | unwritable(Text)
 
 fn read_plan(file: cli.File) -> Plan {
-  contents = io.read(file.path()) catch e { fail Failure.unreadable("{e}") }
+  contents = io.read(file.path()) catch e { fail Failure.bad_file("{e}") }
   plan.parse(contents) catch e { fail Failure.bad_plan("{file.text()}: {e}") }
 }
 
 fn save(path: Path, contents: [u8]) {
   io.save_or_print(path, add => add(contents)) catch e { fail Failure.unwritable("{e}") }
+}
+
+// The plan has to exist by now, so that any other name for it is recognized.
+fn protect_plan(file: cli.File, options: Options) {
+  is_same = io.is_same_file(file.path(), options.out.path()) catch e {
+    fail Failure.bad_file("{e}")
+  }
+
+  if is_same {
+    fail Failure.bad_file("the map would overwrite the plan, {file.text()}")
+  }
 }
 
 fn map_site(site: Plan, options: Options) {
@@ -62,6 +78,8 @@ fn map_site(site: Plan, options: Options) {
     )
   }
 
+  drawn = picture.draw(assigned, site.camps, options.limit)
+  save(options.out.path(), png.encode(drawn.width, drawn.pixels, palette.colors()))
   io.with_stdout(print => print(text)) catch e {
     fail Failure.unwritable("the report is incomplete: {e}")
   }
@@ -69,10 +87,17 @@ fn map_site(site: Plan, options: Options) {
 
 fn run(options: Options) {
   match options.command {
-    :map(file) => map_site(read_plan(file), options)
+    :map(file) => {
+      protect_plan(file, options)
+      map_site(read_plan(file), options)
+    }
     :sample(request) => {
       site = sample.invent(request.seed)
-      if request.save_plan is some(file) { save(file.path(), plan.to_json(site)) }
+      if request.save_plan is some(file) {
+        save(file.path(), plan.to_json(site))
+        protect_plan(file, options)
+      }
+
       map_site(site, options)
     }
   }
@@ -88,7 +113,7 @@ fn main() -> u8 {
   run(options) catch failure {
     return match failure {
       :bad_plan(message) => report_error(1, message)
-      :unreadable(message) => report_error(2, message)
+      :bad_file(message) => report_error(2, message)
       :unwritable(message) => report_error(3, message)
     }
   }

@@ -1,5 +1,7 @@
 // These tests run the real main on a simulated machine.
-import server/scenarios { CommandResult, run_command, write_file }
+import server/scenarios {
+  CommandResult, check_all_or_nothing, read_file, read_file_bytes, run_command, write_file,
+}
 
 const fair = `
   {"name": "Fair", "boundary": [[0, 0], [100, 0], [100, 20], [0, 20]],
@@ -31,15 +33,16 @@ test "maps a plan" with scenarios {
 
     """
   with_tool(() => {
-    expect run_command("map fair.json --size 10 --limit 30 --check 7")
+    expect run_command("map fair.json -o map.png --size 10 --limit 30 --check 7")
       == CommandResult { stdout: expected }
+    expect read_file_bytes("map.png") is some(image) and image[1..].starts_with("PNG")
   })
 }
 
 // Maps the plan with one piece of it replaced.
 fn map_changed(piece: Str, replacement: Str) -> CommandResult {
   write_file("changed.json", fair.replace(piece, replacement))
-  run_command("map changed.json --size 10")
+  run_command("map changed.json -o map.png --size 10")
 }
 
 test "a plan that can't be mapped is refused with the reason" with scenarios {
@@ -52,13 +55,16 @@ test "a plan that can't be mapped is refused with the reason" with scenarios {
       1,
       `the camping area "Oak" covers no pixel of the site: check its outline, or raise --size`,
     )
-    expect run_command("map x") == refused(2, `"x": no such file or folder`)
+    expect run_command("map x -o map.png") == refused(2, `"x": no such file or folder`)
+    expect read_file_bytes("map.png") is none
   })
 }
 
 test "options out of range are refused, so the comparison can't be turned off" with scenarios {
   option = each("--check 0", "--size 0", "--size 16385", "--limit 0")
-  with_tool(() => { expect run_command("map fair.json {option}").exit_code == 2 })
+  with_tool(() => {
+    expect run_command("map fair.json -o map.png {option}").exit_code == 2
+  })
 }
 
 // Changes one byte of the plan, or cuts it short there.
@@ -69,15 +75,39 @@ test "a damaged plan is mapped or refused, and never crashes" (position: u16, ne
   if new_byte is some(byte) { damaged[index] = byte } else { damaged.truncate(index) }
   with_tool(() => {
     write_file("damaged.json", damaged)
-    result = run_command("map damaged.json --size 10")
+    result = run_command("map damaged.json -o map.png --size 10")
     expect result.exit_code == if result.stdout.contains("exhaustive search") { 0 } else { 1 }
   })
 }
 
 test "the sample's saved plan gives the same report as the sample" with scenarios {
   with_tool(() => {
-    invented = run_command("sample --seed 5 --save-plan site.json --size 40")
+    invented = run_command("sample -o map.png --seed 5 --save-plan site.json --size 40")
     expect invented.exit_code == 0 and invented.stdout.starts_with("Sample festival 5\n")
-    expect run_command("map site.json --size 40") == invented
+    expect run_command("map site.json -o map.png --size 40") == invented
+  })
+}
+
+test "the map never overwrites its plan" with scenarios {
+  with_tool(() => {
+    expect run_command("map fair.json -o ./fair.json")
+      == refused(2, "the map would overwrite the plan, fair.json")
+    expect read_file("fair.json") == fair
+    expect run_command("sample --save-plan new -o ./new")
+      == refused(2, "the map would overwrite the plan, new")
+  })
+}
+
+test "a map that can't be saved is an error" with scenarios {
+  with_tool(() => {
+    expect run_command("map fair.json -o no/map.png --size 10")
+      == refused(3, `"no/map.png": no such file or folder`)
+  })
+}
+
+test "whatever fails, the image is the old one or the new one" with scenarios {
+  with_tool(() => {
+    write_file("map.png", "old")
+    check_all_or_nothing("map fair.json -o map.png --size 10")
   })
 }

@@ -96,7 +96,7 @@ fn meters(pixels: F64, grid: Grid) -> Text {
 fn shared_pixel_lines(catchments: Catchments) -> Text {
   var lines = ""
   for i, tap in catchments.taps {
-    owner = catchments.nearest[tap.y * catchments.grid.width + tap.x]
+    owner = catchments.tap_at(tap)
     if owner != i {
       lines.add("Tap {i + 1} is on the same pixel as tap {owner + 1}, whose row counts for both.\n")
     }

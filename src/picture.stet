@@ -1,0 +1,141 @@
+// Draws the map.
+import ./canvas { Canvas, text_width }
+import ./catchments { Catchments }
+import ./font
+import ./grid { Grid }
+import ./palette { Band, Color, band_ink, bands, near_bands }
+import ./pixel { Pixel }
+import ./plan { Camp, Limit }
+
+// Where the grid's corner is on the canvas, and the width of a line, which text is scaled by too.
+type Layout { left: Size, top: Size, pen: Size }
+
+pub fn draw(catchments: Catchments, camps: [Camp], limit: Limit) -> Canvas {
+  grid = catchments.grid
+  pen = max((max(grid.width, grid.height) + 500) / 1000, 1)
+  margin = 24 * pen
+  layout = Layout { left: margin, top: margin, pen }
+  var canvas = Canvas(grid.width + 2 * margin, grid.height + 2 * margin, Color.paper.ink())
+
+  (is_inside, nearest) = (catchments.is_inside, catchments.nearest)
+  is_camping = camping_pixels(catchments, camps)
+  shade(edit canvas, layout, catchments, is_camping, limit)
+  trace_edges(edit canvas, layout, grid, pen, :camp_edge, index => Int(is_camping[index]))
+  trace_edges(edit canvas, layout, grid, pen, :catchment, index => {
+    if is_inside[index] { nearest[index] + 1 } else { 0 }
+  })
+
+  trace_edges(edit canvas, layout, grid, 2 * pen, :black, index => Int(is_inside[index]))
+  mark_taps(edit canvas, layout, catchments)
+  canvas
+}
+
+fn camping_pixels(catchments: Catchments, camps: [Camp]) -> List<Bool> {
+  var is_camping = List.filled(catchments.is_inside.size, false)
+  for camp in camps {
+    for span in catchments.grid.spans(camp.outline) {
+      row = span.y * catchments.grid.width
+      (from, to) = (row + span.from, row + span.to)
+      is_camping[from..to].copy_from(catchments.is_inside[from..to])
+    }
+  }
+
+  is_camping
+}
+
+// The largest squared distance in each band but the last.
+fn band_ends(grid: Grid, limit: Limit) -> List<i128> {
+  List.filled_by(bands - 1, band => grid.reach((band + 1) * limit * 1000 / near_bands))
+}
+
+fn shade(
+  edit canvas: Canvas,
+  layout: Layout,
+  catchments: Catchments,
+  is_camping: [Bool],
+  limit: Limit,
+) {
+  grid = catchments.grid
+  ends = band_ends(grid, limit)
+  stride = canvas.width
+  canvas.pixels[layout.top * stride..][..grid.height * stride].parallel_chunks(
+    stride,
+    (start, edit row) => {
+      y = start / stride
+      for x in 0..grid.width {
+        index = y * grid.width + x
+        if not catchments.is_inside[index] { continue }
+        distance = catchments.squared_distance(Pixel { x, y })
+        band: Band = ends.count(end => distance > end)
+        row[layout.left + x] =
+          band_ink(band, is_camping[index] and palette.is_hatch(x, y, layout.pen))
+      }
+    },
+  )
+}
+
+// Draws a line wherever two pixels that touch are in different regions. Region 0 surrounds the
+// grid.
+fn trace_edges(
+  edit canvas: Canvas,
+  layout: Layout,
+  grid: Grid,
+  line: Size,
+  color: Color,
+  region: fn(Int) -> Int,
+) {
+  var above = List.filled(grid.width + 1, 0)
+  for y in 0..=grid.height {
+    var west = 0
+    for x in 0..=grid.width {
+      here = if x < grid.width and y < grid.height { region(y * grid.width + x) } else { 0 }
+      if here != west or here != above[x] {
+        canvas.rectangle(
+          layout.left + x - line / 2,
+          layout.top + y - line / 2,
+          line,
+          line,
+          color.ink(),
+        )
+      }
+
+      (west, above[x]) = (here, here)
+    }
+  }
+}
+
+// Marks shrink to suit an average catchment, and numbers are left off if they'd cover most of one.
+fn mark_taps(edit canvas: Canvas, layout: Layout, catchments: Catchments) {
+  room = (catchments.is_inside.count(each => each) / catchments.taps.size).isqrt()
+  radius = min(3 * layout.pen, room / 10)
+  scale = min(layout.pen, room / (2 * font.advance * "{catchments.taps.size}".size))
+  if scale > 0 {
+    number_taps(edit canvas, layout, catchments, 2 * radius, scale)
+  }
+
+  // The marks come last, so that no number hides one.
+  for tap in catchments.taps {
+    mark_tap(edit canvas, layout.left + tap.x, layout.top + tap.y, radius)
+  }
+}
+
+fn mark_tap(edit canvas: Canvas, x: Int, y: Int, radius: Size) {
+  canvas.disc(x, y, radius + radius / 3, Color.white.ink())
+  canvas.disc(x, y, radius, Color.tap.ink())
+}
+
+fn number_taps(
+  edit canvas: Canvas,
+  layout: Layout,
+  catchments: Catchments,
+  drop: Size,
+  scale: Size,
+) {
+  for i, tap in catchments.taps {
+    if catchments.tap_at(tap) != i { continue }  // It shares a pixel with an earlier tap.
+    number = "{i + 1}"
+    (left, top) = (layout.left + tap.x - text_width(number, scale) / 2, layout.top + tap.y + drop)
+    canvas.text(left, top, number, scale, Color.white.ink(), spread: (scale + 1) / 2)
+    canvas.text(left, top, number, scale, Color.tap.ink())
+  }
+}
