@@ -16,7 +16,7 @@ pub table Color | rgb: u32 {
   white         | 0xffffff
   black         | 0x1c2128
   catchment     | 0x3a5068
-  camp_edge     | 0x3f9b45
+  camp_edge     | 0x1f8a34
   tap           | 0x08306b
 }
 

@@ -3,6 +3,7 @@ import ./canvas { Canvas, text_width }
 import ./catchments { Catchments }
 import ./font
 import ./grid { Grid }
+import ./legend
 import ./palette { Band, Color, band_ink, bands, near_bands }
 import ./pixel { Pixel }
 import ./plan { Camp, Limit }
@@ -10,12 +11,24 @@ import ./plan { Camp, Limit }
 // Where the grid's corner is on the canvas, and the width of a line, which text is scaled by too.
 type Layout { left: Size, top: Size, pen: Size }
 
+// This many pens are left around the grid, for the numbers of taps at its edges.
+const margin = 24
+
+// A grid that's narrower than the legend is centered above it.
+fn layout_for(grid: Grid, limit: Limit) -> Layout {
+  pen = max((max(grid.width, grid.height) + 500) / 1000, 1)
+  spare = max(legend.width(limit) * pen - grid.width, 0)
+  Layout { left: margin * pen + spare / 2, top: margin * pen, pen }
+}
+
 pub fn draw(catchments: Catchments, camps: [Camp], limit: Limit) -> Canvas {
   grid = catchments.grid
-  pen = max((max(grid.width, grid.height) + 500) / 1000, 1)
-  margin = 24 * pen
-  layout = Layout { left: margin, top: margin, pen }
-  var canvas = Canvas(grid.width + 2 * margin, grid.height + 2 * margin, Color.paper.ink())
+  layout = layout_for(grid, limit)
+  pen = layout.pen
+  legend_top = grid.height + 2 * layout.top
+  var canvas =
+    Canvas(grid.width + 2 * layout.left, legend_top + legend.height * pen, Color.paper.ink())
+  legend.draw(edit canvas, margin * pen, legend_top, pen, limit, grid.pixel_mm)
 
   (is_inside, nearest) = (catchments.is_inside, catchments.nearest)
   is_camping = camping_pixels(catchments, camps)
@@ -115,13 +128,8 @@ fn mark_taps(edit canvas: Canvas, layout: Layout, catchments: Catchments) {
 
   // The marks come last, so that no number hides one.
   for tap in catchments.taps {
-    mark_tap(edit canvas, layout.left + tap.x, layout.top + tap.y, radius)
+    legend.mark_tap(edit canvas, layout.left + tap.x, layout.top + tap.y, radius)
   }
-}
-
-fn mark_tap(edit canvas: Canvas, x: Int, y: Int, radius: Size) {
-  canvas.disc(x, y, radius + radius / 3, Color.white.ink())
-  canvas.disc(x, y, radius, Color.tap.ink())
 }
 
 fn number_taps(

@@ -27,17 +27,21 @@ test "draws the boundary, catchments, camping areas and taps where they are" {
     [(50.5, -50.5), (150.5, -50.5)],
     [camp],
   )
-  canvas = draw(assign(plan, 200), [camp], 40)
-  expect canvas.ink_at(50, 50) == Color.tap.ink() and canvas.ink_at(150, 50) == Color.tap.ink()
-  expect canvas.ink_at(101, 70) == Color.catchment.ink()
-  expect canvas.ink_at(100, 70) == band_ink(5, false)
-    and canvas.ink_at(102, 70) == band_ink(5, false)
-  expect canvas.ink_at(60, 0) == Color.black.ink() and canvas.ink_at(200, 50) == Color.black.ink()
-  expect canvas.ink_at(2, 95) == Color.paper.ink()
-  expect canvas.ink_at(130, 10) == Color.camp_edge.ink()
-  expect canvas.ink_at(132, 30) == band_ink(2, true)
-    and canvas.ink_at(132, 72) == band_ink(2, false)
+  catchments = assign(plan, 200)
+  (canvas, layout) = (draw(catchments, [camp], 40), layout_for(catchments.grid, 40))
+  expect canvas.ink_at(layout, 50, 50) == Color.tap.ink()
+    and canvas.ink_at(layout, 150, 50) == Color.tap.ink()
+  expect canvas.ink_at(layout, 101, 70) == Color.catchment.ink()
+  expect canvas.ink_at(layout, 100, 70) == band_ink(5, false)
+    and canvas.ink_at(layout, 102, 70) == band_ink(5, false)
+  expect canvas.ink_at(layout, 60, 0) == Color.black.ink()
+    and canvas.ink_at(layout, 200, 50) == Color.black.ink()
+  expect canvas.ink_at(layout, 2, 95) == Color.paper.ink()
+  expect canvas.ink_at(layout, 130, 10) == Color.camp_edge.ink()
+  expect canvas.ink_at(layout, 132, 30) == band_ink(2, true)
+    and canvas.ink_at(layout, 132, 72) == band_ink(2, false)
 }
 
-// Takes a position on the grid of a map that's under 1,500 pixels.
-fn Canvas.ink_at(self, x: Int, y: Int) -> u8 { @pixels[(y + 24) * @width + x + 24] }
+fn Canvas.ink_at(self, layout: Layout, x: Int, y: Int) -> u8 {
+  @pixels[(layout.top + y) * @width + layout.left + x]
+}
