@@ -13,27 +13,30 @@ fn plain_flood(width: Int, height: Int, taps: [Pixel]) -> List<u32> {
     longest *= 2
   }
 
-  for step in steps {
-    before = copy grid
-    for y in 0..height {
-      for x in 0..width {
-        var best: (Int, Int, Int)? = none
-        for from_y in [y - step, y, y + step] {
-          for from_x in [x - step, x, x + step] {
-            if not (0 <= from_x < width and 0 <= from_y < height) { continue }
-            index = before[from_y * width + from_x] else continue
-            tap = taps[index]
-            rank: (Int, Int, Int) = ((tap.x - x).pow(2) + (tap.y - y).pow(2), tap.y, tap.x)
-            if best is some(so_far) and so_far <= rank { continue }
-            best = rank
-            grid[y * width + x] = index
-          }
+  for step in steps { grid = plain_pass(grid, width, height, taps, step) }
+  grid.map(index => u32(index else panic("a pixel has no tap")))
+}
+
+fn plain_pass(grid: [Int?], width: Int, height: Int, taps: [Pixel], step: Int) -> List<Int?> {
+  var after: List<Int?> = List.filled(grid.size, none)
+  for y in 0..height {
+    for x in 0..width {
+      var best: (Int, Int, Int)? = none
+      for from_y in [y - step, y, y + step] {
+        for from_x in [x - step, x, x + step] {
+          if not (0 <= from_x < width and 0 <= from_y < height) { continue }
+          index = grid[from_y * width + from_x] else continue
+          tap = taps[index]
+          rank: (Int, Int, Int) = ((tap.x - x).pow(2) + (tap.y - y).pow(2), tap.y, tap.x)
+          if best is some(so_far) and so_far <= rank { continue }
+          best = rank
+          after[y * width + x] = index
         }
       }
     }
   }
 
-  grid.map(index => u32(index else panic("a pixel has no tap")))
+  after
 }
 
 // A `spacing` above 1 puts the taps on a lattice, where many pixels are tied.
@@ -57,6 +60,32 @@ test "matches the plain flood" (
 ) {
   taps = scatter(width, height, count, spacing, seed)
   expect nearest_taps(width, height, taps) == plain_flood(width, height, taps)
+}
+
+// Later passes mend most of an earlier one's mistakes, so this looks at one pass alone.
+test "a pass matches the plain one, from any state" (
+  width: SmallSide,
+  height: SmallSide,
+  step: SmallSide,
+  seed: u32,
+) {
+  taps = scatter(width, height, 40, 1, seed)
+  var rng = random.new(seed), next = List.filled(width * height, no_tap)
+  grid: List<Int?> =
+    List.filled_by(width * height, _ => if rng.chance(0.3) { none } else { rng.below(40) })
+  jump(cells_of(grid, taps), width, step, edit next)
+  expect next == cells_of(plain_pass(grid, width, height, taps, step), taps)
+}
+
+fn cells_of(grid: [Int?], taps: [Pixel]) -> List<Cell> {
+  grid.map(index => if index is some(i) { cell_of(taps[i]) } else { no_tap })
+}
+
+test "misses the nearest tap just where the plain flood does" {
+  taps = [(20, 9), (26, 0), (12, 1), (20, 2)].map(((x, y)) => Pixel { x, y })
+  nearest = nearest_taps(32, 16, taps)
+  expect nearest == plain_flood(32, 16, taps)
+  expect nearest[15 * 32 + 9] == 2  // Tap 0 is nearer.
 }
 
 test "matches the plain flood where one tap has to reach across the longest side" {

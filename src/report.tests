@@ -52,3 +52,15 @@ test "names can't send escape codes to the terminal" {
   plan.taps[0].name = "\u{1b}[2J"
   expect not report_of(plan, 10, 3).contains("\u{1b}")
 }
+
+test "reports a real miss of the flood" {
+  plan = plan_of(rectangle(0.0, -16.0, 32.0, 0.0), [
+    (20.5, -9.5),
+    (26.5, -0.5),
+    (12.5, -1.5),
+    (20.5, -2.5),
+  ])
+  expect report_of(plan, 32, 100).ends_with(
+    "Checked 512 of 512 pixels against an exhaustive search: 6 missed the nearest tap, by at most 1.79 m.\n"
+  )
+}
