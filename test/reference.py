@@ -1,0 +1,87 @@
+#!/usr/bin/env python3
+"""Compares the built program with a plain jump flood, and decodes its PNG with zlib.
+
+The other tests run vector code a lane at a time. This one runs the real instructions.
+"""
+import collections
+import json
+import math
+import os
+import random
+import struct
+import subprocess
+import zlib
+
+
+def squared(a, b):
+    return (a[0] - b[0]) ** 2 + (a[1] - b[1]) ** 2
+
+
+def plain_flood(width, height, taps):
+    """Returns each pixel's tap. Both are (y, x), so the smaller tap wins a tie."""
+    grid = {tap: tap for tap in taps}
+    for step in [2**k for k in range(14, -1, -1) if 2**k < max(width, height)] + [2, 1]:
+        before, grid = grid, {}
+        for y in range(height):
+            for x in range(width):
+                around = [(y + dy, x + dx) for dy in (-step, 0, step) for dx in (-step, 0, step)]
+                seen = [before[pixel] for pixel in around if pixel in before]
+                if seen:
+                    grid[y, x] = min(seen, key=lambda tap: (squared(tap, (y, x)), tap))
+    return grid
+
+
+def check_png(path):
+    data = open(path, "rb").read()
+    assert data[:8] == b"\x89PNG\r\n\x1a\n"
+    chunks, at = {}, 8
+    while at < len(data):
+        end = at + 8 + int.from_bytes(data[at : at + 4], "big")
+        assert zlib.crc32(data[at + 4 : end]) == int.from_bytes(data[end : end + 4], "big")
+        chunks[data[at + 4 : at + 8]] = data[at + 8 : end]
+        at = end + 4
+    width, height = struct.unpack(">II", chunks[b"IHDR"][:8])
+    rows = zlib.decompress(chunks[b"IDAT"])
+    assert len(rows) == (width + 1) * height
+    assert max(rows) < len(chunks[b"PLTE"]) // 3
+
+
+def compare(width, height, taps, limit):
+    """Maps a rectangle at a meter a pixel, with a camper on each. Returns the number of misses."""
+    outline = [[0, 0], [width, 0], [width, -height], [0, -height]]
+    plan = {
+        "name": "Test",
+        "boundary": outline,
+        "camps": [{"name": "All", "campers": width * height, "outline": outline}],
+        "taps": [{"name": "T", "at": [x + 0.5, -y - 0.5]} for y, x in taps],
+    }
+    with open("plan.json", "w") as file:
+        json.dump(plan, file)
+    options = ["--size", str(max(width, height)), "--limit", str(limit), "-o", "map.png"]
+    lines = subprocess.check_output(
+        [os.environ["PROGRAM"], "map", "plan.json", *options], encoding="utf-8"
+    ).splitlines()
+    check_png("map.png")
+
+    grid = plain_flood(width, height, taps)
+    distances = collections.defaultdict(list)
+    for pixel, tap in grid.items():
+        distances[tap].append(math.sqrt(squared(pixel, tap)))
+    for i, tap in enumerate(taps):
+        served = f"{len(distances[tap]):,}"
+        far = f"{sum(distance > limit for distance in distances[tap]):,}"
+        farthest = f"{math.ceil(max(distances[tap]) * 100) / 100:.2f}"
+        expected = [str(i + 1), "T", served, served, served, farthest, far, far]
+        assert lines[4 + i].split() == expected, (lines[4 + i], expected)
+
+    misses = sum(squared(p, tap) > min(squared(p, t) for t in taps) for p, tap in grid.items())
+    assert f": {misses or 'none'} missed" in lines[-1], (misses, lines[-1])
+    return misses
+
+
+rng = random.Random(1)
+assert compare(32, 16, [(9, 20), (0, 26), (1, 12), (2, 20)], 9) == 6
+# A spacing above 1 puts the taps on a lattice, where many pixels are tied.
+for width, height, spacing, count in [(131, 97, 1, 60), (67, 140, 4, 90), (16384, 2, 2, 5)]:
+    places = [(y, x) for y in range(0, height, spacing) for x in range(0, width, spacing)]
+    compare(width, height, rng.sample(places, count), 10)
