@@ -21,7 +21,7 @@ fn refused(exit_code: u8, message: Str) -> CommandResult {
 test "maps a plan" with scenarios {
   expected = """
     Fair
-    10 x 2 pixels of 10 m
+    10 x 2 pixels of 10 m, which can put a distance off by 14.15 m
 
     #  Tap         Pixels  Area m²  Campers  Farthest m  Too far m²  Campers too far
     1  West             6      600       60       22.37           0                0

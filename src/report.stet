@@ -22,12 +22,18 @@ pub fn write(plan: Plan, catchments: Catchments, limit: Limit, sample_size: Size
   found = audit.check(catchments, audit.sample(catchments.is_inside, sample_size))
 
   var text = "{printf.replace_control_chars(plan.name)}\n"
-  text.add("{grid.width} x {grid.height} pixels of {F64(grid.pixel_mm) / 1000.0} m\n\n")
+  text.add("{grid_line(grid)}\n\n")
   text.add("{table_text(plan, grid, rows, total)}\n")
   text.add(shared_pixel_lines(catchments))
   text.add("{far_line(total, limit)}\n")
   text.add("{audit_line(found, grid, total.ground.pixels)}\n")
   text
+}
+
+// A spot and its tap are each within half a diagonal of their pixel's center.
+fn grid_line(grid: Grid) -> Text {
+  pixels = "{grid.width} x {grid.height} pixels of {F64(grid.pixel_mm) / 1000.0} m"
+  "{pixels}, which can put a distance off by {meters(F64(2).sqrt(), grid)} m"
 }
 
 // The site's area is rounded once and then shared out, so that the column adds up to it.

@@ -10,7 +10,7 @@ test "a whole report" {
   plan = strip([Camp { name: "Oak", campers: 2000, outline: rectangle(0.0, 0.0, 10.0, 2.0) }])
   expect report_of(plan, 10, 3) == """
     Fair
-    10 x 2 pixels of 1 m
+    10 x 2 pixels of 1 m, which can put a distance off by 1.42 m
 
     #  Tap         Pixels  Area m²  Campers  Farthest m  Too far m²  Campers too far
     1  T1               6        6      600        2.24           0                0
