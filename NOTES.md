@@ -4,6 +4,8 @@
 - The spec doesn't say how far is too far. The default is 100 m, and `--limit` changes it.
 - It doesn't say who wins a tie. The tap that's farther north does, and then the one farther west,
   so that the order of the plan's taps doesn't move a catchment.
+- It doesn't say where in a camping area people are. They're taken to be spread evenly, and to use
+  the tap that serves their pixel.
 
 ## Rules that must always hold
 1. Every pixel inside the boundary belongs to exactly one catchment, so the catchments add up to
@@ -12,6 +14,26 @@
 3. Every camper is counted once, at a tap that serves their camping area.
 4. The report always says how far a sample of pixels differed from an exhaustive search, and never
    hides a miss in that sample.
-5. Ground that's too far from water is never shown or counted as near.
+5. A pixel that's too far from water is never shaded or counted as near.
 6. A plan that can't be mapped is refused with the reason, and a plan is never overwritten by its
    own map.
+
+## Other rules
+- Distances run between the centers of pixels, in a straight line that may leave the site. The
+  report says how much the pixel size can change one, and rounds them up to a centimeter.
+- Positions are rounded to a millimeter, and must be within 100,000 km of the origin. A pixel is a
+  whole number of millimeters, so the longer side may have fewer pixels than `--size`.
+- A pixel is inside an outline if its center is, by the even-odd rule. A center on a west or north
+  edge is inside, and one on an east or south edge isn't.
+- A tap may be outside the boundary. It still serves the site, and the map grows to hold it.
+- If several taps are on one pixel, the first in the plan gets the catchment, and the report says so.
+- Camping areas may overlap, and their campers add up. If one crosses the boundary, all of its
+  campers are on the part that's inside.
+- A plan is refused if it has no tap or an unknown field, if its boundary holds no pixel, or if an
+  area with campers covers no pixel of the site. No image is written then.
+- Campers and square meters are shared out by largest remainder, so that each column adds up. The
+  percentage of ground that's too far is rounded up.
+- A miss is a pixel that has a strictly nearer tap. The sample is spread over the site, is the same
+  on every run, and can't be turned off.
+- Tap numbers are left off the map if the average catchment is too small to hold one.
+- The image and the saved plan replace any files of those names, whole or not at all.
