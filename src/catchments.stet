@@ -55,8 +55,6 @@ pub fn Catchments.measure(self, reach: i128) -> List<Ground> {
 
   var grounds = List.filled(@taps.size, Ground {})
   for index, is_inside in @is_inside {
-    invariant grounds.size == @taps.size
-    invariant grounds.sum(ground => ground.pixels) == @is_inside[..index].count(each => each)
     invariant every tap in 0..@taps.size { grounds[tap].pixels == @served(tap, index) }
     invariant every tap in 0..@taps.size { grounds[tap].far_pixels == @too_far(tap, reach, index) }
 

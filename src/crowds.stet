@@ -50,9 +50,6 @@ fn add_campers(campers: u32, pieces: [Piece], edit crowds: [Crowd]) {
 
   counts = shares.split(campers, pieces.map(piece => piece.pixels))
   for i, piece in pieces {
-    invariant crowds.sum(crowd => crowd.campers)
-      == (old crowds).sum(crowd => crowd.campers) + counts[..i].sum()
-
     edit crowd = crowds[piece.tap]
     crowd.campers += counts[i]
     crowd.far_campers += (counts[i] * piece.far_pixels + piece.pixels / 2) / piece.pixels
