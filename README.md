@@ -65,7 +65,7 @@ On four cores with AVX2, the sample (about 300 taps) takes under half a second, 
 25 ms. At `--size 16384` it takes 6 s and 2.3 GB.
 
 ## What's proved, and what's tested
-These are proved for every run that finishes:
+These are proved of the counts behind every report:
 - The taps' pixel counts add up to the pixels marked as inside the boundary, and each tap's count is
   just the pixels that it was given. Its count of pixels that are too far is exact too.
 - The taps' crowds add up to the plan's campers.
@@ -79,4 +79,5 @@ These are only tested:
 - How the sample is drawn, and the size of its worst miss.
 - The areas in square meters, the farthest distances, the campers who are too far, and the printed
   report.
-- The picture and its PNG file, reading plans, and never overwriting a plan with its map.
+- That good plans are accepted and bad ones refused, and that `--limit` reaches the counts unchanged.
+- The picture and its PNG file, and that a map never overwrites its plan.
