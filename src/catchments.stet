@@ -20,12 +20,12 @@ pub data Ground { pixels: Size = 0, far_pixels: Size = 0, farthest: Size = 0 }
 // The flood covers the whole grid, since a straight line to a tap may leave the site.
 pub fn assign(plan: Plan, size: Side) -> Catchments {
   grid = fit(plan, size)
-  spans = grid.spans(plan.boundary)
-  if spans.is_empty() { fail EmptySite {} }
+  site = grid.cover(plan.boundary)
+  if site.is_empty() { fail EmptySite {} }
 
   var is_inside = List.filled(grid.width * grid.height, false)
-  for span in spans {
-    is_inside[span.y * grid.width..][span.from..span.to].fill(true)
+  for y in 0..grid.height {
+    for span in site.row(y) { is_inside[y * grid.width..][span.from..span.to].fill(true) }
   }
 
   taps = plan.taps.map(tap => grid.pixel_at(tap.at))

@@ -31,14 +31,17 @@ pub fn expected(catchments: Catchments, camps: [Camp], reach: i128) -> List<Crow
 
 fn pieces_of(catchments: Catchments, camp: Camp, reach: i128) -> List<Piece> {
   var pieces = Map<u32, Piece>()
-  for span in catchments.grid.spans(camp.outline) {
-    for x in span.from..span.to {
-      index = span.y * catchments.grid.width + x
-      if not catchments.is_inside[index] { continue }
-      tap = catchments.nearest[index]
-      edit piece = pieces.get_or_insert(tap, Piece { tap })
-      piece.pixels += 1
-      piece.far_pixels += Int(catchments.squared_distance(Pixel { x, y: span.y }) > reach)
+  cover = catchments.grid.cover(camp.outline)
+  for y in cover.top..cover.bottom() {
+    for span in cover.row(y) {
+      for x in Int(span.from)..span.to {
+        index = y * catchments.grid.width + x
+        if not catchments.is_inside[index] { continue }
+        tap = catchments.nearest[index]
+        edit piece = pieces.get_or_insert(tap, Piece { tap })
+        piece.pixels += 1
+        piece.far_pixels += Int(catchments.squared_distance(Pixel { x, y }) > reach)
+      }
     }
   }
 

@@ -1,13 +1,11 @@
 // Lays square pixels over a plan, and finds those that a polygon covers. The geometry is exact, in
 // whole millimeters, so two polygons that share an edge never share a pixel or leave a gap.
-import ./pixel { Coordinate, Pixel, Side }
+import ./pixel { Pixel, Side }
 import ./plan { Meters, Outline, Plan, Point }
+import ./runs { Rows, Run }
 
 pub data Grid { width: Side, height: Side, pixel_mm: Int, west_mm: Int, north_mm: Int }
   where pixel_mm >= 1
-
-// The pixels `from..to` of row `y`.
-pub data Span { y: Coordinate, from: Size, to: Size } where from < to
 
 pub fn millimeters(meters: Meters) -> Int {
   (meters * 1000.0).round().to_int() else panic("Meters is a narrow range")
@@ -45,43 +43,94 @@ pub fn Grid.pixel_at(self, point: Point) -> Pixel {
   Pixel { x: min(x / @pixel_mm, @width - 1), y: min(y / @pixel_mm, @height - 1) }
 }
 
-// Returns the pixels whose centers are inside the polygon by the even-odd rule, in reading order.
-// A center that's on a west or north edge is inside, and one on an east or south edge isn't.
-pub fn Grid.spans(self, outline: Outline) -> List<Span> {
-  var crossings = List<(Int, Int)>()
-  for i, corner in outline {
-    @add_crossings(@offset(corner), @offset(outline[(i + 1) % outline.size]), edit crossings)
+// Returns the pixels whose centers are inside the polygon by the even-odd rule. A center that's on
+// a west or north edge is inside, and one on an east or south edge isn't.
+pub fn Grid.cover(self, outline: Outline) -> Rows {
+  corners = outline.map(point => @corner(point))
+  (top, bottom) = extremes(corners.map(corner => corner.row))
+
+  // Count each row's crossings, to give the row its place in one list of them all.
+  var places = List.filled(bottom - top + 1, 0)
+  each_edge(corners, (upper, lower) => {
+    places[upper.row - top] += 1
+    places[lower.row - top] -= 1
+  })
+
+  var edges = 0, total = 0
+  for edit place in places {
+    edges += place
+    (place, total) = (total, total + edges)
   }
+
+  var crossings = List.filled(total, u16(0))
+  each_edge(corners, (upper, lower) => {
+    @add_crossings(upper, lower, edit places[upper.row - top..lower.row - top], edit crossings)
+  })
 
   // A closed outline crosses each row an even number of times.
-  crossings.sort()
-  var spans = List<Span>()
-  for i in 0..crossings.size by 2 {
-    ((y, from), (_, to)) = (crossings[i], crossings[i + 1])
-    if from < to { spans.push(Span { y, from, to }) }
+  var rows = Rows(top, bottom - top, total / 2), start = 0
+  for end in places[..bottom - top] {
+    if end - start > 2 { crossings[start..end].sort() }
+    for i in start..end by 2 {
+      (a, b) = (crossings[i], crossings[i + 1])
+      rows.add(Run { from: min(a, b), to: max(a, b) })
+    }
+
+    rows.end_row()
+    start = end
   }
 
-  spans
+  rows
 }
 
-// For each row whose center line an edge crosses, adds the row and the first column past the edge.
-fn Grid.add_crossings(self, a: (Int, Int), b: (Int, Int), edit crossings: List<(Int, Int)>) {
-  ((top_x, top_y), (bottom_x, bottom_y)) = if a.1 < b.1 { (a, b) } else { (b, a) }
-  (dx, dy) = (i128(bottom_x - top_x), i128(bottom_y - top_y))
-  for y in @centers_before(top_y, 1, @height)..@centers_before(bottom_y, 1, @height) {
-    // These are doubled, since a center may be at half a millimeter.
-    below_top = (2 * y + 1) * @pixel_mm - 2 * top_y
-    crossings.push((y, @centers_before(2 * top_x * dy + below_top * dx, 2 * dy, @width)))
+// A corner's offset, and the first row whose center isn't above it.
+type Corner { x: Int, y: Int, row: Int }
+
+fn Grid.corner(self, point: Point) -> Corner {
+  (x, y) = @offset(point)
+  Corner { x, y, row: (2 * y + @pixel_mm - 1).floor_div(2 * @pixel_mm).clamp(0, @height) }
+}
+
+// Visits the upper and lower ends of each edge that crosses a row's center line.
+fn each_edge(corners: [Corner], visit: fn(Corner, Corner)) {
+  for i, a in corners {
+    b = corners[if i == 0 { corners.size - 1 } else { i - 1 }]
+    if a.row < b.row { visit(a, b) } else if b.row < a.row { visit(b, a) }
   }
 }
 
-// Counts how many of a line of `count` pixels have their centers before `top / bottom` millimeters.
-fn Grid.centers_before(self, top: i128, bottom: i128, count: Side) -> Int {
-  require bottom > 0
+// For each row that an edge crosses, stores the first column past the edge at the row's next place.
+// That column is a quotient, which grows by the same fraction from each row to the next.
+fn Grid.add_crossings(
+  self,
+  upper: Corner,
+  lower: Corner,
+  edit places: [Int],
+  edit crossings: [u16],
+) {
+  (dx, dy) = (i128(lower.x - upper.x), i128(lower.y - upper.y))
+  below_upper = (2 * upper.row + 1) * @pixel_mm - 2 * upper.y  // Doubled, to keep half millimeters.
+  divisor = 2 * dy * @pixel_mm
+  first = 2 * upper.x * dy + below_upper * dx + dy * @pixel_mm - 1
+  (start, start_rest) = divide(first, divisor)
+  (stride, stride_rest) = divide(2 * dx * @pixel_mm, divisor)
+  var column = start, rest = start_rest
+  for edit place in places {
+    crossings[place] = u16(column.clamp(0, @width))
+    place += 1
+    rest += stride_rest
+    carries = rest >= divisor
+    column += stride + Int(carries)
+    rest -= if carries { divisor } else { 0 }
+  }
+}
 
-  if top <= 0 { return 0 }
-  pixel = bottom * @pixel_mm
-  Int(min((2 * top + pixel - 1) / (2 * pixel), i128(count)))
+// Returns the quotient, rounded down, and the remainder.
+fn divide(number: i128, divisor: i128) -> (Int, i128) {
+  require divisor > 0
+
+  quotient = number.floor_div(divisor)
+  (Int(quotient), number - quotient * divisor)
 }
 
 // Returns the largest squared distance, in pixels, that's no more than `mm` on the ground.

@@ -24,15 +24,18 @@ test "any plan fits its grid" (a: Point, b: Point, c: Point, tap: Point, size: S
     expect 0 <= x <= grid.width * grid.pixel_mm and 0 <= y <= grid.height * grid.pixel_mm
   }
 
-  expect grid.spans([a, b, c]).all(span => span.y < grid.height and span.to <= grid.width)
+  cover = grid.cover([a, b, c])
+  expect 0 <= cover.top and cover.bottom() <= grid.height
+  for y in 0..grid.height { expect cover.row(y).all(span => span.to <= grid.width) }
 }
 
 test "the largest plan doesn't overflow" {
   far = 100_000_000.0
   square: Outline = [(-far, -far), (far, -far), (far, far), (-far, far)]
   size = each(1, 16_384)
-  spans = fit(plan_of(square, [(0.0, 0.0)]), size).spans(square)
-  expect spans == List.filled_by(size, y => Span { y, from: 0, to: size })
+  cover = fit(plan_of(square, [(0.0, 0.0)]), size).cover(square)
+  expect cover.top == 0 and cover.bottom() == size
+  for y in 0..size { expect cover.row(y) == [Run { from: 0, to: u16(size) }] }
 }
 
 // Corners on a lattice of half pixels, in and around the grid, often meet pixel centers exactly.
@@ -51,13 +54,45 @@ fn is_inside(corners: Corners, x: Int, y: Int) -> Bool {
   edges % 2 == 1
 }
 
-test "spans hold each pixel that a ray finds inside, once" (corners: Corners) {
+test "a cover holds each pixel that a ray finds inside, once" (corners: Corners) {
   grid = Grid { width: 8, height: 7, pixel_mm: 2000, west_mm: 0, north_mm: 0 }
-  spans = grid.spans(corners.map(((x, y)) => (F64(x), -F64(y))))
+  cover = grid.cover(corners.map(((x, y)) => (F64(x), -F64(y))))
   for y in 0..7 {
     for x in -1..=8 {
       expected = 0 <= x < 8 and is_inside(corners, 2 * x + 1, 2 * y + 1)
-      expect spans.count(span => span.y == y and span.from <= x < span.to) == Int(expected)
+      expect cover.row(y).count(span => span.from <= x < span.to) == Int(expected)
+    }
+  }
+}
+
+// Counts the edges that cross a pixel's row at its center or to the west, in exact half
+// millimeters.
+fn Grid.holds(self, outline: Outline, x: Int, y: Int) -> Bool {
+  (center_x, center_y) = (i128(2 * x + 1) * @pixel_mm, i128(2 * y + 1) * @pixel_mm)
+  var edges = 0
+  for i, point in outline {
+    ((ax, ay), (bx, by_)) = (@offset(point), @offset(outline[(i + 1) % outline.size]))
+    side = (center_x - 2 * ax) * (by_ - ay) - (center_y - 2 * ay) * (bx - ax)
+    if (2 * ay <= center_y < 2 * by_ and side >= 0)
+        or (2 * by_ <= center_y < 2 * ay and side <= 0) {
+      edges += 1
+    }
+  }
+
+  edges % 2 == 1
+}
+
+test "an outline of any size covers the right pixels of any grid" (
+  boundary: Outline,
+  camp: Outline,
+) {
+  grid = fit(plan_of(boundary, [boundary[0]]), 9)
+  for outline in [boundary, camp] {
+    cover = grid.cover(outline)
+    for y in 0..grid.height {
+      for x in 0..grid.width {
+        expect cover.row(y).any(span => span.from <= x < span.to) == grid.holds(outline, x, y)
+      }
     }
   }
 }

@@ -46,10 +46,13 @@ pub fn draw(catchments: Catchments, camps: [Camp], limit: Limit) -> Canvas {
 fn camping_pixels(catchments: Catchments, camps: [Camp]) -> List<Bool> {
   var is_camping = List.filled(catchments.is_inside.size, false)
   for camp in camps {
-    for span in catchments.grid.spans(camp.outline) {
-      row = span.y * catchments.grid.width
-      (from, to) = (row + span.from, row + span.to)
-      is_camping[from..to].copy_from(catchments.is_inside[from..to])
+    cover = catchments.grid.cover(camp.outline)
+    for y in cover.top..cover.bottom() {
+      row = y * catchments.grid.width
+      for span in cover.row(y) {
+        (from, to) = (row + span.from, row + span.to)
+        is_camping[from..to].copy_from(catchments.is_inside[from..to])
+      }
     }
   }
 

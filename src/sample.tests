@@ -9,11 +9,10 @@ test "any seed gives about 2,000 pixels a side, and a few hundred taps inside th
   expect min(grid.width, grid.height) >= 1800
   expect 200 <= site.taps.size <= 400 and site.camps.size >= 20
 
-  spans = grid.spans(site.boundary)
+  cover = grid.cover(site.boundary)
   for tap in site.taps {
     at = grid.pixel_at(tap.at)
-    first = spans.partition_point(span => span.y < at.y)
-    expect spans[first..].any(span => span.y == at.y and span.from <= at.x < span.to)
+    expect cover.row(at.y).any(span => span.from <= at.x < span.to)
   }
 }
 
