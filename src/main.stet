@@ -50,8 +50,8 @@ fn read_plan(file: cli.File) -> Plan {
   plan.parse(contents) catch e { fail Failure.bad_plan("{file.text()}: {e}") }
 }
 
-fn save(path: Path, contents: [u8]) {
-  io.save_or_print(path, add => add(contents)) catch e { fail Failure.unwritable("{e}") }
+fn save(path: Path, fill: fn(fn([u8]) fails io.Error) fails io.Error) {
+  io.save_or_print(path, fill) catch e { fail Failure.unwritable("{e}") }
 }
 
 // The plan has to exist by now, so that any other name for it is recognized.
@@ -79,7 +79,15 @@ fn map_site(site: Plan, options: Options) {
   }
 
   drawn = picture.draw(assigned, site.camps, options.limit)
-  save(options.out.path(), png.encode(drawn.width, drawn.pixels, palette.colors()))
+  save(
+    options.out.path(),
+    add => png.write(drawn.width, drawn.height, palette.colors(), add, (top, edit rows) => {
+      for y in 0..rows.size / (drawn.width + 1) {
+        rows.chunk(y, drawn.width + 1)[1..].copy_from(drawn.pixels.chunk(top + y, drawn.width))
+      }
+    }),
+  )
+
   io.with_stdout(print => print(text)) catch e {
     fail Failure.unwritable("the report is incomplete: {e}")
   }
@@ -94,7 +102,7 @@ fn run(options: Options) {
     :sample(request) => {
       site = sample.invent(request.seed)
       if request.save_plan is some(file) {
-        save(file.path(), plan.to_json(site))
+        save(file.path(), add => add(plan.to_json(site)))
         protect_plan(file, options)
       }
 

@@ -34,11 +34,11 @@ def plain_flood(width, height, taps):
 def check_png(path):
     data = open(path, "rb").read()
     assert data[:8] == b"\x89PNG\r\n\x1a\n"
-    chunks, at = {}, 8
+    chunks, at = collections.defaultdict(bytes), 8
     while at < len(data):
         end = at + 8 + int.from_bytes(data[at : at + 4], "big")
         assert zlib.crc32(data[at + 4 : end]) == int.from_bytes(data[end : end + 4], "big")
-        chunks[data[at + 4 : at + 8]] = data[at + 8 : end]
+        chunks[data[at + 4 : at + 8]] += data[at + 8 : end]
         at = end + 4
     width, height = struct.unpack(">II", chunks[b"IHDR"][:8])
     rows = zlib.decompress(chunks[b"IDAT"])
