@@ -1,21 +1,24 @@
 // Divides the ground inside a plan's boundary among its taps.
+import parallel
 import ./flood
 import ./grid { Grid, fit }
-import ./pixel { Pixel, Side }
+import ./pixel { Coordinate, Pixel, Side }
 import ./plan { Plan }
+import ./runs { Rows, Run }
 
-// `nearest` and `is_inside` have an item for each pixel, row by row.
+const strip_rows = 64
+
 pub data Catchments {
   grid: Grid,
   taps: List<Pixel>,
-  nearest: List<u32>,  // An index into `taps`.
+  site: Rows,
+  camps: List<Rows>,   // The part of each camping area that's in the site.
+  strips: List<Rows>,  // The site again, cut into runs whose regions are indexes into `taps`.
+  nearest: List<u32>,
   is_inside: List<Bool>,
 }
 
 pub data EmptySite {}
-
-// What one tap serves, in pixels. `farthest` is a squared distance.
-pub data Ground { pixels: Size = 0, far_pixels: Size = 0, farthest: Size = 0 }
 
 // The flood covers the whole grid, since a straight line to a tap may leave the site.
 pub fn assign(plan: Plan, size: Side) -> Catchments {
@@ -29,8 +32,22 @@ pub fn assign(plan: Plan, size: Side) -> Catchments {
   }
 
   taps = plan.taps.map(tap => grid.pixel_at(tap.at))
-  Catchments { grid, taps, nearest: flood.nearest_taps(grid.width, grid.height, taps), is_inside }
+  camps = parallel.map(plan.camps, camp => grid.cover(camp.outline).within(site))
+  nearest = flood.nearest_taps(grid.width, grid.height, taps)
+  strips = parallel.filled_by(grid.height.ceil_div(strip_rows), strip => {
+    var rows = Rows(strip * strip_rows)
+    for y in rows.top..min(rows.top + strip_rows, grid.height) {
+      for span in site.row(y) { rows.add_pixels(span, nearest.chunk(y, grid.width)) }
+      rows.end_row()
+    }
+
+    rows
+  })
+
+  Catchments { grid, taps, site, camps, strips, nearest, is_inside }
 }
+
+pub inline fn Catchments.row(self, y: Coordinate) -> [Run] { @strips[y / strip_rows].row(y) }
 
 pub fn Catchments.pixel(self, index: Size) -> Pixel {
   Pixel { x: index % @grid.width, y: index / @grid.width }
@@ -43,46 +60,53 @@ pub fn Catchments.squared_distance(self, pixel: Pixel) -> Size {
   pixel.squared_distance(@taps[@tap_at(pixel)])
 }
 
-// Returns each tap's ground. A pixel is too far if its squared distance is above `reach`.
+// What one tap serves, in pixels. `farthest` is a squared distance.
+pub data Ground { pixels: Size = 0, far_pixels: Size = 0, farthest: Size = 0 }
+
+// Adds a run of row `y`. A pixel is too far if its squared distance from `tap` is above `reach`.
+pub inline fn Ground.add(edit self, run: Run, y: Coordinate, tap: Pixel, reach: i128) {
+  (from, to) = (Int(run.from) - tap.x, Int(run.to) - tap.x)
+  (across, down) = (max(-from, to - 1), y - tap.y)
+  farthest = across * across + down * down
+  @pixels += to - from
+  @farthest = max(@farthest, farthest)
+  if farthest <= reach { return }
+
+  // The pixels within reach are those that are less than `near` columns from the tap.
+  near = if down * down > reach { 0 } else { (Int(reach) - down * down).isqrt() + 1 }
+  @far_pixels += to - from - max(min(to, near) - max(from, 1 - near), 0)
+}
+
+// Returns each tap's ground.
 pub fn Catchments.measure(self, reach: i128) -> List<Ground> {
-  // The catchments add up to the whole site, and each has just the pixels that its tap was given.
-  claim result.size == @taps.size
-  claim result.sum(ground => ground.pixels) == @is_inside.count(is_inside => is_inside)
-  claim every tap in 0..@taps.size { result[tap].pixels == @served(tap, @is_inside.size) }
-  claim every tap in 0..@taps.size {
-    result[tap].far_pixels == @too_far(tap, reach, @is_inside.size)
+  // The catchments add up to all the runs, and each has just the pixels that its tap was given.
+  tested claim result.size == @taps.size
+  tested claim result.sum(ground => ground.pixels) == @total((run, _) => Int(run.to) - run.from)
+  tested claim every tap in 0..@taps.size {
+    result[tap].pixels
+      == @total((run, _) => if run.region == tap { Int(run.to) - run.from } else { 0 })
+  }
+
+  tested claim every tap in 0..@taps.size {
+    result[tap].far_pixels
+      == @total((run, y) => if run.region == tap { too_far(run, y, @taps[tap], reach) } else { 0 })
   }
 
   var grounds = List.filled(@taps.size, Ground {})
-  for index, is_inside in @is_inside {
-    invariant every tap in 0..@taps.size { grounds[tap].pixels == @served(tap, index) }
-    invariant every tap in 0..@taps.size { grounds[tap].far_pixels == @too_far(tap, reach, index) }
-
-    if not is_inside { continue }
-    tap = @nearest[index]
-    distance = @pixel(index).squared_distance(@taps[tap])
-    edit ground = grounds[tap]
-    ground.pixels += 1
-    ground.far_pixels += Int(distance > reach)
-    ground.farthest = max(ground.farthest, distance)
+  for y in 0..@grid.height {
+    for run in @row(y) { grounds[run.region].add(run, y, @taps[run.region], reach) }
   }
 
   grounds
 }
 
-spec fn Catchments.serves(self, tap: Int, index: Int) -> Bool {
-  @is_inside.get(index) == true and @nearest.get(index) is some(given) and given == tap
+// Adds up a number for every run, which is given with its row.
+spec fn Catchments.total(self, of: fn(Run, Int) -> Int) -> Int {
+  range_list(0, @grid.height).sum(y => @row(y).sum(run => of(run, y)))
 }
 
-// How many of the first `count` pixels are in a tap's catchment.
-spec fn Catchments.served(self, tap: Int, count: Int) -> Int {
-  if count <= 0 { 0 } else { @served(tap, count - 1) + Int(@serves(tap, count - 1)) }
-}
-
-// How many of those are beyond `reach`.
-spec fn Catchments.too_far(self, tap: Int, reach: Int, count: Int) -> Int {
-  if count <= 0 { return 0 }
-  at = @taps.get(tap) else return 0
-  (dx, dy) = ((count - 1) % @grid.width - at.x, (count - 1) / @grid.width - at.y)
-  @too_far(tap, reach, count - 1) + Int(@serves(tap, count - 1) and dx * dx + dy * dy > reach)
+// How many of a run's pixels are beyond `reach`.
+spec fn too_far(run: Run, y: Int, tap: Pixel, reach: Int) -> Int {
+  range_list(run.from, run.to)
+    .count(x => (x - tap.x) * (x - tap.x) + (y - tap.y) * (y - tap.y) > reach)
 }

@@ -1,4 +1,5 @@
 import ./fixtures { plan_of, rectangle, strip }
+import ./plain
 
 test "measures each tap's ground, and ground at the limit isn't too far" {
   catchments = assign(strip(), 10)
@@ -21,4 +22,20 @@ test "a boundary with no ground in it is refused" {
     plan_of(rectangle(0.0, 0.0, each(0.0, 9.0), 0.0), [(0.0, 0.0)]),
     10,
   ) fails EmptySite {}
+}
+
+type SmallSide = Int where 20 <= it <= 80
+
+test "measuring runs matches measuring each pixel" (seed: u32, size: SmallSide, reach: u8) {
+  catchments = assign(plain.tangled_plan(seed), size)
+  var expected = List.filled(catchments.taps.size, Ground {})
+  for index, given in plain.pixel_taps(catchments) {
+    tap = given else continue
+    distance = plain.squared_distance(catchments, index, tap)
+    expected[tap].pixels += 1
+    expected[tap].far_pixels += Int(distance > reach)
+    expected[tap].farthest = max(expected[tap].farthest, distance)
+  }
+
+  expect catchments.measure(reach) == expected
 }

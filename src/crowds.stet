@@ -1,7 +1,8 @@
 // Works out how many campers each tap serves.
-import ./catchments { Catchments }
-import ./pixel { Pixel }
+import parallel
+import ./catchments { Catchments, Ground }
 import ./plan { Camp }
+import ./runs { Rows, each_within }
 import ./shares
 
 pub data Crowd { campers: Int = 0, far_campers: Int = 0 }
@@ -10,18 +11,21 @@ pub data Crowd { campers: Int = 0, far_campers: Int = 0 }
 pub data StrandedCamp { name: Text }
 
 // The part of a camping area that one tap serves.
-type Piece { tap: u32, pixels: Size = 0, far_pixels: Size = 0 }
+type Piece { tap: u32, ground: Ground = Ground {} }
 
 // Returns each tap's crowd. An area's campers are spread evenly over its pixels in the site.
 pub fn expected(catchments: Catchments, camps: [Camp], reach: i128) -> List<Crowd> {
+  require camps.size == catchments.camps.size
+
   // Every camper is counted once.
-  claim if succeeds {
+  tested claim if succeeds {
     result.sum(crowd => crowd.campers) == camps.sum(camp => camp.campers)
   }
 
   var crowds = List.filled(catchments.taps.size, Crowd {})
-  for camp in camps {
-    pieces = pieces_of(catchments, camp, reach)
+  camp_pieces = parallel.map(catchments.camps, area => pieces_of(catchments, area, reach))
+  for i, camp in camps {
+    pieces = camp_pieces[i]
     if pieces.is_empty() and camp.campers > 0 { fail StrandedCamp { name: camp.name } }
     if camp.campers > 0 { add_campers(camp.campers, pieces, edit crowds) }
   }
@@ -29,32 +33,32 @@ pub fn expected(catchments: Catchments, camps: [Camp], reach: i128) -> List<Crow
   crowds
 }
 
-fn pieces_of(catchments: Catchments, camp: Camp, reach: i128) -> List<Piece> {
-  var pieces = Map<u32, Piece>()
-  cover = catchments.grid.cover(camp.outline)
-  for y in cover.top..cover.bottom() {
-    for span in cover.row(y) {
-      for x in Int(span.from)..span.to {
-        index = y * catchments.grid.width + x
-        if not catchments.is_inside[index] { continue }
-        tap = catchments.nearest[index]
-        edit piece = pieces.get_or_insert(tap, Piece { tap })
-        piece.pixels += 1
-        piece.far_pixels += Int(catchments.squared_distance(Pixel { x, y }) > reach)
+// The pieces are in the order that their first pixels are read, which settles ties between shares.
+fn pieces_of(catchments: Catchments, area: Rows, reach: i128) -> List<Piece> {
+  var pieces = List<Piece>(), numbers = List.filled(catchments.taps.size, u32(0))
+  for y in area.top..area.bottom() {
+    each_within(catchments.row(y), area.row(y), run => {
+      edit number = numbers[run.region]
+      if number == 0 {
+        pieces.push(Piece { tap: run.region })
+        number = u32(pieces.size)
       }
-    }
+
+      pieces[number - 1].ground.add(run, y, catchments.taps[run.region], reach)
+    })
   }
 
-  pieces.values()
+  pieces
 }
 
 fn add_campers(campers: u32, pieces: [Piece], edit crowds: [Crowd]) {
   claim crowds.sum(crowd => crowd.campers) == (old crowds).sum(crowd => crowd.campers) + campers
 
-  counts = shares.split(campers, pieces.map(piece => piece.pixels))
+  counts = shares.split(campers, pieces.map(piece => piece.ground.pixels))
   for i, piece in pieces {
     edit crowd = crowds[piece.tap]
     crowd.campers += counts[i]
-    crowd.far_campers += (counts[i] * piece.far_pixels + piece.pixels / 2) / piece.pixels
+    (pixels, far_pixels) = (piece.ground.pixels, piece.ground.far_pixels)
+    crowd.far_campers += (counts[i] * far_pixels + pixels / 2) / pixels
   }
 }

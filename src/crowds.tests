@@ -1,5 +1,6 @@
 import ./catchments { assign }
 import ./fixtures { rectangle, strip }
+import ./plain
 
 // A camping area across the strip, between two distances from its west end.
 fn camp(campers: u32, west: F64, east: F64) -> Camp {
@@ -49,5 +50,29 @@ test "each tap's crowd is within one camper of its exact share" (
     (crowd, far) = crowds[tap]
     expect (crowd * (east - west) - campers * columns).abs() < east - west
     expect 0 <= far <= crowd
+  }
+}
+
+test "an area's pieces match a count of each pixel, in the same order" (seed: u32, reach: u8) {
+  plan = plain.tangled_plan(seed)
+  catchments = assign(plan, 40)
+  taps = plain.pixel_taps(catchments)
+  for i, each_camp in plan.camps {
+    cover = catchments.grid.cover(each_camp.outline)
+    var counts = Map<Int, (Int, Int)>()
+    for index, given in taps {
+      tap = given else continue
+      if not plain.holds(cover, index % catchments.grid.width, index / catchments.grid.width) {
+        continue
+      }
+
+      edit count = counts.get_or_insert(tap, (0, 0))
+      count = (count.0 + 1, count.1 + Int(plain.squared_distance(catchments, index, tap) > reach))
+    }
+
+    pieces = pieces_of(catchments, catchments.camps[i], reach)
+    expect pieces.map(piece => Int(piece.tap)) == counts.keys()
+    expect pieces.map(piece => (Int(piece.ground.pixels), Int(piece.ground.far_pixels)))
+      == counts.values()
   }
 }

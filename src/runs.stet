@@ -44,6 +44,28 @@ pub inline fn Rows.add(edit self, run: Run) {
 
 pub inline fn Rows.end_row(edit self) { @ends.push(u32(@runs.size)) }
 
+// Adds the pixels of a span, given the region of each pixel in its row.
+pub fn Rows.add_pixels(edit self, span: Run, regions: [u32]) {
+  var from = span.from
+  while from < span.to {
+    (rest, region) = (regions[from..span.to], regions[from])
+    to = from + u16(rest.find_where(other => other != region) else rest.size)
+    @add(Run { from, to, region })
+    from = to
+  }
+}
+
+// Returns the parts of these rows that are inside `outer`.
+pub fn Rows.within(self, outer: Rows) -> Rows {
+  var inner = Rows(@top, @bottom() - @top, @runs.size)
+  for y in @top..@bottom() {
+    each_within(@row(y), outer.row(y), run => inner.add(run))
+    inner.end_row()
+  }
+
+  inner
+}
+
 // Visits the parts of a row's `runs` that are inside one of its `spans`, from west to east.
 pub inline fn each_within(runs: [Run], spans: [Run], visit: fn(Run)) {
   var at: Size = 0

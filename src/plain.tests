@@ -1,0 +1,41 @@
+// The plain way to count and to draw, a pixel at a time, for tests to compare with.
+import random
+import ./catchments { Catchments }
+import ./fixtures { plan_of }
+import ./flood
+import ./pixel { Pixel }
+import ./plan { Camp, Outline, Plan, Point }
+import ./runs { Rows }
+
+// Returns the tap of each pixel that's in the site, row by row.
+pub fn pixel_taps(catchments: Catchments) -> List<Int?> {
+  (width, height) = (catchments.grid.width, catchments.grid.height)
+  nearest = flood.nearest_taps(width, height, catchments.taps)
+  List.filled_by(width * height, i => {
+    if holds(catchments.site, i % width, i / width) { Int(nearest[i]) } else { none }
+  })
+}
+
+pub fn holds(rows: Rows, x: Int, y: Int) -> Bool { rows.row(y).any(run => run.from <= x < run.to) }
+
+pub fn squared_distance(catchments: Catchments, index: Int, tap: Int) -> Int {
+  width = catchments.grid.width
+  Pixel { x: index % width, y: index / width }.squared_distance(catchments.taps[tap])
+}
+
+// Invents a plan about 100 m across, whose outlines cross themselves and each other.
+pub fn tangled_plan(seed: Int) -> Plan {
+  var rng = random.new(seed)
+  boundary: Outline = [(0.0, 0.0), (100.0, 0.0), (60.0, 30.0)] + points(edit rng, 0)
+  camps = List.filled_by(rng.below(4), _ => Camp {
+    name: "Oak",
+    campers: u32(rng.below(50)),
+    outline: points(edit rng, 3),
+  })
+
+  plan_of(boundary, points(edit rng, 1) + points(edit rng, 0), camps)
+}
+
+fn points(edit rng: random.Rng, fewest: Int) -> List<Point> {
+  List.filled_by(fewest + rng.below(6), _ => (F64(rng.below(110)), F64(rng.below(110))))
+}
