@@ -49,10 +49,6 @@ pub fn assign(plan: Plan, size: Side) -> Catchments {
 
 pub inline fn Catchments.row(self, y: Coordinate) -> [Run] { @strips[y / strip_rows].row(y) }
 
-pub fn Catchments.pixel(self, index: Size) -> Pixel {
-  Pixel { x: index % @grid.width, y: index / @grid.width }
-}
-
 pub fn Catchments.tap_at(self, pixel: Pixel) -> u32 { @nearest[pixel.y * @grid.width + pixel.x] }
 
 // Returns the squared distance from a pixel to the tap that it was given.

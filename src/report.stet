@@ -19,7 +19,7 @@ pub fn write(plan: Plan, catchments: Catchments, limit: Limit, sample_size: Size
   reach = grid.reach(limit * 1000)
   rows = rows_of(grid, catchments.measure(reach), crowds.expected(catchments, plan.camps, reach))
   total = total_of(rows)
-  found = audit.check(catchments, audit.sample(catchments.is_inside, sample_size))
+  found = audit.check(catchments, sample_size)
 
   var text = "{printf.replace_control_chars(plan.name)}\n"
   text.add("{grid_line(grid)}\n\n")
