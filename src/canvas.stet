@@ -4,15 +4,53 @@ import ./font
 // An index into the picture's palette.
 pub type Ink = u8
 
-pub data Canvas { width: Size, height: Size, pixels: List<Ink> }
+// Where a stamp has this, it leaves the canvas as it was.
+pub const clear: Ink = 255
 
-pub fn Canvas.new(width: Size, height: Size, paper: Ink) -> Canvas {
-  Canvas { width, height, pixels: List.filled(width * height, paper) }
+// Vector loops write this many pixels at a time, and `pixels` has as many to spare at its end.
+pub const block = 64
+
+// The rows from `top` down, which may be only a strip of the picture.
+pub data Canvas { width: Size, height: Size, top: Size, pixels: List<Ink> }
+
+pub fn Canvas.new(width: Size, height: Size, paper: Ink, top: Size = 0) -> Canvas {
+  Canvas { width, height, top, pixels: List.filled(width * height + block, paper) }
+}
+
+pub fn Canvas.into_pixels(take self) -> List<Ink> {
+  var pixels = take @pixels
+  pixels.truncate(pixels.size - block)
+  pixels
+}
+
+// Returns the part of the rows `top..top + height` that's on the canvas, counted from its first
+// row.
+pub inline fn Canvas.clip(self, top: Int, height: Int) -> (Int, Int) {
+  (max(top - @top, 0), min(top + height - @top, @height))
 }
 
 pub fn Canvas.rectangle(edit self, left: Int, top: Int, width: Size, height: Size, ink: Ink) {
   (from, to) = (left.clamp(0, @width), (left + width).clamp(0, @width))
-  for y in max(top, 0)..min(top + height, @height) { @pixels[y * @width..][from..to].fill(ink) }
+  (first, last) = @clip(top, height)
+  for y in first..last { @pixels[y * @width..][from..to].fill(ink) }
+}
+
+// Copies another canvas onto this one. It's cut off above and below, but has to fit from side to
+// side.
+pub simd fn Canvas.stamp(edit self, left: Int, top: Int, stamp: Canvas) {
+  require 0 <= left <= @width - stamp.width
+
+  (first, last) = @clip(top, stamp.height)
+  for x in 0..stamp.width by block {
+    count = u8(min(stamp.width - x, block))
+    for y in first..last {
+      from = stamp.pixels[(y + @top - top) * stamp.width + x..][..block]
+      edit to = @pixels[y * @width + left + x..][..block]
+      for k in 0..block {
+        to[k] = if (u8(k) < count) & (from[k] != clear) { from[k] } else { to[k] }
+      }
+    }
+  }
 }
 
 pub fn Canvas.disc(edit self, x: Int, y: Int, radius: Size, ink: Ink) {
@@ -32,6 +70,9 @@ pub fn Canvas.text(
   ink: Ink,
   spread: Size = 0,
 ) {
+  (first, last) = @clip(top - spread, font.height * scale + 2 * spread)
+  if first >= last { return }
+
   dot = scale + 2 * spread
   for i, character in text.bytes {
     for y in 0..font.height {

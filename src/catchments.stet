@@ -11,6 +11,7 @@ const strip_rows = 64
 pub data Catchments {
   grid: Grid,
   taps: List<Pixel>,
+  owners: List<u32>,  // For each tap, the first one that's on its pixel.
   site: Rows,
   camps: List<Rows>,   // The part of each camping area that's in the site.
   strips: List<Rows>,  // The site again, cut into runs whose regions are indexes into `taps`.
@@ -44,7 +45,12 @@ pub fn assign(plan: Plan, size: Side) -> Catchments {
     rows
   })
 
-  Catchments { grid, taps, site, camps, strips, nearest, is_inside }
+  Catchments { grid, taps, owners: owners_of(taps), site, camps, strips, nearest, is_inside }
+}
+
+fn owners_of(taps: [Pixel]) -> List<u32> {
+  var firsts = Map<Pixel, u32>()
+  List.filled_by(taps.size, i => firsts.get_or_insert(taps[i], u32(i)))
 }
 
 pub inline fn Catchments.row(self, y: Coordinate) -> [Run] { @strips[y / strip_rows].row(y) }

@@ -47,9 +47,11 @@ pub fn mark_tap(edit canvas: Canvas, x: Int, y: Int, radius: Size) {
 fn camping_swatch(edit canvas: Canvas, left: Size, top: Size, pen: Size) {
   (across, down) = (2 * swatch_height * pen, swatch_height * pen)
   canvas.rectangle(left, top, across, down, Color.camp_edge.ink())
-  for y in pen..down - pen {
+  (first, last) = canvas.clip(top + pen, down - 2 * pen)
+  for row in first..last {
+    y = row + canvas.top - top
     for x in pen..across - pen {
-      canvas.rectangle(left + x, top + y, 1, 1, band_ink(near_bands - 1, is_hatch(x, y, pen)))
+      canvas.pixels[row * canvas.width + left + x] = band_ink(near_bands - 1, is_hatch(x, y, pen))
     }
   }
 }

@@ -1,9 +1,9 @@
 // Draws the map.
-import ./canvas { Canvas, text_width }
+import ./canvas { Canvas }
 import ./catchments { Catchments }
-import ./font
 import ./grid { Grid }
 import ./legend
+import ./marks { Marks }
 import ./palette { Band, Color, band_ink, bands, near_bands }
 import ./pixel { Pixel }
 import ./plan { Camp, Limit }
@@ -39,7 +39,7 @@ pub fn draw(catchments: Catchments, camps: [Camp], limit: Limit) -> Canvas {
   })
 
   trace_edges(edit canvas, layout, grid, 2 * pen, :black, index => Int(is_inside[index]))
-  mark_taps(edit canvas, layout, catchments)
+  Marks(catchments, pen).draw(edit canvas, layout.left, layout.top, catchments)
   canvas
 }
 
@@ -117,36 +117,5 @@ fn trace_edges(
 
       (west, above[x]) = (here, here)
     }
-  }
-}
-
-// Marks shrink to suit an average catchment, and numbers are left off if they'd cover most of one.
-fn mark_taps(edit canvas: Canvas, layout: Layout, catchments: Catchments) {
-  room = (catchments.is_inside.count(each => each) / catchments.taps.size).isqrt()
-  radius = min(3 * layout.pen, room / 10)
-  scale = min(layout.pen, room / (2 * font.advance * "{catchments.taps.size}".size))
-  if scale > 0 {
-    number_taps(edit canvas, layout, catchments, 2 * radius, scale)
-  }
-
-  // The marks come last, so that no number hides one.
-  for tap in catchments.taps {
-    legend.mark_tap(edit canvas, layout.left + tap.x, layout.top + tap.y, radius)
-  }
-}
-
-fn number_taps(
-  edit canvas: Canvas,
-  layout: Layout,
-  catchments: Catchments,
-  drop: Size,
-  scale: Size,
-) {
-  for i, tap in catchments.taps {
-    if catchments.tap_at(tap) != i { continue }  // It shares a pixel with an earlier tap.
-    number = "{i + 1}"
-    (left, top) = (layout.left + tap.x - text_width(number, scale) / 2, layout.top + tap.y + drop)
-    canvas.text(left, top, number, scale, Color.white.ink(), spread: (scale + 1) / 2)
-    canvas.text(left, top, number, scale, Color.tap.ink())
   }
 }

@@ -13,7 +13,7 @@ test "a pixel's band is its distance in quarters of the limit, so far ground is 
   plan = plan_of(rectangle(0.0, -24.0, 24.0, 0.0), [(F64(2 * x + 1), -F64(2 * y + 1))])
   var canvas = Canvas(12, 12, Color.paper.ink())
   shade(edit canvas, Layout { left: 0, top: 0, pen: 1 }, assign(plan, 12), [false; 144], limit)
-  for index, ink in canvas.pixels {
+  for index, ink in canvas.into_pixels() {
     meters = 2.0 * F64((index % 12 - x).pow(2) + (index / 12 - y).pow(2)).sqrt()
     expect F64(ink) == ((4.0 * meters / F64(limit)).ceil() - 1.0).clamp(0.0, 7.0)
     expect (ink >= near_bands) == (meters > F64(limit))

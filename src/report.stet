@@ -101,8 +101,7 @@ fn meters(pixels: F64, grid: Grid) -> Text {
 
 fn shared_pixel_lines(catchments: Catchments) -> Text {
   var lines = ""
-  for i, tap in catchments.taps {
-    owner = catchments.tap_at(tap)
+  for i, owner in catchments.owners {
     if owner != i {
       lines.add("Tap {i + 1} is on the same pixel as tap {owner + 1}, whose row counts for both.\n")
     }
