@@ -15,8 +15,6 @@ pub data Catchments {
   site: Rows,
   camps: List<Rows>,   // The part of each camping area that's in the site.
   strips: List<Rows>,  // The site again, cut into runs whose regions are indexes into `taps`.
-  nearest: List<u32>,
-  is_inside: List<Bool>,
 }
 
 pub data EmptySite {}
@@ -26,11 +24,6 @@ pub fn assign(plan: Plan, size: Side) -> Catchments {
   grid = fit(plan, size)
   site = grid.cover(plan.boundary)
   if site.is_empty() { fail EmptySite {} }
-
-  var is_inside = List.filled(grid.width * grid.height, false)
-  for y in 0..grid.height {
-    for span in site.row(y) { is_inside[y * grid.width..][span.from..span.to].fill(true) }
-  }
 
   taps = plan.taps.map(tap => grid.pixel_at(tap.at))
   camps = parallel.map(plan.camps, camp => grid.cover(camp.outline).within(site))
@@ -45,7 +38,7 @@ pub fn assign(plan: Plan, size: Side) -> Catchments {
     rows
   })
 
-  Catchments { grid, taps, owners: owners_of(taps), site, camps, strips, nearest, is_inside }
+  Catchments { grid, taps, owners: owners_of(taps), site, camps, strips }
 }
 
 fn owners_of(taps: [Pixel]) -> List<u32> {
@@ -53,13 +46,9 @@ fn owners_of(taps: [Pixel]) -> List<u32> {
   List.filled_by(taps.size, i => firsts.get_or_insert(taps[i], u32(i)))
 }
 
-pub inline fn Catchments.row(self, y: Coordinate) -> [Run] { @strips[y / strip_rows].row(y) }
-
-pub fn Catchments.tap_at(self, pixel: Pixel) -> u32 { @nearest[pixel.y * @grid.width + pixel.x] }
-
-// Returns the squared distance from a pixel to the tap that it was given.
-pub fn Catchments.squared_distance(self, pixel: Pixel) -> Size {
-  pixel.squared_distance(@taps[@tap_at(pixel)])
+// A row beyond the grid has no runs.
+pub inline fn Catchments.row(self, y: Int) -> [Run] {
+  @strips[(y / strip_rows).clamp(0, @strips.size - 1)].row(y)
 }
 
 // What one tap serves, in pixels. `farthest` is a squared distance.

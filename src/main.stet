@@ -5,7 +5,7 @@ import system
 import ./catchments
 import ./crowds
 import ./palette
-import ./picture
+import ./picture { Picture }
 import ./pixel { Side, max_side }
 import ./plan { Limit, Plan }
 import ./png
@@ -78,15 +78,16 @@ fn map_site(site: Plan, options: Options) {
     )
   }
 
-  drawn = picture.draw(assigned, site.camps, options.limit)
-  save(
-    options.out.path(),
-    add => png.write(drawn.width, drawn.height, palette.colors(), add, (top, edit rows) => {
-      for y in 0..rows.size / (drawn.width + 1) {
-        rows.chunk(y, drawn.width + 1)[1..].copy_from(drawn.pixels.chunk(top + y, drawn.width))
-      }
-    }),
-  )
+  picture = Picture(assigned, options.limit)
+  save(options.out.path(), add => {
+    png.write(
+      picture.width,
+      picture.height,
+      palette.colors(),
+      add,
+      (top, count) => picture.paint(top, count),
+    )
+  })
 
   io.with_stdout(print => print(text)) catch e {
     fail Failure.unwritable("the report is incomplete: {e}")

@@ -26,7 +26,9 @@ pub fn Color.ink(self) -> Ink { u8(2 * bands + Int(self)) }
 pub fn band_ink(band: Band, is_hatch: Bool) -> Ink { u8(band + bands * Int(is_hatch)) }
 
 // Whether a pixel of a camping area is on one of its diagonal lines.
-pub fn is_hatch(x: Size, y: Size, pen: Size) -> Bool { (x + y) % (6 * pen) < pen }
+pub fn is_hatch(x: Size, y: Size, pen: Size) -> Bool { (x + y) % hatch_period(pen) < pen }
+
+pub fn hatch_period(pen: Size) -> Size { 6 * pen }
 
 // Returns the color of each ink.
 pub fn colors() -> List<u32> {

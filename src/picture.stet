@@ -1,12 +1,14 @@
-// Draws the map.
-import ./canvas { Canvas }
+// Draws the map, a strip at a time.
+import ./canvas { Canvas, Ink }
 import ./catchments { Catchments }
 import ./grid { Grid }
 import ./legend
 import ./marks { Marks }
-import ./palette { Band, Color, band_ink, bands, near_bands }
-import ./pixel { Pixel }
-import ./plan { Camp, Limit }
+import ./outlines { Pen, Tracer }
+import ./palette { Color }
+import ./plan { Limit }
+import ./runs { Rows, Run }
+import ./shading { Shading }
 
 // Where the grid's corner is on the canvas, and the width of a line, which text is scaled by too.
 type Layout { left: Size, top: Size, pen: Size }
@@ -21,101 +23,92 @@ fn layout_for(grid: Grid, limit: Limit) -> Layout {
   Layout { left: margin * pen + spare / 2, top: margin * pen, pen }
 }
 
-pub fn draw(catchments: Catchments, camps: [Camp], limit: Limit) -> Canvas {
+pub type Picture {
+  pub readonly width: Size,
+  pub readonly height: Size,
+  catchments: read Catchments,
+  limit: Limit,
+  layout: Layout,
+  shading: Shading,
+  marks: Marks,
+}
+
+pub fn Picture.new(catchments: Catchments, limit: Limit) -> Picture {
   grid = catchments.grid
   layout = layout_for(grid, limit)
-  pen = layout.pen
-  legend_top = grid.height + 2 * layout.top
-  var canvas =
-    Canvas(grid.width + 2 * layout.left, legend_top + legend.height * pen, Color.paper.ink())
-  legend.draw(edit canvas, margin * pen, legend_top, pen, limit, grid.pixel_mm)
-
-  (is_inside, nearest) = (catchments.is_inside, catchments.nearest)
-  is_camping = camping_pixels(catchments, camps)
-  shade(edit canvas, layout, catchments, is_camping, limit)
-  trace_edges(edit canvas, layout, grid, pen, :camp_edge, index => Int(is_camping[index]))
-  trace_edges(edit canvas, layout, grid, pen, :catchment, index => {
-    if is_inside[index] { nearest[index] + 1 } else { 0 }
-  })
-
-  trace_edges(edit canvas, layout, grid, 2 * pen, :black, index => Int(is_inside[index]))
-  Marks(catchments, pen).draw(edit canvas, layout.left, layout.top, catchments)
-  canvas
+  Picture {
+    width: grid.width + 2 * layout.left,
+    height: grid.height + 2 * layout.top + legend.height * layout.pen,
+    catchments,
+    limit,
+    layout,
+    shading: Shading(grid, limit, layout.pen),
+    marks: Marks(catchments, layout.pen),
+  }
 }
 
-fn camping_pixels(catchments: Catchments, camps: [Camp]) -> List<Bool> {
-  var is_camping = List.filled(catchments.is_inside.size, false)
-  for camp in camps {
-    cover = catchments.grid.cover(camp.outline)
-    for y in cover.top..cover.bottom() {
-      row = y * catchments.grid.width
-      for span in cover.row(y) {
-        (from, to) = (row + span.from, row + span.to)
-        is_camping[from..to].copy_from(catchments.is_inside[from..to])
-      }
-    }
+// Returns `count` rows, starting from `top`. Each has a spare byte before its pixels, as PNG needs.
+pub fn Picture.paint(self, top: Size, count: Size) -> List<Ink> {
+  var canvas = Canvas(@width + 1, count, Color.paper.ink(), top)
+  (grid, pen) = (@catchments.grid, @layout.pen)
+  legend_top = grid.height + 2 * @layout.top
+  if top + count > legend_top {
+    legend.draw(edit canvas, 1 + margin * pen, legend_top, pen, @limit, grid.pixel_mm)
   }
 
-  is_camping
+  if top < legend_top { @draw_site(edit canvas, 1 + @layout.left) }
+  canvas.into_pixels()
 }
 
-// The largest squared distance in each band but the last.
-fn band_ends(grid: Grid, limit: Limit) -> List<i128> {
-  List.filled_by(bands - 1, band => grid.reach((band + 1) * limit * 1000 / near_bands))
-}
+fn Picture.draw_site(self, edit canvas: Canvas, left: Size) {
+  (catchments, top) = (@catchments, @layout.top)
+  thin = Pen { ink: Color.camp_edge.ink(), width: @layout.pen, left, top }
+  (first, last) = thin.rows(canvas)
+  camping = union(catchments.camps, first - 1, last)
+  for y in max(canvas.top - top, 0)..min(canvas.top + canvas.height - top, catchments.grid.height) {
+    edit out = canvas.pixels[(y + top - canvas.top) * canvas.width + left..]
+    @shading.shade(edit out, y, catchments.row(y), catchments.taps)
+    @shading.hatch(edit out, y, camping.row(y))
+  }
 
-fn shade(
-  edit canvas: Canvas,
-  layout: Layout,
-  catchments: Catchments,
-  is_camping: [Bool],
-  limit: Limit,
-) {
-  grid = catchments.grid
-  ends = band_ends(grid, limit)
-  stride = canvas.width
-  canvas.pixels[layout.top * stride..][..grid.height * stride].parallel_chunks(
-    stride,
-    (start, edit row) => {
-      y = start / stride
-      for x in 0..grid.width {
-        index = y * grid.width + x
-        if not catchments.is_inside[index] { continue }
-        distance = catchments.squared_distance(Pixel { x, y })
-        band: Band = ends.count(end => distance > end)
-        row[layout.left + x] =
-          band_ink(band, is_camping[index] and palette.is_hatch(x, y, layout.pen))
-      }
-    },
+  outline(edit canvas, thin, camping)
+  var tracer = Tracer(Pen { ..thin, ink: Color.catchment.ink() }, catchments.row(first - 1))
+  for y in first..last { tracer.trace(edit canvas, y, catchments.row(y)) }
+  outline(
+    edit canvas,
+    Pen { ..thin, ink: Color.black.ink(), width: 2 * thin.width },
+    catchments.site,
   )
+  @marks.draw(edit canvas, left, top, catchments)
 }
 
-// Draws a line wherever two pixels that touch are in different regions. Region 0 surrounds the
-// grid.
-fn trace_edges(
-  edit canvas: Canvas,
-  layout: Layout,
-  grid: Grid,
-  line: Size,
-  color: Color,
-  region: fn(Int) -> Int,
-) {
-  var above = List.filled(grid.width + 1, 0)
-  for y in 0..=grid.height {
-    var west = 0
-    for x in 0..=grid.width {
-      here = if x < grid.width and y < grid.height { region(y * grid.width + x) } else { 0 }
-      if here != west or here != above[x] {
-        canvas.rectangle(
-          layout.left + x - line / 2,
-          layout.top + y - line / 2,
-          line,
-          line,
-          color.ink(),
-        )
-      }
+fn outline(edit canvas: Canvas, pen: Pen, rows: Rows) {
+  (first, last) = pen.rows(canvas)
+  var tracer = Tracer(pen, rows.row(first - 1))
+  for y in first..last { tracer.trace(edit canvas, y, rows.row(y)) }
+}
 
-      (west, above[x]) = (here, here)
-    }
+// Returns the pixels of the rows `top..bottom` that are in any of the areas.
+fn union(areas: [Rows], top: Int, bottom: Int) -> Rows {
+  // In this order, most rows need no sorting.
+  var nearby = List<(u16, Int)>()
+  for i, area in areas {
+    if area.top >= bottom or area.bottom() <= top { continue }
+    nearby.push((area.row(max(top, area.top)).first()?.from else 0, i))
   }
+
+  nearby.sort()
+  var rows = Rows(top, bottom - top, (bottom - top) * nearby.size), row = List<Run>()
+  for y in top..bottom {
+    row.clear()
+    for (_, i) in nearby {
+      for run in areas[i].row(y) { row.push(run) }
+    }
+
+    if not row.is_sorted_by(run => run.from) { row.sort_by(run => run.from) }
+    for run in row { rows.add(run) }
+    rows.end_row()
+  }
+
+  rows
 }

@@ -11,15 +11,14 @@ const strips_per_batch = 32
 // A strip's chunk of the file.
 type Strip { chunk: List<u8>, checksum: Adler }
 
-// Passes the file to `add`, in order. Colors are 0xRRGGBB. `paint` is given the number of a strip's
-// first row, and fills its rows with indexes into the colors. Each row has one spare byte before
-// its pixels.
+// Passes the file to `add`, in order. Colors are 0xRRGGBB. `paint` is given a strip's first row and
+// its number of rows, and returns their indexes into the colors, with a spare byte before each row.
 pub fn write<E>(
   width: Size,
   height: Size,
   palette: [u32],
   add: fn([u8]) fails E,
-  paint: pure fn(Size, edit [u8]),
+  paint: pure fn(Size, Size) -> List<u8>,
 ) fails E {
   require width >= 2, height > 0, palette.size <= byte_values
 
@@ -32,8 +31,7 @@ pub fn write<E>(
   for first in 0..strips by strips_per_batch {
     batch = parallel.filled_by(min(strips_per_batch, strips - first), i => {
       top = (first + i) * strip_rows
-      var rows = List.filled(min(strip_rows, height - top) * (width + 1), u8(0))
-      paint(top, edit rows)
+      var rows = paint(top, min(strip_rows, height - top))
       for at in 0..rows.size by width + 1 { rows[at] = 0 }  // No row has a filter.
       compress(compressor, rows)
     })

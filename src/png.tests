@@ -8,12 +8,9 @@ fn file_of(width: Size, pixels: [u8]) -> List<u8> {
     pixels.size / width,
     [0xff8000, 0x0000ff],
     bytes => file.extend(bytes),
-    (top, edit rows) => {
-      rows.fill(9)
-      for y in 0..rows.size / (width + 1) {
-        rows.chunk(y, width + 1)[1..].copy_from(pixels.chunk(top + y, width))
-      }
-    },
+    (top, count) => pixels[top * width..][..count * width].chunks(width)
+      .map(row => concat([[9], row]))
+      .flatten(),
   )
 
   file
