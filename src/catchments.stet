@@ -2,6 +2,7 @@
 import parallel
 import ./flood
 import ./grid { Grid, fit }
+import ./layers { TooTangled }
 import ./pixel { Coordinate, Pixel, Side }
 import ./plan { Plan }
 import ./runs { Rows, Run }
@@ -27,18 +28,36 @@ pub fn assign(plan: Plan, size: Side) -> Catchments {
 
   taps = plan.taps.map(tap => grid.pixel_at(tap.at))
   camps = parallel.map(plan.camps, camp => grid.cover(camp.outline).within(site))
+  strips = flood_runs(grid, taps, site) catch TooTangled {} { flood_pixels(grid, taps, site) }
+  Catchments { grid, taps, owners: owners_of(taps), site, camps, strips }
+}
+
+// With this much effort, a flood of runs is never far slower than a flood of pixels.
+const effort = 2
+
+fn flood_runs(grid: Grid, taps: [Pixel], site: Rows) -> List<Rows> {
+  layer = layers.nearest_taps(grid.width, grid.height, taps, effort)
+  numbers = layer.numbers(taps)
+  strips_by(grid, (top, bottom) => layer.rows(top, bottom, site, numbers))
+}
+
+fn flood_pixels(grid: Grid, taps: [Pixel], site: Rows) -> List<Rows> {
   nearest = flood.nearest_taps(grid.width, grid.height, taps)
-  strips = parallel.filled_by(grid.height.ceil_div(strip_rows), strip => {
-    var rows = Rows(strip * strip_rows)
-    for y in rows.top..min(rows.top + strip_rows, grid.height) {
+  strips_by(grid, (top, bottom) => {
+    var rows = Rows(top)
+    for y in top..bottom {
       for span in site.row(y) { rows.add_pixels(span, nearest.chunk(y, grid.width)) }
       rows.end_row()
     }
 
     rows
   })
+}
 
-  Catchments { grid, taps, owners: owners_of(taps), site, camps, strips }
+fn strips_by(grid: Grid, rows: pure fn(Int, Int) -> Rows) -> List<Rows> {
+  parallel.filled_by(grid.height.ceil_div(strip_rows), strip => {
+    rows(strip * strip_rows, min((strip + 1) * strip_rows, grid.height))
+  })
 }
 
 fn owners_of(taps: [Pixel]) -> List<u32> {

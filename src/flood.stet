@@ -7,16 +7,20 @@ import ./pixel { Coordinate, Pixel, Side, max_side }
 
 // A tap's position, with y in the high half and x in the low one. The grid holds these in place of
 // tap numbers, so that a distance needs no lookup, and the smaller of two cells wins a tie.
-type Cell = u32
+pub type Cell = u32
 
 // This position is farther from every pixel than any tap is, so it needs no test of its own.
-const no_tap: Cell = 0x7fff_7fff
+pub const no_tap: Cell = 0x7fff_7fff
 
 const rows_per_job = 16
 
-fn cell_of(tap: Pixel) -> Cell { u32(tap.y * 65_536 + tap.x) }
+pub fn cell_of(tap: Pixel) -> Cell { u32(tap.y * 65_536 + tap.x) }
+
+pub fn tap_of(cell: Cell) -> Pixel { Pixel { x: cell & 0xffff, y: cell >> 16 } }
 
 // The steps halve down to 1. Two more passes then correct most of the pixels that those got wrong.
+pub const correction_steps: List<Side> = [2, 1]
+
 fn steps_for(width: Side, height: Side) -> List<Side> {
   var steps = List<Side>(), step = max_side
   while step >= 1 {
@@ -24,7 +28,7 @@ fn steps_for(width: Side, height: Side) -> List<Side> {
     step /= 2
   }
 
-  steps + [2, 1]
+  steps + correction_steps
 }
 
 // Returns each pixel's index in `taps`, row by row. If several taps are on one pixel, the first
@@ -78,26 +82,48 @@ fn jump_row(rows: Rows, y: Coordinate, step: Side, edit out: [Cell]) {
     if from == to { continue }
     west = if from >= west_begins { from - step } else { from }
     east = if from < east_ends { from + step } else { from }
-    jump_stretch(rows, Pixel { x: from, y }, west, east, edit out[from..to])
+    jump_stretch(rows, Pixel { x: from, y }, west, from, east, edit out[from..to])
   }
 }
 
-// The vector loop, with a pixel in each lane. `out` begins at the pixel `first`, whose neighbors
-// are in the columns `west` and `east`.
-simd fn jump_stretch(rows: Rows, first: Pixel, west: Size, east: Size, edit out: [Cell]) {
+// Runs a pass over the pixels of one row from `first` on. `window` has the three rows that their
+// candidates come from, each with `step` more cells at both ends.
+pub fn jump_window(window: [Cell], first: Pixel, step: Side) -> List<Cell> {
+  size = window.size / 3
+  rows = Rows {
+    above: window.chunk(0, size),
+    own: window.chunk(1, size),
+    below: window.chunk(2, size),
+  }
+
+  var out = List.filled(size - 2 * step, no_tap)
+  jump_stretch(rows, first, 0, step, 2 * step, edit out)
+  out
+}
+
+// The vector loop, with a pixel in each lane. `out` begins at the pixel `first`, which is at
+// `middle` in the rows, and whose neighbors are at `west` and `east`.
+simd fn jump_stretch(
+  rows: Rows,
+  first: Pixel,
+  west: Size,
+  middle: Size,
+  east: Size,
+  edit out: [Cell],
+) {
   require first.x + out.size <= max_side
 
   n = out.size
-  (nw, north, ne) = (rows.above[west..][..n], rows.above[first.x..][..n], rows.above[east..][..n])
-  (w, own, e) = (rows.own[west..][..n], rows.own[first.x..][..n], rows.own[east..][..n])
-  (sw, south, se) = (rows.below[west..][..n], rows.below[first.x..][..n], rows.below[east..][..n])
+  (nw, north, ne) = (rows.above[west..][..n], rows.above[middle..][..n], rows.above[east..][..n])
+  (w, own, e) = (rows.own[west..][..n], rows.own[middle..][..n], rows.own[east..][..n])
+  (sw, south, se) = (rows.below[west..][..n], rows.below[middle..][..n], rows.below[east..][..n])
   y = i32(first.y)
   for i in 0..n {
     x = i32(first.x + i)
     top = nearest_of_three(nw[i], north[i], ne[i], x, y)
-    middle = nearest_of_three(w[i], own[i], e[i], x, y)
+    level = nearest_of_three(w[i], own[i], e[i], x, y)
     bottom = nearest_of_three(sw[i], south[i], se[i], x, y)
-    out[i] = nearer(nearer(top, middle), bottom).cell
+    out[i] = nearer(nearer(top, level), bottom).cell
   }
 }
 
