@@ -330,28 +330,35 @@ pub fn Layer.rows(self, top: Int, bottom: Int, site: Rows, numbers: [u32]) -> Ro
     if bounds.top < bottom and top < bounds.bottom { nearby.push(i) }
   }
 
-  var rows = Rows(top, bottom - top, (bottom - top) * nearby.size * 2 / 3)
-  var row = List.filled(nearby.size, Run { from: 0, to: 0 })
-  for y in top..bottom {
-    // The taps go from west to east, and so nearly always do their runs.
-    var count = 0, end: i16 = 0, is_whole = true
-    for i in nearby {
-      (from, to) = @patches[i].run(y)
-      row[count] = Run { from: u16(from), to: u16(to), region: numbers[i] }
-      count += Int(from < to)
-      is_whole &= (from >= to) | (from == end)
-      end = max(end, to)
+  // Each row has room for a run of every patch. The taps go from west to east, and so nearly always
+  // do their runs. A row's `end` is where they've got to, or -1 once they've left a gap.
+  room = nearby.size
+  var runs = List.filled((bottom - top) * room, Run { from: 0, to: 0 })
+  var fills = List.filled_by(bottom - top, row => Fill { next: u32(row * room), end: 0 })
+  var total = 0
+  for i in nearby {
+    (patch, region) = (@patches[i], numbers[i])
+    (first, last) = (max(top, patch.top), min(bottom, patch.bottom))
+    if first >= last { continue }
+    (froms, tos) = patch.runs(first, last)
+    for k, edit fill in fills[first - top..last - top] {
+      if froms[k] >= tos[k] { continue }
+      runs[fill.next] = Run { from: u16(froms[k]), to: u16(tos[k]), region }
+      fill = Fill { next: fill.next + 1, end: if fill.end == froms[k] { tos[k] } else { -1 } }
     }
 
-    if is_whole and end == @width {
-      each_within(row[..count], site.row(y), run => rows.add(run))
+    total += last - first
+  }
+
+  var rows = Rows(top, bottom - top, total)
+  for i, fill in fills {
+    (row, spans) = (runs[i * room..fill.next], site.row(top + i))
+    if fill.end == @width {
+      for span in spans { rows.add_part(row, span) }
     } else {
-      strays = @strays_in(y).map(stray => Run { ..stray.run, region: numbers[stray.run.region] })
-      each_within(
-        (strays + row[..count].list()).sorted_by(run => run.from),
-        site.row(y),
-        run => rows.add(run),
-      )
+      strays =
+        @strays_in(top + i).map(stray => Run { ..stray.run, region: numbers[stray.run.region] })
+      each_within((strays + row.list()).sorted_by(run => run.from), spans, run => rows.add(run))
     }
 
     rows.end_row()
@@ -359,3 +366,5 @@ pub fn Layer.rows(self, top: Int, bottom: Int, site: Rows, numbers: [u32]) -> Ro
 
   rows
 }
+
+type Fill { next: u32, end: i16 }

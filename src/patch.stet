@@ -41,6 +41,12 @@ pub inline fn Patch.run(self, y: Int) -> (i16, i16) {
   (@froms[at], @tos[at])
 }
 
+// Does the same for the rows `first..last`, which are all in the patch.
+pub inline fn Patch.runs(self, first: Int, last: Int) -> ([i16], [i16]) {
+  at = first - @top + padding
+  (@froms[at..][..last - first], @tos[at..][..last - first])
+}
+
 pub simd fn Patch.bounds(self) -> Bounds {
   var west = empty_from, east = empty_to
   for from in @froms { west = min(west, from) }
@@ -50,8 +56,7 @@ pub simd fn Patch.bounds(self) -> Bounds {
 
 // Adds each run's size to its row's count, which can't pass the grid's width.
 pub simd fn Patch.count_pixels(self, edit counts: [i16]) {
-  rows = @bottom - @top
-  (froms, tos) = (@froms[padding..][..rows], @tos[padding..][..rows])
+  (froms, tos) = @runs(@top, @bottom)
   for i, edit count in counts[@top..@bottom] { count = count +% max(tos[i] -% froms[i], 0) }
 }
 
@@ -174,23 +179,27 @@ inline fn Territory.jump_rows(edit self, before: Patch, top: Int, outermost: Siz
 inline fn spread(froms: [i16], tos: [i16], parity: i16) -> ([i16; lanes], [i16; lanes]) {
   require froms.size == padding + 1, tos.size == padding + 1
 
-  var new_froms = [i16(0); lanes], new_tos = [i16(0); lanes]
-  for k in 0..lanes {
-    (upper, lower) = (k / 2, (k + 1) / 2)
-    (a_from, a_to) = (2 *% froms[upper] -% 1 +% parity, 2 *% tos[upper] +% parity)
-    (b_from, b_to) = (2 *% froms[lower] -% 1 +% parity, 2 *% tos[lower] +% parity)
+  var own_froms = [i16(0); padding], own_tos = [i16(0); padding]
+  var between_froms = [i16(0); padding], between_tos = [i16(0); padding]
+  for k in 0..padding {
+    (a_from, a_to) = (2 *% froms[k] -% 1 +% parity, 2 *% tos[k] +% parity)
+    (b_from, b_to) = (2 *% froms[k + 1] -% 1 +% parity, 2 *% tos[k + 1] +% parity)
     do_touch = max(a_from, b_from) <= min(a_to, b_to)
     is_a_longer = a_to -% a_from >= b_to -% b_from
-    new_froms[k] = if do_touch {
-      min(a_from, b_from)
-    } else if is_a_longer {
-      a_from
-    } else {
-      b_from
-    }
-
-    new_tos[k] = if do_touch { max(a_to, b_to) } else if is_a_longer { a_to } else { b_to }
+    (from, to) = (if is_a_longer { a_from } else { b_from }, if is_a_longer { a_to } else { b_to })
+    (own_froms[k], own_tos[k]) = (a_from, a_to)
+    between_froms[k] = if do_touch { min(a_from, b_from) } else { from }
+    between_tos[k] = if do_touch { max(a_to, b_to) } else { to }
   }
 
-  (new_froms, new_tos)
+  (interleave(own_froms, between_froms), interleave(own_tos, between_tos))
+}
+
+inline fn interleave(evens: [i16; padding], odds: [i16; padding]) -> [i16; lanes] {
+  var both = [i16(0); lanes]
+  for k in 0..lanes {
+    both[k] = if k % 2 == 0 { evens[k / 2] } else { odds[k / 2] }
+  }
+
+  both
 }

@@ -53,6 +53,17 @@ pub inline fn Rows.add(edit self, run: Run) {
 
 pub inline fn Rows.end_row(edit self) { @ends.push(u32(@runs.size)) }
 
+// Adds the part of a `row` that's inside a span. The row has no gaps, and the span doesn't touch
+// the run before it.
+pub inline fn Rows.add_part(edit self, row: [Run], span: Run) {
+  first = row.find_where(run => run.to > span.from) else panic("the row covers the span")
+  last = row.find_last_where(run => run.from < span.to) else panic("the row covers the span")
+  start = @runs.size
+  @runs.extend(row[first..last + 1])
+  @runs[start].from = span.from
+  @runs[@runs.size - 1].to = span.to
+}
+
 // Adds the pixels of a span, given the region of each pixel in its row.
 pub fn Rows.add_pixels(edit self, span: Run, regions: [u32]) {
   var from = span.from
