@@ -20,6 +20,9 @@ pub data Catchments {
 
 pub data EmptySite {}
 
+// A camping area that covers no pixel of the site, and so has nowhere to put its campers.
+pub data StrandedCamp { name: Text }
+
 // The flood covers the whole grid, since a straight line to a tap may leave the site.
 pub fn assign(plan: Plan, size: Side) -> Catchments {
   grid = fit(plan, size)
@@ -28,6 +31,10 @@ pub fn assign(plan: Plan, size: Side) -> Catchments {
 
   taps = plan.taps.map(tap => grid.pixel_at(tap.at))
   camps = parallel.map(plan.camps, camp => grid.cover(camp.outline).within(site))
+  for i, camp in plan.camps {
+    if camp.campers > 0 and camps[i].is_empty() { fail StrandedCamp { name: camp.name } }
+  }
+
   strips = flood_runs(grid, taps, site) catch TooTangled {} { flood_pixels(grid, taps, site) }
   Catchments { grid, taps, owners: owners_of(taps), site, camps, strips }
 }

@@ -7,9 +7,6 @@ import ./shares
 
 pub data Crowd { campers: Int = 0, far_campers: Int = 0 }
 
-// A camping area that covers no pixel of the site, and so has nowhere to put its campers.
-pub data StrandedCamp { name: Text }
-
 // The part of a camping area that one tap serves.
 type Piece { tap: u32, ground: Ground = Ground {} }
 
@@ -18,16 +15,12 @@ pub fn expected(catchments: Catchments, camps: [Camp], reach: i128) -> List<Crow
   require camps.size == catchments.camps.size
 
   // Every camper is counted once.
-  tested claim if succeeds {
-    result.sum(crowd => crowd.campers) == camps.sum(camp => camp.campers)
-  }
+  tested claim result.sum(crowd => crowd.campers) == camps.sum(camp => camp.campers)
 
   var crowds = List.filled(catchments.taps.size, Crowd {})
   camp_pieces = parallel.map(catchments.camps, area => pieces_of(catchments, area, reach))
   for i, camp in camps {
-    pieces = camp_pieces[i]
-    if pieces.is_empty() and camp.campers > 0 { fail StrandedCamp { name: camp.name } }
-    if camp.campers > 0 { add_campers(camp.campers, pieces, edit crowds) }
+    if camp.campers > 0 { add_campers(camp.campers, camp_pieces[i], edit crowds) }
   }
 
   crowds

@@ -1,4 +1,4 @@
-import ./catchments { assign }
+import ./catchments { StrandedCamp, assign }
 import ./fixtures { rectangle, strip }
 import ./plain
 

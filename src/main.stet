@@ -2,8 +2,8 @@
 import cli
 import io
 import system
+import tasks
 import ./catchments
-import ./crowds
 import ./palette
 import ./picture { Picture }
 import ./pixel { Side, max_side }
@@ -65,21 +65,8 @@ fn protect_plan(file: cli.File, options: Options) {
   }
 }
 
-fn map_site(site: Plan, options: Options) {
-  assigned = catchments.assign(site, options.size) catch _ {
-    fail Failure.bad_plan("the boundary encloses no pixel: check the plan, or raise --size")
-  }
-
-  text = report.write(
-    site, assigned, options.limit, options.check,
-  ) catch crowds.StrandedCamp { name } {
-    fail Failure.bad_plan(
-      "the camping area \"{name}\" covers no pixel of the site: check its outline, or raise --size"
-    )
-  }
-
-  picture = Picture(assigned, options.limit)
-  save(options.out.path(), add => {
+fn save_map(path: Path, picture: Picture) {
+  save(path, add => {
     png.write(
       picture.width,
       picture.height,
@@ -88,6 +75,22 @@ fn map_site(site: Plan, options: Options) {
       (top, count) => picture.paint(top, count),
     )
   })
+}
+
+fn map_site(site: Plan, options: Options) {
+  assigned = catchments.assign(site, options.size) catch e {
+    fail Failure.bad_plan(match e {
+      catchments.EmptySite(_) => "the boundary encloses no pixel: check the plan, or raise --size"
+      catchments.StrandedCamp(camp) => "the camping area \"{camp.name}\" covers no pixel of the site: check its outline, or raise --size"
+    })
+  }
+
+  // The report is worked out while the map waits for the disk.
+  out = options.out.path()
+  (text, _) = tasks.all(
+    () => report.write(site, assigned, options.limit, options.check),
+    () => save_map(out, Picture(assigned, options.limit)),
+  )
 
   io.with_stdout(print => print(text)) catch e {
     fail Failure.unwritable("the report is incomplete: {e}")

@@ -29,7 +29,7 @@ pub fn tangled_plan(seed: Int) -> Plan {
   boundary: Outline = [(0.0, 0.0), (100.0, 0.0), (60.0, 30.0)] + points(edit rng, 0)
   camps = List.filled_by(rng.below(4), _ => Camp {
     name: "Oak",
-    campers: u32(rng.below(50)),
+    campers: 0,  // With any, an area that misses the site would be refused.
     outline: points(edit rng, 3),
   })
 

@@ -13,7 +13,7 @@ type Row { ground: Ground = Ground {}, crowd: Crowd = Crowd {}, area: Int = 0, f
 
 pub fn write(plan: Plan, catchments: Catchments, limit: Limit, sample_size: Size) -> Text {
   // There's no report without the comparison.
-  claim if succeeds { audit.check called }
+  claim audit.check called
 
   grid = catchments.grid
   reach = grid.reach(limit * 1000)
