@@ -1,4 +1,5 @@
 // The table of what each tap serves, and the lines around it.
+import parallel
 import printf
 import unicode
 import ./audit { Audit }
@@ -16,14 +17,20 @@ pub fn write(plan: Plan, catchments: Catchments, limit: Limit, sample_size: Size
   claim audit.check called
 
   grid = catchments.grid
-  reach = grid.reach(limit * 1000)
-  rows = rows_of(grid, catchments.measure(reach), crowds.expected(catchments, plan.camps, reach))
-  total = total_of(rows)
-  found = audit.check(catchments, sample_size)
+  ((table, total), found) = parallel.both_complete(
+    () => {
+      reach = grid.reach(limit * 1000)
+      rows =
+        rows_of(grid, catchments.measure(reach), crowds.expected(catchments, plan.camps, reach))
+      sums = total_of(rows)
+      (table_text(plan, grid, rows, sums), sums)
+    },
+    () => audit.check(catchments, sample_size),
+  )
 
   var text = "{printf.replace_control_chars(plan.name)}\n"
   text.add("{grid_line(grid)}\n\n")
-  text.add("{table_text(plan, grid, rows, total)}\n")
+  text.add("{table}\n")
   text.add(shared_pixel_lines(catchments))
   text.add("{far_line(total, limit)}\n")
   text.add("{audit_line(found, grid, total.ground.pixels)}\n")
