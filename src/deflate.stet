@@ -3,6 +3,7 @@
 // It cuts the bytes into stretches of two kinds. A *run* repeats one byte, and a *copy* repeats the
 // bytes at a fixed distance, which follows a pattern such as hatching from the row above. Pieces of
 // a stream are compressed separately, so that cores can share the work.
+import hint
 import masks
 import cursor/low_bits { Writer }
 import ./huffman { Bits, Distance, byte_values, longest_match, shortest_match }
@@ -16,17 +17,21 @@ type Words = [u64; chunk_words]
 // A stretch's kind is the byte that it runs, or this for a copy.
 const copy_kind = byte_values
 const kinds = byte_values + 1
+const table_size = (longest_match + 1) * kinds
+
+type CodeSize = u8 where it <= 32
 
 pub type Compressor {
   distance: Distance,
-  header: Writer,
+  header: List<u8>,
+  header_rest: Pending,
   codes: List<u32>,  // The bits of a whole stretch, at `length * kinds + kind`.
-  code_sizes: List<u8>,
+  code_sizes: List<CodeSize>,
 }
 
 pub fn Compressor.new(distance: Distance) -> Compressor {
-  var codes = List.filled((longest_match + 1) * kinds, u32(0))
-  var code_sizes = List.filled(codes.size, u8(0))
+  var codes = List.filled(table_size, u32(0))
+  var code_sizes = List.filled(table_size, CodeSize(0))
   far = huffman.far(distance)
   for length in 1..=longest_match {
     is_short = length <= shortest_match
@@ -46,7 +51,17 @@ pub fn Compressor.new(distance: Distance) -> Compressor {
     }
   }
 
-  Compressor { distance, header: huffman.block_header(distance), codes, code_sizes }
+  writer = huffman.block_header(distance)
+  count = writer.pending % 8
+  var header = writer.finish()
+  bits = if count > 0 { header.remove(header.size - 1) } else { 0 }
+  Compressor {
+    distance,
+    header,
+    header_rest: Pending { bits, count: u64(count) },
+    codes,
+    code_sizes,
+  }
 }
 
 fn literals(byte: Int, count: Int) -> Bits {
@@ -68,19 +83,19 @@ pub fn stream_end(checksum: Adler) -> List<u8> {
 // Adds a piece of a stream to `out`, and returns its checksum. Every byte has to be below
 // `byte_values`.
 pub fn Compressor.compress(self, bytes: [u8], edit out: List<u8>) -> Adler {
-  out.extend(@header.out)
-  var checksum = Adler {}, word = @header.buffer, count = @header.pending
+  out.extend(@header)
+  var checksum = Adler {}, pending = @header_rest
   whole_words = bytes.size / 64 * 64
   var scratch = Scratch {}
   for start in 0..whole_words by chunk_size {
-    chunk = bytes[start..min(start + chunk_size, whole_words)]
-    checksum.append(find_stretches(bytes, start, chunk.size / 64, @distance, edit scratch))
-    size = @put_stretches(chunk, edit scratch, edit word, edit count)
+    words = min(whole_words - start, chunk_size) / 64
+    checksum.append(find_stretches(bytes, start, words, @distance, edit scratch))
+    size = @put_stretches(edit scratch, edit pending)
     out.extend(scratch.output[..size])
   }
 
   var writer = Writer.append_to(out.take())
-  writer.put(Int(word), count)
+  writer.put(Int(pending.bits), Int(pending.count))
   for byte in bytes[whole_words..] {
     put(edit writer, huffman.symbol(byte))
     checksum.append(Adler { size: 1, sum: byte, weighted: byte })
@@ -100,11 +115,17 @@ fn put(edit writer: Writer, bits: Bits) {
   writer.put(bits.value, bits.size)
 }
 
+// A place in a chunk, or a little beyond it.
+type Place = u16 where it <= chunk_size + 64
+
+// No byte takes more than 10 bits.
+type Output = [u8; chunk_size * 10 / 8 + 16]
+
 type Scratch {
-  is_copy: Words = [0; chunk_words],
-  starts: [u16; chunk_size + 8] = [0; chunk_size + 8],  // Ends with the chunk's size.
+  kinds: [u8; chunk_size + 65] = [0; chunk_size + 65],    // The kind of each byte's stretch.
+  starts: [Place; chunk_size + 8] = [0; chunk_size + 8],  // Ends with the chunk's size.
   stretches: Size = 0,
-  output: [u8; 2 * chunk_size] = [0; 2 * chunk_size],
+  output: Output = [0; chunk_size * 10 / 8 + 16],
 }
 
 // Cuts a chunk into stretches, and returns its checksum.
@@ -118,7 +139,7 @@ simd fn find_stretches(
   require words <= chunk_words, start + 64 * words <= bytes.size
 
   var changes: Words = [0; chunk_words], matches: Words = [0; chunk_words]
-  var sums = [u16(0); 64], running_sums = [u16(0); 64]
+  var sums = [u16(0); 64], running_sums = [u16(0); 64], highest = [u8(0); 64]
   for w in 0..words {
     at = start + 64 * w
     own = bytes[at..at + 64]
@@ -134,21 +155,33 @@ simd fn find_stretches(
       matches[w] = masks.bitmask_x64(k => own[k] == behind[k])
     }
 
+    for k in 0..64 { highest[k] = max(highest[k], own[k]) }
+
     // The most that a running sum reaches is 31 * (1 + 2 + ... + 64), so nothing wraps.
     for k in 0..64 { sums[k] = sums[k] +% u16(own[k]) }
     for k in 0..64 { running_sums[k] = running_sums[k] +% sums[k] }
   }
 
-  for w in 0..chunk_words { scratch.is_copy[w] = copy_heads(matches[w], changes[w]) }
+  if masks.bitmask_x64(k => highest[k] >= byte_values) != 0 { panic("every byte has a code") }
+
+  var all_heads: Words = [0; chunk_words]
+  for w in 0..chunk_words { all_heads[w] = copy_heads(matches[w], changes[w]) }
 
   var count: Size = 0, carry: u64 = 0
   changes[0] |= 1
   for w in 0..words {
     // A copy goes on for as long as the bytes match, which is as far as this sum's carry goes.
-    heads = scratch.is_copy[w] | (carry & matches[w])
+    heads = all_heads[w] | (carry & matches[w])
     is_copy = heads | (matches[w] & ~(matches[w] +% heads))
     var starts = (changes[w] & ~is_copy) | (is_copy ^ ((is_copy <<% 1) | carry))
-    (scratch.is_copy[w], carry) = (is_copy, is_copy >> 63)
+    carry = is_copy >> 63
+    own = bytes[start + 64 * w..][..64]
+    var row = [u8(0); 64]
+    for k in 0..64 {
+      row[k] = if (is_copy >> k) & 1 != 0 { copy_kind } else { own[k] }
+    }
+
+    scratch.kinds[64 * w..64 * w + 64].copy_from(row)
 
     // Storing a few too many is quicker than a branch for each.
     var at = count
@@ -190,47 +223,49 @@ inline fn copy_heads(matches: u64, changes: u64) -> u64 {
   heads | (seeds <<% 1)
 }
 
-// Writes a chunk's stretches to `scratch.output`, after the bits in `word`, and returns its size.
-simd fn Compressor.put_stretches(
-  self,
-  chunk: [u8],
-  edit scratch: Scratch,
-  edit pending: u64,
-  edit pending_count: Int,
-) -> Int {
-  (codes, code_sizes) =
-    (@codes[..(longest_match + 1) * kinds], @code_sizes[..(longest_match + 1) * kinds])
-  var size = 0, start: u16 = 0, word = pending, count = pending_count
+// The bits that are waiting to fill a byte.
+type Pending { bits: u64, count: u64 where it < 8 }
+
+// Writes a chunk's stretches to `scratch.output`, and returns how many bytes they filled.
+simd fn Compressor.put_stretches(self, edit scratch: Scratch, edit pending: Pending) -> Int {
+  (codes, sizes) = (@codes[..table_size], @code_sizes[..table_size])
+  var size: u64 = 0, start: Place = 0, waiting = pending
   for end in scratch.starts[1..scratch.stretches + 1] {
-    byte = chunk[start]
-    if byte >= byte_values { panic("every byte has a code") }
-    is_copy = (scratch.is_copy[start / 64] >> (start % 64)) & 1 == 1
-    kind = if is_copy { copy_kind } else { Int(byte) }
-    var length = Int(end) - start
-    while length > longest_match {
-      part = longest_match - shortest_match
-      low_bits.add_bits(
-        edit word,
-        edit count,
-        codes[part * kinds + kind],
-        code_sizes[part * kinds + kind],
+    var entry = u64(end - start) * kinds + scratch.kinds[start]
+    while entry >= table_size {
+      // What's left after this part is still long enough to be a match.
+      hint.cold_path()
+      part: u64 = (longest_match - shortest_match) * kinds
+      put_code(
+        edit scratch.output,
+        edit size,
+        edit waiting,
+        codes[part + entry % kinds],
+        sizes[part + entry % kinds],
       )
-      low_bits.flush_bytes(edit scratch.output, edit size, edit word, edit count)
-      length -= part
+      entry -= part
     }
 
-    low_bits.add_bits(
-      edit word,
-      edit count,
-      codes[length * kinds + kind],
-      code_sizes[length * kinds + kind],
-    )
-    low_bits.flush_bytes(edit scratch.output, edit size, edit word, edit count)
+    put_code(edit scratch.output, edit size, edit waiting, codes[entry], sizes[entry])
     start = end
   }
 
-  (pending, pending_count) = (word, count)
-  size
+  pending = waiting
+  Int(size)
+}
+
+inline fn put_code(
+  edit out: Output,
+  edit at: u64,
+  edit pending: Pending,
+  code: u32,
+  size: CodeSize,
+) {
+  if at > out.size - 8 { panic("a chunk's codes fit") }
+  (bits, count) = (pending.bits | (u64(code) << pending.count), pending.count + size)
+  out.store_le64(Int(at), bits)
+  at += count / 8
+  pending = Pending { bits: bits >> (count & 56), count: count % 8 }
 }
 
 const adler_base = 65_521
