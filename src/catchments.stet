@@ -2,7 +2,7 @@
 import parallel
 import ./flood
 import ./grid { Grid, fit }
-import ./layers { TooTangled }
+import ./layers { Layer, TooTangled }
 import ./pixel { Coordinate, Pixel, Side }
 import ./plan { Plan }
 import ./runs { Rows, Run }
@@ -26,24 +26,43 @@ pub data StrandedCamp { name: Text }
 // The flood covers the whole grid, since a straight line to a tap may leave the site.
 pub fn assign(plan: Plan, size: Side) -> Catchments {
   grid = fit(plan, size)
-  site = grid.cover(plan.boundary)
-  if site.is_empty() { fail EmptySite {} }
-
   taps = plan.taps.map(tap => grid.pixel_at(tap.at))
-  camps = parallel.map(plan.camps, camp => grid.cover(camp.outline).within(site))
-  for i, camp in plan.camps {
-    if camp.campers > 0 and camps[i].is_empty() { fail StrandedCamp { name: camp.name } }
+  (layer, (site, camps, owners)) = parallel.both_complete(
+    () => some(layers.nearest_taps(grid.width, grid.height, taps, effort)) catch TooTangled {} {
+      none
+    },
+    () => {
+      (site, camps) = cover(plan, grid)
+      (site, camps, owners_of(taps))
+    },
+  )
+
+  strips = if layer is some(flooded) {
+    strips_of(grid, flooded, taps, site)
+  } else {
+    flood_pixels(grid, taps, site)
   }
 
-  strips = flood_runs(grid, taps, site) catch TooTangled {} { flood_pixels(grid, taps, site) }
-  Catchments { grid, taps, owners: owners_of(taps), site, camps, strips }
+  Catchments { grid, taps, owners, site, camps, strips }
 }
 
 // With this much effort, a flood of runs is never far slower than a flood of pixels.
 const effort = 2
 
-fn flood_runs(grid: Grid, taps: [Pixel], site: Rows) -> List<Rows> {
-  layer = layers.nearest_taps(grid.width, grid.height, taps, effort)
+// Returns the site, and the part of each camping area that's in it.
+fn cover(plan: Plan, grid: Grid) -> (Rows, List<Rows>) {
+  site = grid.cover(plan.boundary)
+  if site.is_empty() { fail EmptySite {} }
+
+  camps = parallel.map(plan.camps, camp => grid.cover(camp.outline).within(site))
+  for i, camp in plan.camps {
+    if camp.campers > 0 and camps[i].is_empty() { fail StrandedCamp { name: camp.name } }
+  }
+
+  (site, camps)
+}
+
+fn strips_of(grid: Grid, layer: Layer, taps: [Pixel], site: Rows) -> List<Rows> {
   numbers = layer.numbers(taps)
   strips_by(grid, (top, bottom) => layer.rows(top, bottom, site, numbers))
 }

@@ -6,7 +6,7 @@ import ./huffman { byte_values }
 
 // A strip is small enough to stay in a core's cache from being painted until it's compressed.
 const strip_rows = 32
-const strips_per_batch = 32
+const strips_per_batch = 96
 
 // A strip's chunk of the file.
 type Strip { chunk: List<u8>, checksum: Adler }
@@ -60,6 +60,7 @@ fn file_start(width: Size, height: Size, palette: [u32]) -> List<u8> {
 
 fn compress(compressor: Compressor, rows: [u8]) -> Strip {
   var bytes = open_chunk("IDAT")
+  bytes.reserve(strip_rows * 384)  // Most rows take fewer bytes than this.
   checksum = compressor.compress(rows, edit bytes)
   Strip { chunk: close_chunk(bytes), checksum }
 }
