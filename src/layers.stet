@@ -12,7 +12,7 @@
 import masks
 import parallel
 import ./flood { Cell, cell_of, no_tap }
-import ./patch { Bounds, Patch, Territory }
+import ./patch { Bounds, Patch, Territory, padding }
 import ./pixel { Pixel, Side }
 import ./runs { Rows, Run, each_within }
 
@@ -73,7 +73,7 @@ fn halving_passes(width: Size, height: Size, take taps: List<Pixel>, effort: Siz
   var layer = Layer { width, height, taps }
   if layer.taps.size == 1 {
     layer.patches.push(Patch.whole(width, height))
-    layer.bounds.push(Bounds { west: 0, east: width, top: 0, bottom: height })
+    layer.bounds.push(layer.patches[0].bounds)
   } else if layer.taps.size < 4 * taps_per_job {
     if not layer.taps.is_empty() {
       layer.join(List.filled_by(4, i => layer.quarter(i, effort)), effort)
@@ -117,7 +117,7 @@ fn Layer.join(edit self, quarters: [Layer], effort: Size) {
     for part in take parts { @patches.append(part) }
   }
 
-  @bounds = @patches.map(patch => patch.bounds())
+  @bounds = @patches.map(patch => patch.bounds)
   var strays = List<Stray>()
   for gap in @gaps(allowed) {
     @jump_strays(
@@ -180,8 +180,8 @@ simd fn Layer.jump_patches(
   List.filled_by(last - first, number => {
     (i, tap) = (first + number, @taps[first + number])
     before = quarters[quarter_of(tap.x, tap.y)].patches[reaches.indexes[i]]
-    top = max(2 * before.top + tap.y % 2 - 1, 0)
-    bottom = min(2 * before.bottom + tap.y % 2, @height)
+    top = max(2 * before.bounds.top + tap.y % 2 - 1, 0)
+    bottom = min(2 * before.bounds.bottom + tap.y % 2, @height)
     territory.reset(tap, Bounds { west: 0, east: @width, top, bottom })
 
     margin = i16(correction_reach)
@@ -208,9 +208,12 @@ simd fn Layer.jump_patches(
 // Returns the runs that are in no patch. Patches never overlap, so a row whose count is full has
 // none.
 fn Layer.gaps(self, allowed: Int) -> List<Stray> {
-  var counts = List.filled(@height, i16(0)), gaps = List<Stray>(), row = List<Run>(), cost = 0
+  var counts = List.filled(@height + padding, i16(0))
+  var gaps = List<Stray>()
+  var row = List<Run>()
+  var cost = 0
   for patch in @patches { patch.count_pixels(edit counts) }
-  for y, count in counts {
+  for y, count in counts[..@height] {
     if count == @width { continue }
     row.clear()
     @each_run(y, 0, @width, run => row.push(run))
@@ -338,9 +341,9 @@ pub fn Layer.rows(self, top: Int, bottom: Int, site: Rows, numbers: [u32]) -> Ro
   var total = 0
   for i in nearby {
     (patch, region) = (@patches[i], numbers[i])
-    (first, last) = (max(top, patch.top), min(bottom, patch.bottom))
+    (first, last) = (max(top, patch.bounds.top), min(bottom, patch.bounds.bottom))
     if first >= last { continue }
-    (froms, tos) = patch.runs(first, last)
+    (froms, tos) = patch.runs(first, last - first)
     for k, edit fill in fills[first - top..last - top] {
       if froms[k] >= tos[k] { continue }
       runs[fill.next] = Run { from: u16(froms[k]), to: u16(tos[k]), region }

@@ -5,59 +5,70 @@ import ./pixel { Pixel, max_side }
 // A rectangle of pixels. `east` and `bottom` are just beyond it.
 pub data Bounds { west: Int, east: Int, top: Int, bottom: Int }
 
-// The rows begin at `top`. Each list has `padding` empty rows before them, and as many after.
-pub type Patch { pub readonly top: Int, pub readonly bottom: Int, froms: List<i16>, tos: List<i16> }
+// The first half of `ends` has where each row's run begins, and the second where it ends. In each
+// half, `padding` empty rows come before the row `top`, and at least as many after the last.
+pub type Patch { pub readonly bounds: Bounds, ends: List<i16> }
 
 // A pass works on this many rows at once, one in each lane. They come from half as many.
 const lanes = 32
-const padding = lanes / 2
+pub const padding = lanes / 2
 
 // An empty row has these ends, which never widen a patch's bounds.
 const empty_from: i16 = max_side - 1
 const empty_to: i16 = 0
 
 pub fn Patch.whole(width: Size, height: Size) -> Patch {
-  patch_of(0, List.filled(height, i16(0)), List.filled(height, i16(width)))
+  var ends = empty_rows(height)
+  ends[padding..][..height].fill(0)
+  ends[ends.size / 2 + padding..][..height].fill(i16(width))
+  Patch { bounds: Bounds { west: 0, east: width, top: 0, bottom: height }, ends }
 }
 
-fn patch_of(top: Int, froms: [i16], tos: [i16]) -> Patch {
-  Patch {
-    top,
-    bottom: top + froms.size,
-    froms: padded(froms, empty_from),
-    tos: padded(tos, empty_to),
+inline fn patch_of(top: Int, froms: [i16], tos: [i16]) -> Patch {
+  var ends = empty_rows(froms.size), wests = [empty_from; lanes], easts = [empty_to; lanes]
+  half = ends.size / 2
+  ends[padding..][..froms.size].copy_from(froms)
+  ends[half + padding..][..tos.size].copy_from(tos)
+  for at in 0..half by lanes {
+    (some_froms, some_tos) = (ends[at..at + lanes], ends[half + at..][..lanes])
+    for k in 0..lanes { wests[k] = min(wests[k], some_froms[k]) }
+    for k in 0..lanes { easts[k] = max(easts[k], some_tos[k]) }
   }
+
+  var west = empty_from, east = empty_to
+  for k in 0..lanes { west = min(west, wests[k]) }
+  for k in 0..lanes { east = max(east, easts[k]) }
+  Patch { bounds: Bounds { west, east, top, bottom: top + froms.size }, ends }
 }
 
-inline fn padded(ends: [i16], empty: i16) -> List<i16> {
-  var list = List.filled(ends.size + 2 * padding, empty)
-  list[padding..padding + ends.size].copy_from(ends)
-  list
+// Each half is a whole number of vectors.
+inline fn empty_rows(rows: Size) -> List<i16> {
+  half = (rows + 2 * padding).round_up(2 * lanes)
+  var ends = List.filled(2 * half, empty_to)
+  ends[..half].fill(empty_from)
+  ends
 }
 
 // Returns where a row's run begins and ends. If it has none, the first isn't below the second.
 pub inline fn Patch.run(self, y: Int) -> (i16, i16) {
-  at = max(min(y, @bottom) - @top, -1) + padding
-  (@froms[at], @tos[at])
+  at = max(min(y, @bounds.bottom) - @bounds.top, -1) + padding
+  (@ends[at], @ends[@ends.size / 2 + at])
 }
 
-// Does the same for the rows `first..last`, which are all in the patch.
-pub inline fn Patch.runs(self, first: Int, last: Int) -> ([i16], [i16]) {
-  at = first - @top + padding
-  (@froms[at..][..last - first], @tos[at..][..last - first])
+// Does the same for `count` rows from `first`, which may reach into the padding.
+pub inline fn Patch.runs(self, first: Int, count: Size) -> ([i16], [i16]) {
+  at = first - @bounds.top + padding
+  (@ends[at..][..count], @ends[@ends.size / 2 + at..][..count])
 }
 
-pub simd fn Patch.bounds(self) -> Bounds {
-  var west = empty_from, east = empty_to
-  for from in @froms { west = min(west, from) }
-  for to in @tos { east = max(east, to) }
-  Bounds { west, east, top: @top, bottom: @bottom }
-}
-
-// Adds each run's size to its row's count, which can't pass the grid's width.
+// Adds each run's size to its row's count, which can't pass the grid's width. `counts` has
+// `padding` more after the last row's.
 pub simd fn Patch.count_pixels(self, edit counts: [i16]) {
-  (froms, tos) = @runs(@top, @bottom)
-  for i, edit count in counts[@top..@bottom] { count = count +% max(tos[i] -% froms[i], 0) }
+  for y in @bounds.top..@bounds.bottom by padding {
+    (froms, tos) = @runs(y, padding)
+    edit rows = counts[y..y + padding]
+    for k in 0..padding { rows[k] = rows[k] +% max(tos[k] -% froms[k], 0) }
+  }
 }
 
 // The line between two taps. In the row that's `down` below the first tap, the first column to its
@@ -157,9 +168,8 @@ inline fn Territory.jump_rows(edit self, before: Patch, top: Int, outermost: Siz
     }
   }
 
-  at = (top >> 1) - before.top + padding
-  (froms, tos) =
-    spread(before.froms[at..][..padding + 1], before.tos[at..][..padding + 1], i16(@tap.x & 1))
+  (old_froms, old_tos) = before.runs(top >> 1, padding + 1)
+  (froms, tos) = spread(old_froms, old_tos, i16(@tap.x & 1))
   var won_froms = [i16(0); lanes], won_tos = [i16(0); lanes]
   for k in 0..lanes {
     from = max(froms[k], i16(wests[k].to_int_clamped(0, max_side)))

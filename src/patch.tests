@@ -46,5 +46,5 @@ test "a patch spreads by one step, and a row that's reached twice keeps the long
   patch = territory.jump(patch_of(2, [2, 3, 6], [3, 4, 9]))
   expect List.filled_by(7, i => patch.run(3 + i))
     == [(4, 7), (4, 7), (4, 9), (6, 9), (12, 19), (12, 19), (12, 19)]
-  expect patch.bounds() == Bounds { west: 4, east: 19, top: 3, bottom: 10 }
+  expect patch.bounds == Bounds { west: 4, east: 19, top: 3, bottom: 10 }
 }
