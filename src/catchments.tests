@@ -39,3 +39,16 @@ test "measuring runs matches measuring each pixel" (seed: u32, size: SmallSide, 
 
   expect catchments.measure(reach) == expected
 }
+
+test "a crowd of taps gets the flood of pixels, with the same runs" {
+  taps = List.filled_by(300, i => Pixel { x: i * 7 % 23, y: i * 5 % 19 })
+  plan = plan_of(
+    rectangle(0.0, -19.0, 23.0, 0.0),
+    taps.map(tap => (F64(tap.x) + 0.5, -0.5 - F64(tap.y))),
+  )
+  expect layers.nearest_taps(23, 19, taps, effort) fails TooTangled {}
+
+  catchments = assign(plan, 23)
+  layer = layers.nearest_taps(23, 19, taps, 1 << 20)
+  expect catchments.strips == strips_of(catchments.grid, layer, taps, catchments.site)
+}

@@ -121,9 +121,12 @@ type Place = u16 where it <= chunk_size + 64
 // No byte takes more than 10 bits.
 type Output = [u8; chunk_size * 10 / 8 + 16]
 
+const starts_at_once = 8
+
 type Scratch {
-  kinds: [u8; chunk_size + 65] = [0; chunk_size + 65],    // The kind of each byte's stretch.
-  starts: [Place; chunk_size + 8] = [0; chunk_size + 8],  // Ends with the chunk's size.
+  kinds: [u8; chunk_size + 65] = [0; chunk_size + 65],  // The kind of each byte's stretch.
+  // Ends with the chunk's size.
+  starts: [Place; chunk_size + starts_at_once] = [0; chunk_size + starts_at_once],
   stretches: Size = 0,
   output: Output = [0; chunk_size * 10 / 8 + 16],
 }
@@ -187,14 +190,14 @@ simd fn find_stretches(
     var at = count
     count += starts.count_ones()
     loop {
-      edit slots = scratch.starts[at..at + 6]
-      for k in 0..6 {
+      edit slots = scratch.starts[at..at + starts_at_once]
+      for k in 0..starts_at_once {
         slots[k] = u16(64 * w + masks.first_set_bit(starts))
         starts = masks.clear_first_set_bit(starts)
       }
 
       if starts == 0 { break }
-      at += 6
+      at += starts_at_once
     }
   }
 

@@ -38,7 +38,9 @@ pub fn nearest_taps(width: Side, height: Side, taps: [Pixel], effort: Size) -> L
 
   var ordered = taps.sorted_by(tap => tap.x * height + tap.y)
   ordered.dedup()
-  if ordered.size * ordered.size > budget(width, height, effort) { fail TooTangled {} }
+
+  // A pass tests every pair of taps to find the rivals, several pairs in a step.
+  if ordered.size * ordered.size / 4 > budget(width, height, effort) { fail TooTangled {} }
   var layer = halving_passes(width, height, ordered, effort)
 
   // A patch's pixels are safe from these passes, since `correction_reach` was allowed for.

@@ -4,6 +4,7 @@
 The other tests run vector code a lane at a time. This one runs the real instructions.
 """
 import collections
+import hashlib
 import json
 import math
 import os
@@ -32,6 +33,7 @@ def plain_flood(width, height, taps):
 
 
 def check_png(path):
+    """Returns the picture's rows."""
     data = open(path, "rb").read()
     assert data[:8] == b"\x89PNG\r\n\x1a\n"
     chunks, at = collections.defaultdict(bytes), 8
@@ -44,6 +46,7 @@ def check_png(path):
     rows = zlib.decompress(chunks[b"IDAT"])
     assert len(rows) == (width + 1) * height
     assert max(rows) < len(chunks[b"PLTE"]) // 3
+    return rows
 
 
 def compare(width, height, taps, limit):
@@ -81,7 +84,16 @@ def compare(width, height, taps, limit):
 
 rng = random.Random(1)
 assert compare(32, 16, [(9, 20), (0, 26), (1, 12), (2, 20)], 9) == 6
-# A spacing above 1 puts the taps on a lattice, where many pixels are tied.
-for width, height, spacing, count in [(131, 97, 1, 60), (67, 140, 4, 90), (16384, 2, 2, 5)]:
+# A spacing above 1 puts the taps on a lattice, where many pixels are tied. 150 taps are enough to
+# share the flood of runs among cores, and 400 on a small grid get the flood of pixels.
+cases = [(131, 97, 1, 60), (67, 140, 4, 90), (16384, 2, 2, 5), (190, 170, 1, 150), (50, 40, 1, 400)]
+for width, height, spacing, count in cases:
     places = [(y, x) for y in range(0, height, spacing) for x in range(0, width, spacing)]
     compare(width, height, rng.sample(places, count), 10)
+
+# These are from a version that flooded, counted and drew a pixel at a time. A change that's meant to
+# alter the sample's picture or report has to renew them.
+for size, expected in [(2000, "396d76106312302e"), (4000, "74568483a316a543")]:
+    options = ["--size", str(size), "-o", "map.png"]
+    report = subprocess.check_output([os.environ["PROGRAM"], "sample", *options])
+    assert hashlib.sha256(check_png("map.png") + report).hexdigest()[:16] == expected, size
