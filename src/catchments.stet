@@ -93,7 +93,7 @@ fn owners_of(taps: [Pixel]) -> List<u32> {
 
 // A row beyond the grid has no runs.
 pub inline fn Catchments.row(self, y: Int) -> [Run] {
-  @strips[(y / strip_rows).clamp(0, @strips.size - 1)].row(y)
+  if @strips.get(y / strip_rows) is some(strip) { strip.row(y) } else { [] }
 }
 
 // What one tap serves, in pixels. `farthest` is a squared distance.
@@ -116,29 +116,58 @@ pub inline fn Ground.add(edit self, run: Run, y: Coordinate, tap: Pixel, reach: 
 // Returns each tap's ground.
 pub fn Catchments.measure(self, reach: i128) -> List<Ground> {
   // The catchments add up to all the runs, and each has just the pixels that its tap was given.
-  tested claim result.size == @taps.size
-  tested claim result.sum(ground => ground.pixels) == @total((run, _) => Int(run.to) - run.from)
+  claim result.size == @taps.size
+  claim result.sum(ground => ground.pixels) == @pixels_above(@grid.height)
+  claim every tap in 0..@taps.size { result[tap].pixels == @served_above(tap, @grid.height) }
   tested claim every tap in 0..@taps.size {
-    result[tap].pixels
-      == @total((run, _) => if run.region == tap { Int(run.to) - run.from } else { 0 })
-  }
-
-  tested claim every tap in 0..@taps.size {
-    result[tap].far_pixels
-      == @total((run, y) => if run.region == tap { too_far(run, y, @taps[tap], reach) } else { 0 })
+    result[tap].far_pixels == range_list(0, @grid.height).sum(y => {
+      @row(y).sum(run => if run.region == tap { too_far(run, y, @taps[tap], reach) } else { 0 })
+    })
   }
 
   var grounds = List.filled(@taps.size, Ground {})
   for y in 0..@grid.height {
-    for run in @row(y) { grounds[run.region].add(run, y, @taps[run.region], reach) }
+    invariant grounds.sum(ground => ground.pixels) == @pixels_above(y)
+    invariant every tap in 0..@taps.size { grounds[tap].pixels == @served_above(tap, y) }
+
+    add_row(edit grounds, @row(y), y, @taps, reach)
   }
 
   grounds
 }
 
-// Adds up a number for every run, which is given with its row.
-spec fn Catchments.total(self, of: fn(Run, Int) -> Int) -> Int {
-  range_list(0, @grid.height).sum(y => @row(y).sum(run => of(run, y)))
+fn add_row(edit grounds: [Ground], runs: [Run], y: Coordinate, taps: [Pixel], reach: i128) {
+  claim grounds.sum(ground => ground.pixels)
+    == (old grounds).sum(ground => ground.pixels) + pixels_in(runs)
+  claim every tap in 0..grounds.size {
+    grounds[tap].pixels == (old grounds)[tap].pixels + served_in(runs, tap)
+  }
+
+  for i, run in runs {
+    invariant grounds.sum(ground => ground.pixels)
+      == (old grounds).sum(ground => ground.pixels) + pixels_in(runs[..i])
+    invariant every tap in 0..grounds.size {
+      grounds[tap].pixels == (old grounds)[tap].pixels + served_in(runs[..i], tap)
+    }
+
+    grounds[run.region].add(run, y, taps[run.region], reach)
+  }
+}
+
+spec fn pixels_in(runs: [Run]) -> Int { runs.sum(run => run.to - run.from) }
+
+spec fn served_in(runs: [Run], tap: Int) -> Int {
+  runs.sum(run => if run.region == tap { run.to - run.from } else { 0 })
+}
+
+// How many pixels the runs above row `y` have.
+spec fn Catchments.pixels_above(self, y: Int) -> Int {
+  if y <= 0 { 0 } else { @pixels_above(y - 1) + pixels_in(@row(y - 1)) }
+}
+
+// How many of those are in a tap's catchment.
+spec fn Catchments.served_above(self, tap: Int, y: Int) -> Int {
+  if y <= 0 { 0 } else { @served_above(tap, y - 1) + served_in(@row(y - 1), tap) }
 }
 
 // How many of a run's pixels are beyond `reach`.

@@ -15,7 +15,7 @@ pub fn expected(catchments: Catchments, camps: [Camp], reach: i128) -> List<Crow
   require camps.size == catchments.camps.size
 
   // Every camper is counted once.
-  tested claim result.sum(crowd => crowd.campers) == camps.sum(camp => camp.campers)
+  claim result.sum(crowd => crowd.campers) == camps.sum(camp => camp.campers)
 
   var crowds = List.filled(catchments.taps.size, Crowd {})
   camp_pieces = parallel.map(catchments.camps, area => pieces_of(catchments, area, reach))

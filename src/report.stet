@@ -14,10 +14,11 @@ type Row { ground: Ground = Ground {}, crowd: Crowd = Crowd {}, area: Int = 0, f
 
 pub fn write(plan: Plan, catchments: Catchments, limit: Limit, sample_size: Size) -> Text {
   // There's no report without the comparison.
-  claim audit.check called
+  tested claim audit.check called
 
   grid = catchments.grid
-  ((table, total), found) = parallel.both_complete(
+  (found, (table, total)) = parallel.both_complete(
+    () => audit.check(catchments, sample_size),
     () => {
       reach = grid.reach(limit * 1000)
       rows =
@@ -25,7 +26,6 @@ pub fn write(plan: Plan, catchments: Catchments, limit: Limit, sample_size: Size
       sums = total_of(rows)
       (table_text(plan, grid, rows, sums), sums)
     },
-    () => audit.check(catchments, sample_size),
   )
 
   var text = "{printf.replace_control_chars(plan.name)}\n"

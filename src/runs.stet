@@ -1,21 +1,24 @@
 // Parts of the grid, kept as runs of pixels so that the work on them doesn't grow with their area.
 
 // The pixels `from..to` of a row. `region` is a tap's index in a catchment, and otherwise 0.
-pub data Run { from: u16, to: u16, region: u32 = 0 }
+pub data Run { from: u16, to: u16, region: u32 = 0 } where from <= to
 
 // Consecutive rows of runs. A row's runs go from west to east, and none is empty. Two that touch
 // are in different regions.
-pub type Rows { pub readonly top: Int, ends: List<u32> = [0], runs: List<Run> = [] }
+pub type Rows { pub readonly top: i32, ends: List<u32> = [0], runs: List<Run> = [] }
+  claim not @ends.is_empty()
+  claim every i in 0..@ends.size { @ends[i] <= @runs.size }
+  claim every i in 1..@ends.size { @ends[i - 1] <= @ends[i] }
 
 pub fn Rows.new(top: Int, rows: Size = 0, runs: Size = 0) -> Rows {
-  var result = Rows { top }
+  var result = Rows { top: i32(top) }
   result.ends.reserve_exact(rows)
   result.runs.reserve_exact(runs)
   result
 }
 
 // The row after the last.
-pub fn Rows.bottom(self) -> Int { @top + @ends.size - 1 }
+pub fn Rows.bottom(self) -> Int { Int(@top) + @ends.size - 1 }
 
 pub fn Rows.is_empty(self) -> Bool { @runs.is_empty() }
 
