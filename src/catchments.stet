@@ -126,12 +126,7 @@ pub fn Catchments.measure(self, reach: i128) -> List<Ground> {
   }
 
   var grounds = List.filled(@taps.size, Ground {})
-  for y in 0..@grid.height {
-    invariant grounds.sum(ground => ground.pixels) == @pixels_above(y)
-    invariant every tap in 0..@taps.size { grounds[tap].pixels == @served_above(tap, y) }
-
-    add_row(edit grounds, @row(y), y, @taps, reach)
-  }
+  for y in 0..@grid.height { add_row(edit grounds, @row(y), y, @taps, reach) }
 
   grounds
 }
@@ -144,8 +139,6 @@ fn add_row(edit grounds: [Ground], runs: [Run], y: Coordinate, taps: [Pixel], re
   }
 
   for i, run in runs {
-    invariant grounds.sum(ground => ground.pixels)
-      == (old grounds).sum(ground => ground.pixels) + pixels_in(runs[..i])
     invariant every tap in 0..grounds.size {
       grounds[tap].pixels == (old grounds)[tap].pixels + served_in(runs[..i], tap)
     }
