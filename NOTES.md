@@ -6,6 +6,9 @@
   so that the order of the plan's taps doesn't move a catchment.
 - It doesn't say where in a camping area people are. They're taken to be spread evenly, and to use
   the tap that serves their pixel.
+- It asks for vector instructions that compare candidate taps along whole rows, and doesn't say what
+  a lane holds. For most plans a lane holds a row's run of pixels, and not one pixel. Every pass is
+  still made, and misses the same pixels.
 
 ## Rules that must always hold
 1. Every pixel inside the boundary belongs to exactly one catchment, so the catchments add up to

@@ -57,27 +57,45 @@ On the map, ground within the limit is blue, and ground beyond it is orange to r
 hatched in green, and each tap has its number from the table.
 
 ## How it works
-src/flood.stet has the jump flood. Each pixel holds its tap's position in 32 bits, and a vector loop
-compares the nine candidates for a whole row of pixels, with rows shared among the cores. The steps
-halve down to 1, and two correction passes follow, with steps of 2 and 1.
+The jump flood's steps halve down to 1, and two correction passes follow, with steps of 2 and 1.
+There are two versions of it, which give the same answer:
+- src/layers.stet and src/patch.stet keep each tap's pixels as a run in each row. In a pass, a vector
+  loop spreads the runs by a step and compares the tap with its rivals along 32 whole rows at once.
+  The few pixels that this leaves open, such as the flood's misses, get their nine candidates compared.
+- src/flood.stet keeps a tap for every pixel, and compares the nine candidates with a pixel in each
+  lane. It takes over when that's quicker, as with over 5,000 taps at the default size, and needs 8
+  bytes a pixel.
 
-On four cores with AVX2, the sample (about 300 taps) takes under half a second, of which the flood is
-25 ms. At `--size 16384` it takes 6 s and 2.3 GB.
+Everything after the flood works on runs. The map is painted and compressed in strips on every core,
+so the whole picture is never in memory, and the report is worked out while the file is synced. The
+check measures each sampled pixel's distance to every tap.
+
+On four cores with AVX-512, a site like the sample (about 300 taps) takes:
+
+| `--size` | Time | Memory |
+|-|-|-|
+| 2000 | 10 ms, of which about half is starting up and waiting for the disk | 6 MB |
+| 8000 | 30 ms | 10 MB |
+| 16384 | 80 ms | 17 MB |
+
+`bench/load.sh tmp/tapmap` times twenty sites at the default size, and one at 8000.
 
 ## What's proved, and what's tested
 These are proved of the counts behind every report:
-- The taps' pixel counts add up to the pixels marked as inside the boundary, and each tap's count is
-  just the pixels that it was given. Its count of pixels that are too far is exact too.
+- The taps' pixel counts add up to the pixels in the runs that the flood returns, and each tap's
+  count is just the pixels of its own runs. That those runs fill the boundary exactly is only tested.
 - The taps' crowds add up to the plan's campers.
-- No report is made without running the comparison, and its count of misses is exactly the number of
-  sampled pixels that have a nearer tap.
 
 These are only tested:
-- The vector flood matches a plain pixel-by-pixel one, ties and misses included. That's tried on
-  generated grids, pass by pass, and in the built program against a separate version in Python.
+- Both floods match a plain pixel-by-pixel one, ties and misses included. That's tried on generated
+  grids, before and after the correction passes, and in the built program against a separate version
+  in Python.
 - Which pixels are inside an outline, and which taps an area's campers go to.
-- How the sample is drawn, and the size of its worst miss.
+- Each tap's count of pixels that are too far.
+- That no report is made without the comparison, how its sample is drawn, and the number and size of
+  its misses.
 - The areas in square meters, the farthest distances, the campers who are too far, and the printed
   report.
 - That good plans are accepted and bad ones refused, and that `--limit` reaches the counts unchanged.
-- The picture and its PNG file, and that a map never overwrites its plan.
+- The picture, against one that's drawn a pixel at a time, and its PNG file.
+- That a map never overwrites its plan.

@@ -1,4 +1,5 @@
-// Assigns pixels to taps by jump flooding.
+// Assigns pixels to taps by jump flooding, with a cell for each pixel. Most plans use layers.stet,
+// which only comes here for the pixels that its runs leave open.
 //
 // In a pass, each pixel looks at its own tap and at those of the eight pixels that are one step
 // away, and keeps the nearest. Of two that are equally near it keeps the one farther north, and
