@@ -76,7 +76,7 @@ On four cores with AVX-512, a site like the sample (about 300 taps) takes:
 |-|-|-|
 | 2000 | 10 ms, of which about half is starting up and waiting for the disk | 6 MB |
 | 8000 | 30 ms | 10 MB |
-| 16384 | 80 ms | 17 MB |
+| 16384 | 80 ms | 18 MB |
 
 `bench/load.sh tmp/tapmap` times twenty sites at the default size, and one at 8000.
 

@@ -3,7 +3,6 @@
 // It cuts the bytes into stretches of two kinds. A *run* repeats one byte, and a *copy* repeats the
 // bytes at a fixed distance, which follows a pattern such as hatching from the row above. Pieces of
 // a stream are compressed separately, so that cores can share the work.
-import hint
 import masks
 import cursor/low_bits { Writer }
 import ./huffman { Bits, Distance, byte_values, longest_match, shortest_match }
@@ -237,7 +236,6 @@ simd fn Compressor.put_stretches(self, edit scratch: Scratch, edit pending: Pend
     var entry = u64(end - start) * kinds + scratch.kinds[start]
     while entry >= table_size {
       // What's left after this part is still long enough to be a match.
-      hint.cold_path()
       part: u64 = (longest_match - shortest_match) * kinds
       put_code(
         edit scratch.output,
