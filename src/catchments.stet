@@ -5,17 +5,26 @@ import ./grid { Grid, fit }
 import ./layers { Layer, TooTangled }
 import ./pixel { Coordinate, Pixel, Side }
 import ./plan { Plan }
-import ./runs { Rows, Run }
+import ./runs { Rows, Run, count_by_runs, covers, is_ordered, region_at, regions_are_the_runs }
 
 const strip_rows = 64
 
-pub data Catchments {
-  grid: Grid,
-  taps: List<Pixel>,
-  owners: List<u32>,  // For each tap, the first one that's on its pixel.
-  site: Rows,
-  camps: List<Rows>,   // The part of each camping area that's in the site.
+pub type Catchments {
+  pub readonly grid: Grid,
+  pub readonly taps: List<Pixel>,
+  pub readonly owners: List<u32>,  // For each tap, the first one that's on its pixel.
+  pub readonly site: Rows,
+  pub readonly camps: List<Rows>,  // The part of each camping area that's in the site.
   strips: List<Rows>,  // The site again, cut into runs whose regions are indexes into `taps`.
+}
+  claim @site.fits(@grid.width, @grid.height)
+  // Every pixel of the site is in a catchment, and no other is. Runs never overlap, so it's in one.
+  claim fills(@strips, @site)
+
+spec fn fills(strips: [Rows], site: Rows) -> Bool {
+  every y: Int {
+    every x: Int { covers(row_of(strips, y), x) == covers(site.row(y), x) }
+  }
 }
 
 pub data EmptySite {}
@@ -51,6 +60,8 @@ const effort = 2
 
 // Returns the site, and the part of each camping area that's in it.
 fn cover(plan: Plan, grid: Grid) -> (Rows, List<Rows>) {
+  claim if succeeds { result.0.fits(grid.width, grid.height) }
+
   site = grid.cover(plan.boundary)
   if site.is_empty() { fail EmptySite {} }
 
@@ -63,21 +74,30 @@ fn cover(plan: Plan, grid: Grid) -> (Rows, List<Rows>) {
 }
 
 fn strips_of(grid: Grid, layer: Layer, taps: [Pixel], site: Rows) -> List<Rows> {
+  claim if site.fits(grid.width, grid.height) { fills(result, site) }
+
   numbers = layer.numbers(taps)
   strips_by(grid, (top, bottom) => layer.rows(top, bottom, site, numbers))
 }
 
 fn flood_pixels(grid: Grid, taps: [Pixel], site: Rows) -> List<Rows> {
-  nearest = flood.nearest_taps(grid.width, grid.height, taps)
-  strips_by(grid, (top, bottom) => {
-    var rows = Rows(top)
-    for y in top..bottom {
-      for span in site.row(y) { rows.add_pixels(span, nearest.chunk(y, grid.width)) }
-      rows.end_row()
-    }
+  claim if site.fits(grid.width, grid.height) { fills(result, site) }
 
-    rows
-  })
+  nearest = flood.nearest_taps(grid.width, grid.height, taps)
+  strips_by(grid, (top, bottom) => pixel_rows(top, bottom, site, nearest, grid.width))
+}
+
+fn pixel_rows(top: Int, bottom: Int, site: Rows, nearest: [u32], width: Side) -> Rows {
+  claim result.fills(site, top, bottom)
+
+  var rows = Rows(top)
+  for y in top..bottom {
+    invariant rows.fills(site, top, y) and rows.unfinished().is_empty()
+
+    rows.add_pixel_row(site.row(y), nearest.chunk(y, width))
+  }
+
+  rows
 }
 
 fn strips_by(grid: Grid, rows: pure fn(Int, Int) -> Rows) -> List<Rows> {
@@ -92,9 +112,16 @@ fn owners_of(taps: [Pixel]) -> List<u32> {
 }
 
 // A row beyond the grid has no runs.
-pub inline fn Catchments.row(self, y: Int) -> [Run] {
-  if @strips.get(y / strip_rows) is some(strip) { strip.row(y) } else { [] }
+pub inline fn Catchments.row(self, y: Int) -> [Run] { row_of(@strips, y) }
+
+inline fn row_of(strips: [Rows], y: Int) -> [Run] {
+  claim is_ordered(result)
+
+  if strips.get(y / strip_rows) is some(strip) { strip.row(y) } else { [] }
 }
+
+// The index of the tap that serves a pixel, or -1 if it's outside the site.
+pub spec fn Catchments.tap_at(self, x: Int, y: Coordinate) -> Int { region_at(@row(y), x) }
 
 // What one tap serves, in pixels. `farthest` is a squared distance.
 pub data Ground { pixels: Size = 0, far_pixels: Size = 0, farthest: Size = 0 }
@@ -115,10 +142,10 @@ pub inline fn Ground.add(edit self, run: Run, y: Coordinate, tap: Pixel, reach: 
 
 // Returns each tap's ground.
 pub fn Catchments.measure(self, reach: i128) -> List<Ground> {
-  // The catchments add up to all the runs, and each has just the pixels that its tap was given.
+  // The catchments add up to the site, and each has just the pixels that its tap was given.
   claim result.size == @taps.size
-  claim result.sum(ground => ground.pixels) == @pixels_above(@grid.height)
-  claim every tap in 0..@taps.size { result[tap].pixels == @served_above(tap, @grid.height) }
+  claim result.sum(ground => ground.pixels) == @site_pixels()
+  claim every tap in 0..@taps.size { result[tap].pixels == @served(tap) }
   tested claim every tap in 0..@taps.size {
     result[tap].far_pixels == range_list(0, @grid.height).sum(y => {
       @row(y).sum(run => if run.region == tap { too_far(run, y, @taps[tap], reach) } else { 0 })
@@ -126,7 +153,13 @@ pub fn Catchments.measure(self, reach: i128) -> List<Ground> {
   }
 
   var grounds = List.filled(@taps.size, Ground {})
-  for y in 0..@grid.height { add_row(edit grounds, @row(y), y, @taps, reach) }
+  for y in 0..@grid.height {
+    invariant grounds.sum(ground => ground.pixels) == @site_pixels_above(y)
+    invariant every tap in 0..@taps.size { grounds[tap].pixels == @served_above(tap, y) }
+
+    add_row(edit grounds, @row(y), y, @taps, reach)
+    proof row_counts(self, y)
+  }
 
   grounds
 }
@@ -147,20 +180,48 @@ fn add_row(edit grounds: [Ground], runs: [Run], y: Coordinate, taps: [Pixel], re
   }
 }
 
+// The number of pixels inside the boundary, counted one by one.
+pub spec fn Catchments.site_pixels(self) -> Int { @site_pixels_above(@grid.height) }
+
+spec fn Catchments.site_pixels_above(self, y: Int) -> Int {
+  if not (0 < y <= @grid.height) { return 0 }
+  @site_pixels_above(y - 1) + range_list(0, @grid.width).count(x => covers(@site.row(y - 1), x))
+}
+
+// The number of pixels that a tap serves, counted one by one.
+pub spec fn Catchments.served(self, tap: Int) -> Int { @served_above(tap, @grid.height) }
+
+spec fn Catchments.served_above(self, tap: Int, y: Int) -> Int {
+  if not (0 < y <= @grid.height) { return 0 }
+  @served_above(tap, y - 1) + range_list(0, @grid.width).count(x => @tap_at(x, y - 1) == tap)
+}
+
 spec fn pixels_in(runs: [Run]) -> Int { runs.sum(run => run.to - run.from) }
 
 spec fn served_in(runs: [Run], tap: Int) -> Int {
   runs.sum(run => if run.region == tap { run.to - run.from } else { 0 })
 }
 
-// How many pixels the runs above row `y` have.
-spec fn Catchments.pixels_above(self, y: Int) -> Int {
-  if y <= 0 { 0 } else { @pixels_above(y - 1) + pixels_in(@row(y - 1)) }
-}
+proof fn row_counts(catchments: Catchments, y: Coordinate) {
+  spec (runs, width) = (catchments.row(y), catchments.grid.width)
+  claim pixels_in(runs) == range_list(0, width).count(x => covers(catchments.site.row(y), x))
+  claim every tap in 0..catchments.taps.size {
+    served_in(runs, tap) == range_list(0, width).count(x => catchments.tap_at(x, y) == tap)
+  }
 
-// How many of those are in a tap's catchment.
-spec fn Catchments.served_above(self, tap: Int, y: Int) -> Int {
-  if y <= 0 { 0 } else { @served_above(tap, y - 1) + served_in(@row(y - 1), tap) }
+  regions_are_the_runs(runs)
+  prove every run in runs { covers(runs, run.to - 1) and run.to <= width }
+  count_by_runs(runs, width, x => covers(catchments.site.row(y), x), run => run.to - run.from)
+  prove every tap in 0..catchments.taps.size {
+    served_in(runs, tap) == range_list(0, width).count(x => catchments.tap_at(x, y) == tap)
+  } by {
+    count_by_runs(
+      runs,
+      width,
+      x => catchments.tap_at(x, y) == tap,
+      run => if run.region == tap { run.to - run.from } else { 0 },
+    )
+  }
 }
 
 // How many of a run's pixels are beyond `reach`.

@@ -2,7 +2,7 @@
 // whole millimeters, so two polygons that share an edge never share a pixel or leave a gap.
 import ./pixel { Pixel, Side }
 import ./plan { Meters, Outline, Plan, Point }
-import ./runs { Rows, Run }
+import ./runs { Rows, covers }
 
 pub data Grid { width: Side, height: Side, pixel_mm: Int, west_mm: Int, north_mm: Int }
   where pixel_mm >= 1
@@ -46,6 +46,8 @@ pub fn Grid.pixel_at(self, point: Point) -> Pixel {
 // Returns the pixels whose centers are inside the polygon by the even-odd rule. A center that's on
 // a west or north edge is inside, and one on an east or south edge isn't.
 pub fn Grid.cover(self, outline: Outline) -> Rows {
+  claim result.fits(@width, @height)
+
   corners = outline.map(point => @corner(point))
   (top, bottom) = extremes(corners.map(corner => corner.row))
 
@@ -64,16 +66,29 @@ pub fn Grid.cover(self, outline: Outline) -> Rows {
 
   var crossings = List.filled(total, u16(0))
   each_edge(corners, (upper, lower) => {
+    invariant crossings.all(x => x <= @width)
+
     @add_crossings(upper, lower, edit places[upper.row - top..lower.row - top], edit crossings)
   })
 
   // A closed outline crosses each row an even number of times.
   var rows = Rows(top, bottom - top, total / 2), start = 0
-  for end in places[..bottom - top] {
+  for done, end in places[..bottom - top] {
+    invariant crossings.all(x => x <= @width)
+    invariant rows.fits(@width, @height)
+      and rows.top == top
+      and rows.bottom() == top + done
+      and rows.unfinished().is_empty()
+
     if end - start > 2 { crossings[start..end].sort() }
     for i in start..end by 2 {
+      invariant rows.fits(@width, @height) and rows.top == top and rows.bottom() == top + done
+      invariant every x: Int {
+        if covers(rows.unfinished(), x) { x < @width }
+      }
+
       (a, b) = (crossings[i], crossings[i + 1])
-      rows.add(Run { from: min(a, b), to: max(a, b) })
+      rows.add_span(min(a, b), max(a, b))
     }
 
     rows.end_row()
@@ -108,6 +123,8 @@ fn Grid.add_crossings(
   edit places: [Int],
   edit crossings: [u16],
 ) {
+  claim if (old crossings).all(x => x <= @width) { crossings.all(x => x <= @width) }
+
   (dx, dy) = (i128(lower.x - upper.x), i128(lower.y - upper.y))
   below_upper = (2 * upper.row + 1) * @pixel_mm - 2 * upper.y  // Doubled, to keep half millimeters.
   divisor = 2 * dy * @pixel_mm

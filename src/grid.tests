@@ -1,4 +1,5 @@
 import ./fixtures { plan_of }
+import ./runs { Run }
 
 const field: Outline = [(0.0, 0.0), (100.0, 0.0), (100.0, 40.0), (0.0, 40.0)]
 

@@ -14,7 +14,7 @@ import parallel
 import ./flood { Cell, cell_of, no_tap }
 import ./patch { Bounds, Patch, Territory, padding }
 import ./pixel { Pixel, Side }
-import ./runs { Rows, Run, each_within }
+import ./runs { Rows, Run }
 
 // The state of a grid after a pass. Unless there are no taps, each pixel is in one patch or stray.
 pub type Layer {
@@ -330,6 +330,8 @@ fn Layer.index_of(self, tap: Pixel) -> Int {
 // Returns the runs of the rows `top..bottom` that are in the site, with `numbers` for their
 // regions.
 pub fn Layer.rows(self, top: Int, bottom: Int, site: Rows, numbers: [u32]) -> Rows {
+  claim result.fills(site, top, bottom)
+
   var nearby = List<Int>()
   for i, bounds in @bounds {
     if bounds.top < bottom and top < bounds.bottom { nearby.push(i) }
@@ -357,16 +359,16 @@ pub fn Layer.rows(self, top: Int, bottom: Int, site: Rows, numbers: [u32]) -> Ro
 
   var rows = Rows(top, bottom - top, total)
   for i, fill in fills {
+    invariant rows.fills(site, top, top + i) and rows.unfinished().is_empty()
+
     (row, spans) = (runs[i * room..fill.next], site.row(top + i))
     if fill.end == @width {
-      for span in spans { rows.add_part(row, span) }
+      rows.add_cut_row(spans, row)
     } else {
       strays =
         @strays_in(top + i).map(stray => Run { ..stray.run, region: numbers[stray.run.region] })
-      each_within((strays + row.list()).sorted_by(run => run.from), spans, run => rows.add(run))
+      rows.add_cut_row(spans, (strays + row.list()).sorted_by(run => run.from))
     }
-
-    rows.end_row()
   }
 
   rows

@@ -11,7 +11,7 @@ const stubborn = 1 << 20
 fn Layer.pixels(self, taps: [Pixel]) -> List<u32> {
   var everywhere = Rows(0), pixels = List<u32>()
   for _ in 0..@height {
-    everywhere.add(Run { from: 0, to: u16(@width) })
+    everywhere.add_span(0, u16(@width))
     everywhere.end_row()
   }
 

@@ -106,7 +106,7 @@ fn union(areas: [Rows], top: Int, bottom: Int) -> Rows {
     }
 
     if not row.is_sorted_by(run => run.from) { row.sort_by(run => run.from) }
-    for run in row { rows.add(run) }
+    for run in row { rows.add_span(run.from, run.to) }
     rows.end_row()
   }
 

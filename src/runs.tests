@@ -13,12 +13,11 @@ fn rows_of(pixels: [Region?]) -> Rows {
 
 test "runs of one region are joined within a row, and not across rows" {
   var rows = Rows(3)
-  for (from, to) in [(0, 4), (1, 2), (4, 6), (7, 7)] {
-    rows.add(Run { from: u16(from), to: u16(to) })
-  }
+  for (from, to) in [(0, 4), (1, 2), (4, 6), (7, 7)] { rows.add_span(u16(from), u16(to)) }
 
   rows.end_row()
-  rows.add(Run { from: 6, to: 8 })
+  rows.add(Run { from: 6, to: 7 })
+  rows.add(Run { from: 7, to: 8 })
   rows.add(Run { from: 8, to: 9, region: 1 })
   rows.end_row()
   expect rows.row(3) == [Run { from: 0, to: 6 }]

@@ -8,7 +8,7 @@ import random { Rng }
 import /src/flood
 import /src/layers
 import /src/pixel { Pixel, Side, max_side }
-import /src/runs { Rows, Run }
+import /src/runs { Rows }
 
 // So much effort that it never gives up.
 const stubborn = 1 << 20
@@ -23,7 +23,7 @@ fn compare(name: Str, layout: Layout) -> List<u32> {
   Layout { width, height, taps } = layout
   var everywhere = Rows(0)
   for _ in 0..height {
-    everywhere.add(Run { from: 0, to: u16(width) })
+    everywhere.add_span(0, u16(width))
     everywhere.end_row()
   }
 
