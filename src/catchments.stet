@@ -3,7 +3,7 @@ import parallel
 import ./flood
 import ./grid { Grid, fit }
 import ./layers { Layer, TooTangled }
-import ./pixel { Coordinate, Pixel, Side }
+import ./pixel { Coordinate, Pixel, Side, squares_keep_order }
 import ./plan { Plan }
 import ./runs { Rows, Run, count_by_runs, covers, is_ordered, region_at, regions_are_the_runs }
 
@@ -128,16 +128,39 @@ pub data Ground { pixels: Size = 0, far_pixels: Size = 0, farthest: Size = 0 }
 
 // Adds a run of row `y`. A pixel is too far if its squared distance from `tap` is above `reach`.
 pub inline fn Ground.add(edit self, run: Run, y: Coordinate, tap: Pixel, reach: i128) {
+  claim @pixels == old @pixels + run.to - run.from
+  claim @far_pixels == old @far_pixels + far_pixels_of(run, y, tap, reach)
+
   (from, to) = (Int(run.from) - tap.x, Int(run.to) - tap.x)
   (across, down) = (max(-from, to - 1), y - tap.y)
   farthest = across * across + down * down
   @pixels += to - from
   @farthest = max(@farthest, farthest)
-  if farthest <= reach { return }
+  if farthest <= reach {
+    prove every x in Int(run.from)..run.to { tap.squared_distance_to(x, y) <= reach } by {
+      squares_keep_order(x - tap.x, across)
+    }
+
+    return
+  }
 
   // The pixels within reach are those that are less than `near` columns from the tap.
   near = if down * down > reach { 0 } else { (Int(reach) - down * down).isqrt() + 1 }
   @far_pixels += to - from - max(min(to, near) - max(from, 1 - near), 0)
+  prove every x in Int(run.from)..run.to {
+    (tap.squared_distance_to(x, y) <= reach) == (tap.x + 1 - near <= x < tap.x + near)
+  } by {
+    squares_keep_order(x - tap.x, near - 1)
+    squares_keep_order(near, x - tap.x)
+  }
+
+  proof count_outside(
+    run.from,
+    run.to,
+    tap.x + 1 - near,
+    tap.x + near,
+    x => tap.squared_distance_to(x, y) > reach,
+  )
 }
 
 // Returns each tap's ground.
@@ -146,19 +169,25 @@ pub fn Catchments.measure(self, reach: i128) -> List<Ground> {
   claim result.size == @taps.size
   claim result.sum(ground => ground.pixels) == @site_pixels()
   claim every tap in 0..@taps.size { result[tap].pixels == @served(tap) }
-  tested claim every tap in 0..@taps.size {
-    result[tap].far_pixels == range_list(0, @grid.height).sum(y => {
-      @row(y).sum(run => if run.region == tap { too_far(run, y, @taps[tap], reach) } else { 0 })
-    })
-  }
+
+  // A pixel that's too far is counted as too far, and no other is.
+  claim every tap in 0..@taps.size { result[tap].far_pixels == @too_far(tap, reach) }
 
   var grounds = List.filled(@taps.size, Ground {})
   for y in 0..@grid.height {
     invariant grounds.sum(ground => ground.pixels) == @site_pixels_above(y)
     invariant every tap in 0..@taps.size { grounds[tap].pixels == @served_above(tap, y) }
+    invariant every tap in 0..@taps.size {
+      grounds[tap].far_pixels == @too_far_above(tap, reach, y)
+    }
 
     add_row(edit grounds, @row(y), y, @taps, reach)
     proof row_counts(self, y)
+    prove every tap in 0..@taps.size {
+      grounds[tap].far_pixels == @too_far_above(tap, reach, y + 1)
+    } by {
+      far_row_counts(self, y, tap, @taps[tap], reach)
+    }
   }
 
   grounds
@@ -171,9 +200,19 @@ fn add_row(edit grounds: [Ground], runs: [Run], y: Coordinate, taps: [Pixel], re
     grounds[tap].pixels == (old grounds)[tap].pixels + served_in(runs, tap)
   }
 
+  claim every tap in 0..min(grounds.size, taps.size) {
+    grounds[tap].far_pixels
+      == (old grounds)[tap].far_pixels + too_far_in(runs, y, tap, taps[tap], reach)
+  }
+
   for i, run in runs {
     invariant every tap in 0..grounds.size {
       grounds[tap].pixels == (old grounds)[tap].pixels + served_in(runs[..i], tap)
+    }
+
+    invariant every tap in 0..min(grounds.size, taps.size) {
+      grounds[tap].far_pixels
+        == (old grounds)[tap].far_pixels + too_far_in(runs[..i], y, tap, taps[tap], reach)
     }
 
     grounds[run.region].add(run, y, taps[run.region], reach)
@@ -194,6 +233,17 @@ pub spec fn Catchments.served(self, tap: Int) -> Int { @served_above(tap, @grid.
 spec fn Catchments.served_above(self, tap: Int, y: Int) -> Int {
   if not (0 < y <= @grid.height) { return 0 }
   @served_above(tap, y - 1) + range_list(0, @grid.width).count(x => @tap_at(x, y - 1) == tap)
+}
+
+// The number of those whose squared distance from the tap is above `reach`.
+pub spec fn Catchments.too_far(self, tap: Int, reach: Int) -> Int {
+  @too_far_above(tap, reach, @grid.height)
+}
+
+spec fn Catchments.too_far_above(self, tap: Int, reach: Int, y: Int) -> Int {
+  if not (0 < y <= @grid.height and 0 <= tap < @taps.size) { return 0 }
+  @too_far_above(tap, reach, y - 1) + range_list(0, @grid.width)
+    .count(x => @tap_at(x, y - 1) == tap and @taps[tap].squared_distance_to(x, y - 1) > reach)
 }
 
 spec fn pixels_in(runs: [Run]) -> Int { runs.sum(run => run.to - run.from) }
@@ -224,8 +274,34 @@ proof fn row_counts(catchments: Catchments, y: Coordinate) {
   }
 }
 
-// How many of a run's pixels are beyond `reach`.
-spec fn too_far(run: Run, y: Int, tap: Pixel, reach: Int) -> Int {
-  range_list(run.from, run.to)
-    .count(x => (x - tap.x) * (x - tap.x) + (y - tap.y) * (y - tap.y) > reach)
+spec fn far_pixels_of(run: Run, y: Int, tap: Pixel, reach: Int) -> Int {
+  range_list(run.from, run.to).count(x => tap.squared_distance_to(x, y) > reach)
+}
+
+spec fn too_far_in(runs: [Run], y: Int, tap: Int, at: Pixel, reach: Int) -> Int {
+  runs.sum(run => if run.region == tap { far_pixels_of(run, y, at, reach) } else { 0 })
+}
+
+proof fn far_row_counts(catchments: Catchments, y: Coordinate, tap: Size, at: Pixel, reach: Int) {
+  spec (runs, width) = (catchments.row(y), catchments.grid.width)
+  claim too_far_in(runs, y, tap, at, reach) == range_list(0, width)
+    .count(x => catchments.tap_at(x, y) == tap and at.squared_distance_to(x, y) > reach)
+
+  regions_are_the_runs(runs)
+  prove every run in runs { covers(runs, run.to - 1) and run.to <= width }
+  count_by_runs(
+    runs,
+    width,
+    x => catchments.tap_at(x, y) == tap and at.squared_distance_to(x, y) > reach,
+    run => if run.region == tap { far_pixels_of(run, y, at, reach) } else { 0 },
+  )
+}
+
+// How many of the numbers `from..to` are outside `low..high`.
+proof fn count_outside(from: Int, to: Int, low: Int, high: Int, test: fn(Int) -> Bool) {
+  require from <= to, every x in from..to { test(x) == not (low <= x < high) }
+  decreases to - from
+  claim range_list(from, to).count(test) == to - from - max(min(to, high) - max(from, low), 0)
+
+  if from < to { count_outside(from, to - 1, low, high, test) }
 }

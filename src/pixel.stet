@@ -14,4 +14,12 @@ pub fn Pixel.squared_distance(self, other: Pixel) -> Size {
   dx * dx + dy * dy
 }
 
+pub spec fn Pixel.squared_distance_to(self, x: Int, y: Int) -> Int {
+  (x - @x) * (x - @x) + (y - @y) * (y - @y)
+}
+
+pub proof fn squares_keep_order(a: Int, b: Int) {
+  claim if max(a, -a) <= max(b, -b) { a * a <= b * b }
+}
+
 expect Pixel { x: 1, y: 6 }.squared_distance(Pixel { x: 4, y: 2 }) == 25
