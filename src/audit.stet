@@ -1,13 +1,36 @@
 // Compares a sample of the flood's pixels with an exhaustive search.
 import parallel
 import random { Rng }
-import ./catchments { Catchments }
+import ./catchments { Catchments, pixels_in }
 import ./flood { Cell, cell_of }
-import ./pixel { Pixel, max_side }
+import ./pixel { Coordinate, Pixel, max_side }
+import ./runs { count_by_runs, covers, regions_are_the_runs }
 
 // A miss is a pixel that has a nearer tap than the one it was given. `worst_excess` is the most
 // that a miss adds to a distance, in pixels.
-pub data Audit { checked: Size = 0, misses: Size = 0, worst_excess: F64 = 0.0 }
+pub data Audit {
+  checked: Size = 0,
+  misses: Size = 0,
+  worst_excess: F64 = 0.0,
+  sample: ProofOnly<List<Cell>> = proof_only([]),
+}
+
+// The sample has `checked` different pixels of the site, and just `misses` of them are misses.
+pub spec fn Audit.is_true_of(self, catchments: Catchments) -> Bool {
+  @sample.size == @checked
+    and (every pixel in @sample { catchments.tap_at(pixel % 65_536, pixel / 65_536) >= 0 })
+    and (every j in 0..@sample.size {
+      every i in 0..j { @sample[i] != @sample[j] }
+    })
+    and @misses == @sample.count(pixel => is_missed(catchments, pixel))
+}
+
+spec fn is_missed(catchments: Catchments, pixel: Cell) -> Bool {
+  catchments.taps.get(catchments.tap_at(pixel % 65_536, pixel / 65_536)) is some(given)
+    and any tap in catchments.taps {
+      squared(pixel, tap.x, tap.y) < squared(pixel, given.x, given.y)
+    }
+}
 
 // The sample is drawn a round at a time, and a round's batches are shared among the cores.
 const batch_size = 1024
@@ -15,23 +38,70 @@ const round_size = 32 * batch_size
 
 // Checks `count` different pixels of the site, or all of them if it has fewer.
 pub fn check(catchments: Catchments, count: Size) -> Audit {
+  claim result.checked == min(count, catchments.site_pixels())
+  claim result.is_true_of(catchments)
+
   terms = catchments.taps.map(tap => terms_of(tap))
-  row_ranks = catchments.site.pixels_before_rows()
+  row_ranks = catchments.pixels_before_rows()
   var sampler = Sampler(row_ranks[row_ranks.size - 1], count), total = Audit {}
   while sampler.left > 0 {
-    ranks = sampler.draw(round_size)
-    batches = ranks.chunks(batch_size).list()
-    for found in parallel.map(
-      batches,
-      batch => compare(locate(catchments, row_ranks, batch), catchments.taps, terms),
-    ) {
-      total.checked += found.checked
-      total.misses += found.misses
-      total.worst_excess = max(total.worst_excess, found.worst_excess)
-    }
+    invariant sampler.pixels == catchments.site_pixels()
+      and sampler.stretches == min(count, sampler.pixels)
+    invariant total.checked == sampler.stretches - sampler.left and total.is_true_of(catchments)
+    invariant every pixel in total.sample { rank_of(catchments, pixel) < sampler.next_rank() }
+
+    total.add(check_ranks(catchments, row_ranks, terms, sampler.draw(round_size)))
   }
 
   total
+}
+
+fn Audit.add(edit self, other: Audit) {
+  claim @checked == old @checked + other.checked and @misses == old @misses + other.misses
+  claim @sample == old @sample + other.sample
+
+  @checked += other.checked
+  @misses += other.misses
+  @worst_excess = max(@worst_excess, other.worst_excess)
+  @sample = proof_only(@sample + other.sample)
+}
+
+// Shares a round's batches among the cores.
+fn check_ranks(catchments: Catchments, row_ranks: [Int], terms: [Terms], ranks: [Rank]) -> Audit {
+  proved require are_ranks_of(catchments, row_ranks, ranks), are_terms_of(terms, catchments.taps)
+  claim result.is_of(catchments, ranks)
+
+  batches = parallel.filled_by(ranks.size.ceil_div(batch_size), i => {
+    check_batch(
+      catchments,
+      row_ranks,
+      terms,
+      ranks[i * batch_size..min((i + 1) * batch_size, ranks.size)],
+    )
+  })
+
+  var total = Audit {}
+  for i, batch in batches {
+    invariant total.is_of(catchments, ranks[..min(i * batch_size, ranks.size)])
+
+    prove batch.is_of(catchments, ranks[i * batch_size..min((i + 1) * batch_size, ranks.size)])
+    total.add(batch)
+  }
+
+  total
+}
+
+fn check_batch(catchments: Catchments, row_ranks: [Int], terms: [Terms], ranks: [Rank]) -> Audit {
+  proved require are_ranks_of(catchments, row_ranks, ranks), are_terms_of(terms, catchments.taps)
+  claim result.is_of(catchments, ranks)
+
+  spots = locate(catchments, row_ranks, ranks)
+  prove every i in 0..ranks.size {
+    is_miss(spots.pixels[i], spots.taps[i], catchments.taps)
+      == is_missed(catchments, spots.pixels[i])
+  }
+
+  Audit { ..compare(spots, catchments.taps, terms), sample: proof_only(spots.pixels) }
 }
 
 // A pixel's place among the site's pixels, in reading order. A site has at most 2^28.
@@ -40,14 +110,29 @@ type Rank = i32
 // Draws one rank from each of `stretches` equal stretches, so no part of the site is left out.
 // Every run draws the same ones.
 type Sampler { rng: Rng, pixels: u32, stretches: u32, left: Size }
+  claim @left <= @stretches <= @pixels
+
+// Where the next stretch begins.
+spec fn Sampler.next_rank(self) -> Int {
+  if @left == 0 { @pixels } else { (@stretches - @left) * @pixels / @stretches }
+}
 
 fn Sampler.new(pixels: Size, count: Size) -> Sampler {
+  claim result.pixels == pixels
+    and result.left == result.stretches
+    and result.left == min(count, pixels)
+
   stretches = min(count, pixels)
   Sampler { rng: random.new(0), pixels: u32(pixels), stretches: u32(stretches), left: stretches }
 }
 
 // Returns the next ranks, up to `most` of them.
 simd fn Sampler.draw(edit self, most: Size) -> List<Rank> {
+  claim result.size == min(most, old @left) and @left == old @left - result.size
+  claim @pixels == old @pixels and @stretches == old @stretches
+  claim is_rising(result) and 0 <= (old self).next_rank() <= @next_rank() <= @pixels
+  claim every rank in result { (old self).next_rank() <= rank < @next_rank() }
+
   var ranks = List.filled(min(most, @left), Rank(0))
   if ranks.is_empty() { return ranks }
 
@@ -55,7 +140,12 @@ simd fn Sampler.draw(edit self, most: Size) -> List<Rank> {
   (stretches, done) = (Int(@stretches), @stretches - @left)
   (stride, stride_rest) = (Int(@pixels / @stretches), Int(@pixels % @stretches))
   var rng = @rng, start = done * @pixels / stretches, rest = done * @pixels % stretches
-  for edit rank in ranks {
+  spec first = start
+  for i, edit rank in ranks {
+    invariant 0 <= rest < stretches and start * stretches + rest == (done + i) * @pixels
+    invariant first <= start and is_rising(ranks[..i])
+    invariant every j in 0..i { first <= ranks[j] < start }
+
     rest += stride_rest
     carries = rest >= stretches
     rest -= if carries { stretches } else { 0 }
@@ -75,40 +165,72 @@ const spot_lanes = 8
 
 // `row_ranks` has the rank of the first pixel in each of the site's rows.
 simd fn locate(catchments: Catchments, row_ranks: [Int], ranks: [Rank]) -> Spots {
+  proved require are_ranks_of(catchments, row_ranks, ranks)
+  claim result.pixels.size == ranks.size
+  claim every i in 0..ranks.size {
+    is_spot(catchments, ranks[i], result.pixels[i], result.taps[i])
+  }
+
   var padded = List.filled(ranks.size + spot_lanes, Rank.max_value())
   padded[..ranks.size].copy_from(ranks)
   var pixels = List.filled(padded.size, Cell(0)), taps = List.filled(padded.size, Cell(0))
   var found: Size = 0
-  for row in row_ranks.partition_point(rank => rank <= ranks[0]) - 1..row_ranks.size - 1 {
+  for y in row_ranks.partition_point(rank => rank <= ranks[0]) - 1..row_ranks.size - 1 {
+    invariant found <= ranks.size and (found == ranks.size or row_ranks[y] <= ranks[found])
+    invariant every i in 0..found { is_spot(catchments, ranks[i], pixels[i], taps[i]) }
+
     if found == ranks.size { break }
-    if row_ranks[row + 1] <= padded[found] { continue }
-    y = catchments.site.top + row
-    var start = Rank(row_ranks[row])
-    for run in catchments.row(y) {
+    if row_ranks[y + 1] <= padded[found] { continue }
+    var start = Rank(row_ranks[y])
+    for done, run in catchments.row(y) {
+      invariant start == row_ranks[y] + pixels_in(catchments.row(y)[..done])
+      invariant found <= ranks.size and (found == ranks.size or start <= ranks[found])
+      invariant every i in 0..found { is_spot(catchments, ranks[i], pixels[i], taps[i]) }
+
       (first, end) = (cell_of(Pixel { x: run.from, y }), start + i32(run.to - run.from))
       tap = cell_of(catchments.taps[run.region])
       while padded[found] < end {
+        invariant found <= ranks.size and (found == ranks.size or start <= ranks[found])
+        invariant every i in 0..found { is_spot(catchments, ranks[i], pixels[i], taps[i]) }
+
         next = padded[found..found + spot_lanes]
-        var cells = [Cell(0); spot_lanes], in_run: u32 = 0
+        var cells = [Cell(0); spot_lanes]
         for k in 0..spot_lanes { cells[k] = first +% u32.wrap(next[k] -% start) }
-        for k in 0..spot_lanes {
-          in_run |= if next[k] < end { u32(1) << k } else { 0 }
+        in_run = count_below(next, end)
+        prove every k in 0..in_run {
+          found + k < ranks.size and is_spot(catchments, next[k], cells[k], tap)
+        } by {
+          prove start <= next[k] < end
+          spot_in_run(catchments, y, done, next[k] - start, next[k], cells[k], tap)
         }
 
         pixels[found..found + spot_lanes].copy_from(cells)
         taps[found..found + spot_lanes].fill(tap)
-        found += in_run.count_ones()
+        found += in_run
       }
 
       start = end
     }
 
-    if start != row_ranks[row + 1] { panic("the catchments add up to the site") }
+    if start != row_ranks[y + 1] { panic("the catchments add up to the site") }
   }
 
   pixels.truncate(ranks.size)
   taps.truncate(ranks.size)
   Spots { pixels, taps }
+}
+
+inline fn count_below(ranks: [Rank], end: Rank) -> Int {
+  require ranks.size == spot_lanes
+  proved require every k in 1..spot_lanes { ranks[k - 1] <= ranks[k] }
+  claim 0 <= result <= spot_lanes and every k in 0..spot_lanes { (ranks[k] < end) == (k < result) }
+
+  var below: u32 = 0
+  for k in 0..spot_lanes {
+    below |= if ranks[k] < end { u32(1) << k } else { 0 }
+  }
+
+  below.count_ones()
 }
 
 // A tap's squared distance from (x, y) is `x * x + y * y`, which is the same for every tap, plus
@@ -122,39 +244,83 @@ fn terms_of(tap: Pixel) -> Terms {
   }
 }
 
+inline fn Terms.at(self, cell: Cell) -> i32 {
+  (x, y) = (i32(i16.wrap(cell)), i32(i16.wrap(cell >> 16)))
+  @constant +% (x * i32(@factors[0]) +% y * i32(@factors[1]))
+}
+
 const lanes = 64
 
 fn compare(spots: Spots, taps: [Pixel], terms: [Terms]) -> Audit {
-  // Every miss in the sample is counted, and nothing else is.
-  tested claim if terms == taps.map(tap => terms_of(tap))
-      and spots.pixels.all(pixel => is_on_grid(pixel))
-      and spots.taps.all(tap => is_on_grid(tap)) {
-    result.misses
-      == range_list(0, spots.pixels.size).count(i => is_miss(spots.pixels[i], spots.taps[i], taps))
-  }
+  require not taps.is_empty()
+  proved require are_terms_of(terms, taps)
+  proved require spots.pixels.all(pixel => is_on_grid(pixel)),
+    spots.taps.all(tap => is_on_grid(tap))
 
-  count_misses(spots, least_squared_distances(spots.pixels, terms))
+  // Every miss in the sample is counted, and nothing else is.
+  claim result.checked == spots.pixels.size
+  claim result.misses
+    == range_list(0, spots.pixels.size).count(i => is_miss(spots.pixels[i], spots.taps[i], taps))
+
+  count_misses(spots, least_squared_distances(spots.pixels, terms, proof_only(taps)))
 }
 
 // Coordinates are under 2^14, so nothing here or below wraps. The wrapping operators only keep
 // overflow tests out of the vector loops.
 inline fn squared_distance(a: Cell, b: Cell) -> i32 {
+  claim if is_on_grid(a) and is_on_grid(b) { result == squared(a, b % 65_536, b / 65_536) }
+
   (dx, dy) = (i32(a & 0xffff) -% i32(b & 0xffff), i32(a >> 16) -% i32(b >> 16))
   dx *% dx +% dy *% dy
 }
 
 // The exhaustive search, with a pixel in each lane.
-simd fn least_squared_distances(pixels: [Cell], taps: [Terms]) -> List<i32> {
+simd fn least_squared_distances(
+  pixels: [Cell],
+  terms: [Terms],
+  taps: ProofOnly<List<Pixel>>,
+) -> List<i32> {
+  proved require are_terms_of(terms, taps),
+    not taps.is_empty(),
+    pixels.all(pixel => is_on_grid(pixel))
+  claim result.size == pixels.size
+  claim every i in 0..pixels.size { result[i] == least_squared(pixels[i], taps) }
+
   var leasts = List<i32>()
   leasts.reserve(pixels.size)
-  for group in pixels.chunks(lanes) {
+  for at in 0..pixels.size by lanes {
+    invariant leasts.size == min(at, pixels.size)
+    invariant every i in 0..leasts.size { leasts[i] == least_squared(pixels[i], taps) }
+
+    group = pixels[at..min(at + lanes, pixels.size)]
     var cells = [Cell(0); lanes], least = [i32(1 << 30); lanes]
     cells[..group.size].copy_from(group)
-    for tap in taps {
+    for done, tap in terms {
+      invariant every k in 0..lanes {
+        least[k]
+          == if done == 0 {
+            1 << 30
+          } else {
+            least_squared(cells[k], taps[..done]) - squared(cells[k], 0, 0)
+          }
+      }
+
+      spec before = least
       for k in 0..lanes {
-        (x, y) = (i32(i16.wrap(cells[k])), i32(i16.wrap(cells[k] >> 16)))
-        least[k] =
-          min(least[k], tap.constant +% (x * i32(tap.factors[0]) +% y * i32(tap.factors[1])))
+        invariant every j in 0..lanes {
+          least[j]
+            == if j < k {
+              min(
+                before[j],
+                squared(cells[j], taps[done].x, taps[done].y) - squared(cells[j], 0, 0),
+              )
+            } else {
+              before[j]
+            }
+        }
+
+        least[k] = min(least[k], tap.at(cells[k]))
+        proof terms_give_distance(taps[done], cells[k])
       }
     }
 
@@ -168,6 +334,9 @@ simd fn least_squared_distances(pixels: [Cell], taps: [Terms]) -> List<i32> {
 
 simd fn count_misses(spots: Spots, leasts: [i32]) -> Audit {
   require leasts.size == spots.pixels.size
+  claim result.checked == leasts.size
+  claim result.misses == range_list(0, leasts.size)
+    .count(i => leasts[i] < squared_distance(spots.pixels[i], spots.taps[i]))
 
   var misses: Size = 0, worst_excess = 0.0
   for i, least in leasts {
@@ -193,6 +362,102 @@ spec fn is_miss(pixel: Cell, given: Cell, taps: [Pixel]) -> Bool {
 }
 
 spec fn squared(pixel: Cell, x: Int, y: Int) -> Int {
+  opaque
+
+  claim result >= 0
+  claim if is_on_grid(pixel) and 0 <= x < max_side and 0 <= y < max_side { result < 1 << 29 }
+
   (dx, dy) = (x - pixel % 65_536, y - pixel / 65_536)
   dx * dx + dy * dy
+}
+
+spec fn are_terms_of(terms: [Terms], taps: [Pixel]) -> Bool {
+  terms.size == taps.size and every i in 0..taps.size { terms[i] == terms_of(taps[i]) }
+}
+
+// The least squared distance from a pixel to any of the taps.
+spec fn least_squared(pixel: Cell, taps: [Pixel]) -> Int {
+  claim every tap in taps { result <= squared(pixel, tap.x, tap.y) }
+  claim taps.is_empty() or any tap in taps { result == squared(pixel, tap.x, tap.y) }
+
+  last = taps.last() else return 0
+  own = squared(pixel, last.x, last.y)
+  if taps.size == 1 { own } else { min(own, least_squared(pixel, taps[..taps.size - 1])) }
+}
+
+proof fn terms_give_distance(tap: Pixel, pixel: Cell) {
+  require is_on_grid(pixel)
+  claim terms_of(tap).at(pixel) == squared(pixel, tap.x, tap.y) - squared(pixel, 0, 0)
+}
+
+spec fn is_rising(ranks: [Rank]) -> Bool {
+  every j in 0..ranks.size {
+    every i in 0..j { ranks[i] < ranks[j] }
+  }
+}
+
+spec fn are_ranks_of(catchments: Catchments, row_ranks: [Int], ranks: [Rank]) -> Bool {
+  row_ranks.size == catchments.grid.height + 1
+    and (every y in 0..row_ranks.size { row_ranks[y] == catchments.site_pixels_above(y) })
+    and is_rising(ranks)
+    and every rank in ranks { 0 <= rank < catchments.site_pixels() }
+}
+
+spec fn rank_of(catchments: Catchments, pixel: Cell) -> Int {
+  opaque
+  catchments.site_pixels_above(pixel / 65_536)
+    + range_list(0, pixel % 65_536).count(x => catchments.tap_at(x, pixel / 65_536) >= 0)
+}
+
+// This is the pixel of that rank, and the tap that it was given.
+spec fn is_spot(catchments: Catchments, rank: Int, pixel: Cell, tap: Cell) -> Bool {
+  is_on_grid(pixel)
+    and rank_of(catchments, pixel) == rank
+    and catchments.taps.get(catchments.tap_at(pixel % 65_536, pixel / 65_536)) is some(given)
+    and tap == given.y * 65_536 + given.x
+}
+
+// This is the audit of the pixels that have these ranks.
+spec fn Audit.is_of(self, catchments: Catchments, ranks: [Rank]) -> Bool {
+  @checked == ranks.size
+    and @sample.size == ranks.size
+    and (every i in 0..ranks.size { rank_of(catchments, @sample[i]) == ranks[i] })
+    and (every pixel in @sample { catchments.tap_at(pixel % 65_536, pixel / 65_536) >= 0 })
+    and @misses == @sample.count(pixel => is_missed(catchments, pixel))
+}
+
+proof fn spot_in_run(
+  catchments: Catchments,
+  y: Coordinate,
+  index: Int,
+  offset: Int,
+  rank: Int,
+  pixel: Cell,
+  tap: Cell,
+) {
+  spec runs = catchments.row(y)
+
+  require y < catchments.grid.height,
+    0 <= index < runs.size,
+    0 <= offset < runs[index].to - runs[index].from
+  require rank == catchments.site_pixels_above(y) + pixels_in(runs[..index]) + offset
+  require pixel == y * 65_536 + runs[index].from + offset
+  require catchments.taps.get(runs[index].region) is some(given)
+    and tap == given.y * 65_536 + given.x
+
+  claim is_spot(catchments, rank, pixel, tap)
+
+  spec (run, x) = (runs[index], runs[index].from + offset)
+  regions_are_the_runs(runs)
+  regions_are_the_runs(runs[..index])
+  prove covers(runs, x) and x < catchments.grid.width
+  prove pixel % 65_536 == x and pixel / 65_536 == y
+  count_by_runs(
+    runs[..index],
+    run.from,
+    at => catchments.tap_at(at, y) >= 0,
+    each => each.to - each.from,
+  )
+  range_list_join(0, run.from, x)
+  prove range_list(run.from, x).count(at => catchments.tap_at(at, y) >= 0) == offset
 }

@@ -3,11 +3,13 @@ import ./fixtures { plan_of, rectangle, strip }
 import ./flood { tap_of }
 import ./plain
 
+fn Audit.numbers(self) -> (Int, Int, F64) { (@checked, @misses, @worst_excess) }
+
 // Returns the sampled pixels' indexes in the grid, with their taps.
 fn sample(catchments: Catchments, count: Size, most: Size) -> List<(Int, Int?)> {
   var sampler = Sampler(catchments.site.pixels(), count), picked = List<(Int, Int?)>()
   while sampler.left > 0 {
-    spots = locate(catchments, catchments.site.pixels_before_rows(), sampler.draw(most))
+    spots = locate(catchments, catchments.pixels_before_rows(), sampler.draw(most))
     for i, cell in spots.pixels {
       (pixel, tap) = (tap_of(cell), tap_of(spots.taps[i]))
       picked.push((pixel.y * catchments.grid.width + pixel.x, catchments.taps.find(tap)))
@@ -55,12 +57,12 @@ test "a sample is spread over the whole site" {
 test "every round and batch is checked" {
   catchments = assign(plan_of(rectangle(0.0, 0.0, 200.0, 200.0), [(1.0, 1.0)]), 200)
   count = round_size + batch_size + 1
-  expect check(catchments, count) == Audit { checked: count }
+  expect check(catchments, count).numbers() == (count, 0, 0.0)
 }
 
 test "counts the pixels that were given a farther tap, and finds the worst" {
   catchments = assign(strip(), 10)
-  expect check(catchments, 100) == Audit { checked: 20, misses: 0, worst_excess: 0.0 }
+  expect check(catchments, 100).numbers() == (20, 0, 0.0)
 
   (west, east) = (cell_of(catchments.taps[0]), cell_of(catchments.taps[1]))
   var spots = locate(catchments, [0, 10, 20], List.filled_by(20, rank => Rank(rank)))
@@ -68,8 +70,8 @@ test "counts the pixels that were given a farther tap, and finds the worst" {
   spots.taps[2] = east  // This is a tie, and so no miss.
   spots.taps[0] = east  // This is 4 in place of 0.
   spots.taps[3] = west  // This is 3 in place of 1.
-  expect compare(spots, catchments.taps, catchments.taps.map(tap => terms_of(tap)))
-    == Audit { checked: 20, misses: 3, worst_excess: 4.0 }
+  expect compare(spots, catchments.taps, catchments.taps.map(tap => terms_of(tap))).numbers()
+    == (20, 3, 4.0)
 }
 
 test "the search finds the least distance, anywhere on the largest grid" (
@@ -78,8 +80,11 @@ test "the search finds the least distance, anywhere on the largest grid" (
   others: List<Pixel>,
 ) {
   taps = others + [first]
-  leasts =
-    least_squared_distances(pixels.map(pixel => cell_of(pixel)), taps.map(tap => terms_of(tap)))
+  leasts = least_squared_distances(
+    pixels.map(pixel => cell_of(pixel)),
+    taps.map(tap => terms_of(tap)),
+    proof_only(taps),
+  )
   expect leasts.size == pixels.size
   for i, pixel in pixels {
     expect taps.map(tap => pixel.squared_distance(tap)).min() == Int(leasts[i])

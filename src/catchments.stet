@@ -121,7 +121,28 @@ inline fn row_of(strips: [Rows], y: Int) -> [Run] {
 }
 
 // The index of the tap that serves a pixel, or -1 if it's outside the site.
-pub spec fn Catchments.tap_at(self, x: Int, y: Coordinate) -> Int { region_at(@row(y), x) }
+pub spec fn Catchments.tap_at(self, x: Int, y: Int) -> Int {
+  if 0 <= y < @grid.height { region_at(@row(y), x) } else { -1 }
+}
+
+// Returns how many of the site's pixels come before each row, and last of all the total.
+pub fn Catchments.pixels_before_rows(self) -> List<Int> {
+  claim result.size == @grid.height + 1
+  claim every y in 0..result.size { result[y] == @site_pixels_above(y) }
+
+  var totals: List<Int> = [0]
+  totals.reserve(@grid.height)
+  for y in 0..@grid.height {
+    invariant totals.size == y + 1 and every i in 0..=y { totals[i] == @site_pixels_above(i) }
+
+    spec spans = @site.row(y)
+    prove every span in spans { covers(spans, span.to - 1) and span.to <= @grid.width }
+    proof count_by_runs(spans, @grid.width, x => covers(spans, x), span => span.to - span.from)
+    totals.push(totals[y] + @site.row(y).sum(span => Int(span.to) - span.from))
+  }
+
+  totals
+}
 
 // What one tap serves, in pixels. `farthest` is a squared distance.
 pub data Ground { pixels: Size = 0, far_pixels: Size = 0, farthest: Size = 0 }
@@ -222,7 +243,7 @@ fn add_row(edit grounds: [Ground], runs: [Run], y: Coordinate, taps: [Pixel], re
 // The number of pixels inside the boundary, counted one by one.
 pub spec fn Catchments.site_pixels(self) -> Int { @site_pixels_above(@grid.height) }
 
-spec fn Catchments.site_pixels_above(self, y: Int) -> Int {
+pub spec fn Catchments.site_pixels_above(self, y: Int) -> Int {
   if not (0 < y <= @grid.height) { return 0 }
   @site_pixels_above(y - 1) + range_list(0, @grid.width).count(x => covers(@site.row(y - 1), x))
 }
@@ -246,13 +267,15 @@ spec fn Catchments.too_far_above(self, tap: Int, reach: Int, y: Int) -> Int {
     .count(x => @tap_at(x, y - 1) == tap and @taps[tap].squared_distance_to(x, y - 1) > reach)
 }
 
-spec fn pixels_in(runs: [Run]) -> Int { runs.sum(run => run.to - run.from) }
+pub spec fn pixels_in(runs: [Run]) -> Int { runs.sum(run => run.to - run.from) }
 
 spec fn served_in(runs: [Run], tap: Int) -> Int {
   runs.sum(run => if run.region == tap { run.to - run.from } else { 0 })
 }
 
 proof fn row_counts(catchments: Catchments, y: Coordinate) {
+  require y < catchments.grid.height
+
   spec (runs, width) = (catchments.row(y), catchments.grid.width)
   claim pixels_in(runs) == range_list(0, width).count(x => covers(catchments.site.row(y), x))
   claim every tap in 0..catchments.taps.size {
@@ -283,6 +306,8 @@ spec fn too_far_in(runs: [Run], y: Int, tap: Int, at: Pixel, reach: Int) -> Int 
 }
 
 proof fn far_row_counts(catchments: Catchments, y: Coordinate, tap: Size, at: Pixel, reach: Int) {
+  require y < catchments.grid.height
+
   spec (runs, width) = (catchments.row(y), catchments.grid.width)
   claim too_far_in(runs, y, tap, at, reach) == range_list(0, width)
     .count(x => catchments.tap_at(x, y) == tap and at.squared_distance_to(x, y) > reach)

@@ -79,15 +79,6 @@ pub fn Rows.is_empty(self) -> Bool { @runs.is_empty() }
 
 pub fn Rows.pixels(self) -> Int { @runs.sum(run => Int(run.to) - run.from) }
 
-// Returns how many pixels come before each row, and last of all the total.
-pub fn Rows.pixels_before_rows(self) -> List<Int> {
-  var total = 0
-  List.filled_by(@ends.size, i => {
-    for run in @row(@top + i - 1) { total += run.to - run.from }
-    total
-  })
-}
-
 // A row above the first or below the last has no runs.
 pub inline fn Rows.row(self, y: Int) -> [Run] {
   claim is_ordered(result)
