@@ -34,6 +34,14 @@ pub data StrandedCamp { name: Text }
 
 // The flood covers the whole grid, since a straight line to a tap may leave the site.
 pub fn assign(plan: Plan, size: Side) -> Catchments {
+  // The site, the camping areas and the taps are the plan's own.
+  claim if succeeds {
+    identical(result.site, result.grid.cover(plan.boundary))
+      and result.taps == plan.taps.map(tap => result.grid.pixel_at(tap.at))
+      and result.camps.size == plan.camps.size
+      and every i, camp in plan.camps { result.camps[i].is_inside(result.grid.cover(camp.outline)) }
+  }
+
   grid = fit(plan, size)
   taps = plan.taps.map(tap => grid.pixel_at(tap.at))
   (layer, (site, camps, owners)) = parallel.both_complete(
@@ -60,7 +68,11 @@ const effort = 2
 
 // Returns the site, and the part of each camping area that's in it.
 fn cover(plan: Plan, grid: Grid) -> (Rows, List<Rows>) {
-  claim if succeeds { result.0.fits(grid.width, grid.height) }
+  claim if succeeds {
+    identical(result.0, grid.cover(plan.boundary))
+      and result.1.size == plan.camps.size
+      and every i, camp in plan.camps { result.1[i].is_inside(grid.cover(camp.outline)) }
+  }
 
   site = grid.cover(plan.boundary)
   if site.is_empty() { fail EmptySite {} }

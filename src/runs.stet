@@ -34,8 +34,12 @@ pub spec fn region_at(runs: [Run], x: Int) -> Int {
 
 pub spec fn covers(runs: [Run], x: Int) -> Bool { region_at(runs, x) >= 0 }
 
-pub spec fn Rows.holds(self, x: Int, y: Int) -> Bool {
-  @top <= y < @bottom() and covers(@row(y), x)
+pub spec fn Rows.is_inside(self, outer: Rows) -> Bool {
+  every y: Int {
+    every x: Int {
+      if covers(@row(y), x) { covers(outer.row(y), x) }
+    }
+  }
 }
 
 // No pixel is beyond a grid of this size.
@@ -208,9 +212,25 @@ pub spec fn Rows.has_one_more_row(self, before: Rows) -> Bool {
 
 // Returns the parts of these rows that are inside `outer`.
 pub fn Rows.within(self, outer: Rows) -> Rows {
+  claim result.is_inside(self)
+
   var inner = Rows(@top, @bottom() - @top, @runs.size)
   for y in @top..@bottom() {
-    each_within(@row(y), outer.row(y), run => inner.add_span(run.from, run.to))
+    invariant inner.top == @top
+      and inner.bottom() == y
+      and inner.is_inside(self)
+      and inner.unfinished().is_empty()
+
+    spec before = inner
+    each_within(@row(y), outer.row(y), run => {
+      invariant inner.has_same_rows(before)
+      invariant every x: Int {
+        if covers(inner.unfinished(), x) { covers(@row(y), x) }
+      }
+
+      inner.add_span(run.from, run.to)
+    })
+
     inner.end_row()
   }
 
@@ -223,6 +243,8 @@ pub inline fn each_within(runs: [Run], spans: [Run], visit: fn(Run)) {
   for span in spans {
     while at < runs.size and runs[at].to <= span.from { at += 1 }
     while at < runs.size and runs[at].from < span.to {
+      invariant if is_ordered(runs) and at < runs.size { runs[at].to > span.from }
+
       run = runs[at]
       visit(Run { ..run, from: max(run.from, span.from), to: min(run.to, span.to) })
       if run.to > span.to { break }
