@@ -78,6 +78,22 @@ fn save_map(path: Path, picture: Picture) {
 }
 
 fn map_site(site: Plan, options: Options) {
+  // It prints the report of this plan's catchments, for the limit and the sample that were asked
+  // for.
+  claim if succeeds { print_report returned _ }
+  claim before print_report(text) {
+    any report.write(_, _, _, _) returned written { written == text }
+  }
+
+  claim before report.write(plan, mapped, limit, sample_size) {
+    identical(plan, site)
+      and limit == options.limit
+      and sample_size == options.check
+      and any catchments.assign(from, size) returned made {
+        identical(from, site) and size == options.size and identical(made, mapped)
+      }
+  }
+
   assigned = catchments.assign(site, options.size) catch e {
     fail Failure.bad_plan(match e {
       catchments.EmptySite(_) => "the boundary encloses no pixel: check the plan, or raise --size"
@@ -92,12 +108,28 @@ fn map_site(site: Plan, options: Options) {
     () => save_map(out, Picture(assigned, options.limit)),
   )
 
+  print_report(text)
+}
+
+fn print_report(text: Str) {
+  claim if succeeds { io.printed() == text.bytes }
+
   io.with_stdout(print => print(text)) catch e {
     fail Failure.unwritable("the report is incomplete: {e}")
   }
 }
 
 fn run(options: Options) {
+  // No map is saved until its path has been compared with the plan's.
+  claim before save_map(path, _) {
+    path == options.out.path() and match options.command {
+      :map(file) => io.is_same_file(file.path(), path) returned false
+      :sample(request) => if request.save_plan is some(file) {
+        io.is_same_file(file.path(), path) returned false
+      }
+    }
+  }
+
   match options.command {
     :map(file) => {
       protect_plan(file, options)
