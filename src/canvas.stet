@@ -4,6 +4,9 @@ import ./font
 // An index into the picture's palette.
 pub type Ink = u8
 
+// The first inks shade the ground. Lines, marks and paper have the later ones.
+pub const ground_inks = 16
+
 // Where a stamp has this, it leaves the canvas as it was.
 pub const clear: Ink = 255
 
@@ -14,6 +17,9 @@ pub const block = 64
 pub data Canvas { width: Size, height: Size, top: Size, pixels: List<Ink> }
 
 pub fn Canvas.new(width: Size, height: Size, paper: Ink, top: Size = 0) -> Canvas {
+  claim result.width == width and result.height == height and result.top == top
+  claim result.pixels.size == width * height + block and result.pixels.all(ink => ink == paper)
+
   Canvas { width, height, top, pixels: List.filled(width * height + block, paper) }
 }
 
@@ -30,20 +36,31 @@ pub inline fn Canvas.clip(self, top: Int, height: Int) -> (Int, Int) {
 }
 
 pub fn Canvas.rectangle(edit self, left: Int, top: Int, width: Size, height: Size, ink: Ink) {
+  claim @is_drawn_on(old self, ink)
+
   (from, to) = (left.clamp(0, @width), (left + width).clamp(0, @width))
   (first, last) = @clip(top, height)
-  for y in first..last { @pixels[y * @width..][from..to].fill(ink) }
+  for y in first..last {
+    invariant @is_drawn_on(old self, ink)
+
+    @pixels[y * @width..][from..to].fill(ink)
+  }
 }
 
 // Copies another canvas onto this one. It's cut off above and below, but has to fit from side to
 // side.
 pub simd fn Canvas.stamp(edit self, left: Int, top: Int, stamp: Canvas) {
   require 0 <= left <= @width - stamp.width
+  claim if stamp.has_no_ground() { @is_drawn_on(old self, ground_inks) }
 
   (first, last) = @clip(top, stamp.height)
   for x in 0..stamp.width by block {
+    invariant if stamp.has_no_ground() { @is_drawn_on(old self, ground_inks) }
+
     count = u8(min(stamp.width - x, block))
     for y in first..last {
+      invariant if stamp.has_no_ground() { @is_drawn_on(old self, ground_inks) }
+
       from = stamp.pixels[(y + @top - top) * stamp.width + x..][..block]
       edit to = @pixels[y * @width + left + x..][..block]
       for k in 0..block {
@@ -54,6 +71,8 @@ pub simd fn Canvas.stamp(edit self, left: Int, top: Int, stamp: Canvas) {
 }
 
 pub fn Canvas.disc(edit self, x: Int, y: Int, radius: Size, ink: Ink) {
+  claim @is_drawn_on(old self, ink)
+
   for dy in -radius..=radius {
     half = (radius * radius + radius - dy * dy).isqrt()
     @rectangle(x - half, y + dy, 2 * half + 1, 1, ink)
@@ -70,6 +89,8 @@ pub fn Canvas.text(
   ink: Ink,
   spread: Size = 0,
 ) {
+  claim @is_drawn_on(old self, ink)
+
   (first, last) = @clip(top - spread, font.height * scale + 2 * spread)
   if first >= last { return }
 
@@ -91,3 +112,16 @@ pub fn Canvas.text(
 }
 
 pub fn text_width(text: Str, scale: Size) -> Int { (text.size * font.advance - 1) * scale }
+
+// Any pixel that has changed now has the ink `least`, or a later one.
+pub spec fn Canvas.is_drawn_on(self, before: Canvas, least: Int) -> Bool {
+  @width == before.width
+    and @height == before.height
+    and @top == before.top
+    and @pixels.size == before.pixels.size
+    and every i in 0..@pixels.size { @pixels[i] == before.pixels[i] or @pixels[i] >= least }
+}
+
+pub spec fn Canvas.has_no_ground(self) -> Bool {
+  every ink in @pixels { ink >= ground_inks }
+}

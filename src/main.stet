@@ -81,6 +81,7 @@ fn map_site(site: Plan, options: Options) {
   // It prints the report of this plan's catchments, for the limit and the sample that were asked
   // for.
   claim if succeeds { print_report returned _ }
+  claim before Picture.new(_, limit) { limit == options.limit }
   claim before print_report(text) {
     any report.write(_, _, _, _) returned written { written == text }
   }

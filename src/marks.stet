@@ -1,5 +1,5 @@
 // Marks each tap with a dot and its number. Those are drawn once, and then stamped on the map.
-import ./canvas { Canvas, clear, text_width }
+import ./canvas { Canvas, clear, ground_inks, text_width }
 import ./catchments { Catchments }
 import ./font
 import ./legend
@@ -7,6 +7,7 @@ import ./palette { Color }
 
 // `digits` is empty if the numbers are left off.
 pub type Marks { dot: Canvas, drop: Size, digits: List<Canvas>, scale: Size }
+  claim @dot.has_no_ground() and every digit in @digits { digit.has_no_ground() }
 
 // Marks shrink to suit an average catchment, and numbers are left off if they'd cover most of one.
 pub fn Marks.new(catchments: Catchments, pen: Size) -> Marks {
@@ -24,6 +25,8 @@ pub fn Marks.new(catchments: Catchments, pen: Size) -> Marks {
 fn edge(scale: Size) -> Size { (scale + 1) / 2 }
 
 fn digit_stamp(digit: Int, scale: Size) -> Canvas {
+  claim result.has_no_ground()
+
   spread = edge(scale)
   var stamp = Canvas(font.width * scale + 2 * spread, font.height * scale + 2 * spread, clear)
   stamp.text(spread, spread, "{digit}", scale, Color.white.ink(), spread)
@@ -33,6 +36,8 @@ fn digit_stamp(digit: Int, scale: Size) -> Canvas {
 
 // The grid's corner is at `left` and `top`.
 pub fn Marks.draw(self, edit canvas: Canvas, left: Size, top: Size, catchments: Catchments) {
+  claim canvas.is_drawn_on(old canvas, ground_inks)
+
   if @digits.first() is some(zero) {
     for i, tap in catchments.taps {
       digit_top = top + tap.y + @drop - edge(@scale)

@@ -58,10 +58,12 @@ pub fn Pen.rows(self, canvas: Canvas) -> (Int, Int) {
   (first - @width + 1, first + canvas.height)
 }
 
-pub type Tracer { pen: Pen, above: List<Part> = [], here: List<Part> = [] }
+pub type Tracer { pub readonly pen: Pen, above: List<Part> = [], here: List<Part> = [] }
 
 // Begins below a row that has these runs.
 pub fn Tracer.new(pen: Pen, above: [Run]) -> Tracer {
+  claim result.pen == pen
+
   var tracer = Tracer { pen }
   cut(above, edit tracer.above)
   tracer
@@ -71,6 +73,8 @@ const lanes = 16
 
 // Draws the edges of the next row, which is `y`.
 pub simd fn Tracer.trace(edit self, edit canvas: Canvas, y: Int, runs: [Run]) {
+  claim @pen == old @pen and canvas.is_drawn_on(old canvas, @pen.ink)
+
   cut(runs, edit @here)
   (pen, stride) = (@pen, canvas.width)
   (first, last) = canvas.clip(pen.top + y - pen.width / 2, pen.width)

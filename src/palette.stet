@@ -1,5 +1,5 @@
 // The map's colors.
-import ./canvas { Ink }
+import ./canvas { Ink, ground_inks }
 
 // Each band of distance is a quarter of the limit wide, and the last has no end.
 pub const near_bands = 4
@@ -20,7 +20,7 @@ pub table Color | rgb: u32 {
   tap           | 0x08306b
 }
 
-pub fn Color.ink(self) -> Ink { u8(2 * bands + Int(self)) }
+pub fn Color.ink(self) -> Ink { u8(ground_inks + Int(self)) }
 
 // A camping area is hatched with a greener version of each band's color.
 pub fn band_ink(band: Band, is_hatch: Bool) -> Ink { u8(band + bands * Int(is_hatch)) }
@@ -46,6 +46,7 @@ fn mix(base: u32, tint: u32) -> u32 {
   mixed
 }
 
+expect ground_inks == 2 * bands
 expect colors()[Color.tap.ink()] == Color.tap.rgb
 expect colors()[band_ink(7, false)] == band_colors[7]
 expect mix(0x30_00_ff, 0x00_30_ff) == 0x20_10_ff

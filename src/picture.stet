@@ -1,11 +1,11 @@
 // Draws the map, a strip at a time.
-import ./canvas { Canvas, Ink }
+import ./canvas { Canvas, Ink, ground_inks }
 import ./catchments { Catchments }
 import ./grid { Grid }
 import ./legend
 import ./marks { Marks }
 import ./outlines { Pen, Tracer }
-import ./palette { Color }
+import ./palette { Color, bands, near_bands }
 import ./plan { Limit }
 import ./runs { Rows, Run }
 import ./shading { Shading }
@@ -32,8 +32,12 @@ pub type Picture {
   shading: Shading,
   marks: Marks,
 }
+  claim @width == @catchments.grid.width + 2 * @layout.left
+  claim @shading.is_for(@catchments.grid.reach(@limit * 1000))
 
 pub fn Picture.new(catchments: Catchments, limit: Limit) -> Picture {
+  claim identical(result.catchments, catchments) and result.limit == limit
+
   grid = catchments.grid
   layout = layout_for(grid, limit)
   Picture {
@@ -49,6 +53,13 @@ pub fn Picture.new(catchments: Catchments, limit: Limit) -> Picture {
 
 // Returns `count` rows, starting from `top`. Each has a spare byte before its pixels, as PNG needs.
 pub fn Picture.paint(self, top: Size, count: Size) -> List<Ink> {
+  // No pixel that's too far is shaded as near, and no near one as too far.
+  claim every y in 0..@catchments.grid.height {
+    if top <= @layout.top + y < top + count {
+      @shows_row(result, (@layout.top + y - top) * (@width + 1) + 1 + @layout.left, y)
+    }
+  }
+
   var canvas = Canvas(@width + 1, count, Color.paper.ink(), top)
   (grid, pen) = (@catchments.grid, @layout.pen)
   legend_top = grid.height + 2 * @layout.top
@@ -61,16 +72,55 @@ pub fn Picture.paint(self, top: Size, count: Size) -> List<Ink> {
 }
 
 fn Picture.draw_site(self, edit canvas: Canvas, left: Size) {
-  (catchments, top) = (@catchments, @layout.top)
-  thin = Pen { ink: Color.camp_edge.ink(), width: @layout.pen, left, top }
-  (first, last) = thin.rows(canvas)
-  camping = union(catchments.camps, first - 1, last)
-  for y in max(canvas.top - top, 0)..min(canvas.top + canvas.height - top, catchments.grid.height) {
-    edit out = canvas.pixels[(y + top - canvas.top) * canvas.width + left..]
-    @shading.shade(edit out, y, catchments.row(y), catchments.taps)
-    @shading.hatch(edit out, y, camping.row(y))
-  }
+  proved require left + @catchments.grid.width <= canvas.width
+  claim canvas.width == old canvas.width and canvas.pixels.size == old canvas.pixels.size
+  claim @shows_rows(canvas.pixels, old canvas, left, @catchments.grid.height)
 
+  thin = Pen { ink: Color.camp_edge.ink(), width: @layout.pen, left, top: @layout.top }
+  (first, last) = thin.rows(canvas)
+  camping = union(@catchments.camps, first - 1, last)
+  @shade_ground(edit canvas, left, camping)
+  draw_lines(edit canvas, thin, camping, @catchments)
+  @marks.draw(edit canvas, left, @layout.top, @catchments)
+}
+
+fn Picture.shade_ground(self, edit canvas: Canvas, left: Size, camping: Rows) {
+  proved require left + @catchments.grid.width <= canvas.width
+  claim canvas.is_drawn_on(old canvas, 0)
+  claim @shows_rows(canvas.pixels, old canvas, left, @catchments.grid.height)
+
+  top = @layout.top
+  for y in max(canvas.top - top, 0)..min(
+    canvas.top + canvas.height - top,
+    @catchments.grid.height,
+  ) {
+    invariant @shows_rows(canvas.pixels, old canvas, left, y)
+
+    start = (y + top - canvas.top) * canvas.width + left
+    prove every row in 0..y {
+      (row + top - canvas.top) * canvas.width + left + @catchments.grid.width <= start
+    }
+
+    @shade_row(edit canvas.pixels, start, y, camping.row(y))
+  }
+}
+
+inline fn Picture.shade_row(self, edit pixels: [Ink], start: Int, y: Size, camping: [Run]) {
+  claim @shows_row(pixels, start, y)
+  claim start <= pixels.size and every i in 0..start { pixels[i] == (old pixels)[i] }
+
+  edit out = pixels[start..]
+  @shading.shade(edit out, y, @catchments.row(y), @catchments.taps)
+  prove @shows_row(out, 0, y)
+  @shading.hatch(edit out, y, camping)
+  prove @shows_row(out, 0, y)
+}
+
+fn draw_lines(edit canvas: Canvas, thin: Pen, camping: Rows, catchments: Catchments) {
+  proved require thin.ink >= ground_inks
+  claim canvas.is_drawn_on(old canvas, ground_inks)
+
+  (first, last) = thin.rows(canvas)
   outline(edit canvas, thin, camping)
   var tracer = Tracer(Pen { ..thin, ink: Color.catchment.ink() }, catchments.row(first - 1))
   for y in first..last { tracer.trace(edit canvas, y, catchments.row(y)) }
@@ -79,10 +129,11 @@ fn Picture.draw_site(self, edit canvas: Canvas, left: Size) {
     Pen { ..thin, ink: Color.black.ink(), width: 2 * thin.width },
     catchments.site,
   )
-  @marks.draw(edit canvas, left, top, catchments)
 }
 
 fn outline(edit canvas: Canvas, pen: Pen, rows: Rows) {
+  claim canvas.is_drawn_on(old canvas, pen.ink)
+
   (first, last) = pen.rows(canvas)
   var tracer = Tracer(pen, rows.row(first - 1))
   for y in first..last { tracer.trace(edit canvas, y, rows.row(y)) }
@@ -111,4 +162,28 @@ fn union(areas: [Rows], top: Int, bottom: Int) -> Rows {
   }
 
   rows
+}
+
+// Row `y` of the grid begins at `start`. Each of its pixels that's in the site has a near band just
+// if it's within the limit of its tap, unless a line or a mark covers it.
+pub spec fn Picture.shows_row(self, pixels: [Ink], start: Int, y: Int) -> Bool {
+  reach = @catchments.grid.reach(@limit * 1000)
+  every x in 0..@catchments.grid.width {
+    if @catchments.taps.get(@catchments.tap_at(x, y)) is some(tap) {
+      pixels.get(start + x) is some(ink) and shows(ink, tap.squared_distance_to(x, y) <= reach)
+    }
+  }
+}
+
+spec fn shows(ink: Ink, is_near: Bool) -> Bool {
+  ink >= ground_inks or (ink % bands < near_bands) == is_near
+}
+
+// The same, for each of the grid's rows above `bottom` that's on the strip.
+spec fn Picture.shows_rows(self, pixels: [Ink], strip: Canvas, left: Int, bottom: Int) -> Bool {
+  every y in 0..bottom {
+    if strip.top <= @layout.top + y < strip.top + strip.height {
+      @shows_row(pixels, (@layout.top + y - strip.top) * strip.width + left, y)
+    }
+  }
 }

@@ -167,6 +167,10 @@ pub spec fn Shading.has_shaded(self, out: [Ink], y: Int, run: Run, taps: [Pixel]
 }
 
 pub spec fn Shading.is_band_of(self, ink: Ink, squared: Int) -> Bool {
+  claim if result and squared <= endless {
+    ink < bands and (ink < near_bands) == (squared <= @ends[near_bands - 1])
+  }
+
   is_band(ink, squared, @ends)
 }
 
