@@ -26,7 +26,7 @@ test "a pass matches the plain one, from any state" (
   var rng = random.new(seed), next = List.filled(width * height, no_tap)
   grid: List<Int?> =
     List.filled_by(width * height, _ => if rng.chance(0.3) { none } else { rng.below(40) })
-  jump(cells_of(grid, taps), width, step, edit next)
+  jump(cells_of(grid, taps), width, step, edit next, proof_only(last_pass(width, height, taps)))
   expect next == cells_of(plain_pass(grid, width, height, taps, step), taps)
 }
 

@@ -15,8 +15,13 @@ pub fn Pixel.squared_distance(self, other: Pixel) -> Size {
 }
 
 pub spec fn Pixel.squared_distance_to(self, x: Int, y: Int) -> Int {
+  claim if 0 <= x < max_side and 0 <= y < max_side { result < 1 << 29 }
+
   (x - @x) * (x - @x) + (y - @y) * (y - @y)
 }
+
+// The position as one number, as the floods keep it.
+pub spec fn Pixel.cell(self) -> Int { @y * 65_536 + @x }
 
 pub proof fn squares_keep_order(a: Int, b: Int) {
   claim if max(a, -a) <= max(b, -b) { a * a <= b * b }
