@@ -1,8 +1,10 @@
 // The order in which the flood prefers taps.
-fn rank(tap: Pixel, pixel: Pixel) -> (Int, Int, Int) { (tap.squared_distance(pixel), tap.y, tap.x) }
+fn preference(tap: Pixel, pixel: Pixel) -> (Int, Int, Int) {
+  (tap.squared_distance(pixel), tap.y, tap.x)
+}
 
 fn wins(tap: Pixel, rivals: [Pixel], x: Int, y: Int) -> Bool {
-  rivals.all(rival => rank(tap, Pixel { x, y }) <= rank(rival, Pixel { x, y }))
+  rivals.all(rival => preference(tap, Pixel { x, y }) <= preference(rival, Pixel { x, y }))
 }
 
 // Makes a pass for a tap that has already reached the whole of its coarser grid.
