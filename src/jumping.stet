@@ -40,6 +40,8 @@ pub spec fn Pass.at(self, x: Int, y: Int) -> Int {
     max(max(@width, @height) - @step, 0),
   )
   claim is_cell(result) and (@has_pixel(x, y) or result == no_tap)
+  claim result == no_tap
+    or (@has_pixel(result % 65_536, result / 65_536) and any tap in @taps { tap.cell() == result })
 
   if not @has_pixel(x, y) { return no_tap }
   if @is_start() {
