@@ -2,8 +2,9 @@
 import parallel
 import ./flood
 import ./grid { Grid, fit }
+import ./jumping { Pass, last_pass }
 import ./layers { Layer, TooTangled }
-import ./pixel { Coordinate, Pixel, Side, squares_keep_order }
+import ./pixel { Coordinate, Pixel, Side, max_side, squares_keep_order }
 import ./plan { Plan }
 import ./runs { Rows, Run, count_by_runs, covers, is_ordered, region_at, regions_are_the_runs }
 
@@ -20,11 +21,17 @@ pub type Catchments {
   claim @site.fits(@grid.width, @grid.height)
   // Every pixel of the site is in a catchment, and no other is. Runs never overlap, so it's in one.
   claim fills(@strips, @site)
+  // Each pixel has the tap that a plain jump flood gives it, ties included.
+  claim are_given(@strips, last_pass(@grid.width, @grid.height, @taps))
 
 spec fn fills(strips: [Rows], site: Rows) -> Bool {
   every y: Int {
     every x: Int { covers(row_of(strips, y), x) == covers(site.row(y), x) }
   }
+}
+
+spec fn are_given(strips: [Rows], last: Pass) -> Bool {
+  every y in 0..min(last.height, max_side) { last.gives_row(row_of(strips, y), y) }
 }
 
 pub data EmptySite {}
@@ -70,6 +77,7 @@ const effort = 2
 fn cover(plan: Plan, grid: Grid) -> (Rows, List<Rows>) {
   claim if succeeds {
     identical(result.0, grid.cover(plan.boundary))
+      and result.0.fits(grid.width, grid.height)
       and result.1.size == plan.camps.size
       and every i, camp in plan.camps { result.1[i].is_inside(grid.cover(camp.outline)) }
   }
@@ -86,25 +94,44 @@ fn cover(plan: Plan, grid: Grid) -> (Rows, List<Rows>) {
 }
 
 fn strips_of(grid: Grid, layer: Layer, taps: [Pixel], site: Rows) -> List<Rows> {
-  claim if site.fits(grid.width, grid.height) { fills(result, site) }
+  spec last = last_pass(grid.width, grid.height, taps)
+  proved require layer.width == grid.width, layer.height == grid.height, layer.is_flood_of(last)
+  proved require site.fits(grid.width, grid.height)
+  claim fills(result, site) and are_given(result, last)
 
   numbers = layer.numbers(taps)
   strips_by(grid, (top, bottom) => layer.rows(top, bottom, site, numbers))
 }
 
 fn flood_pixels(grid: Grid, taps: [Pixel], site: Rows) -> List<Rows> {
-  claim if site.fits(grid.width, grid.height) { fills(result, site) }
+  proved require site.fits(grid.width, grid.height)
+  claim fills(result, site) and are_given(result, last_pass(grid.width, grid.height, taps))
 
   nearest = flood.nearest_taps(grid.width, grid.height, taps)
-  strips_by(grid, (top, bottom) => pixel_rows(top, bottom, site, nearest, grid.width))
+  last: ProofOnly<Pass> = proof_only(last_pass(grid.width, grid.height, taps))
+  strips_by(grid, (top, bottom) => pixel_rows(top, bottom, site, nearest, grid.width, last))
 }
 
-fn pixel_rows(top: Int, bottom: Int, site: Rows, nearest: [u32], width: Side) -> Rows {
-  claim result.fills(site, top, bottom)
+fn pixel_rows(
+  top: Int,
+  bottom: Int,
+  site: Rows,
+  nearest: [u32],
+  width: Side,
+  last: ProofOnly<Pass>,
+) -> Rows {
+  proved require site.fits(width, last.height), 0 <= top, bottom <= last.height
+  proved require every y in 0..last.height {
+    every x in 0..width {
+      nearest.get(y * width + x) is some(tap) and last.gives(x, y, tap)
+    }
+  }
+
+  claim result.fills(site, top, bottom) and last.gives_rows(result)
 
   var rows = Rows(top)
   for y in top..bottom {
-    invariant rows.fills(site, top, y) and rows.unfinished().is_empty()
+    invariant rows.fills(site, top, y) and rows.unfinished().is_empty() and last.gives_rows(rows)
 
     rows.add_pixel_row(site.row(y), nearest.chunk(y, width))
   }

@@ -2,6 +2,7 @@
 // here is built into the program.
 import ./flood { Cell, no_tap }
 import ./pixel { Pixel, Side, max_side }
+import ./runs { Rows, Run, covers, region_at }
 
 // The grid just after a pass. The steps halve down to 1, and then two correction passes have steps
 // of 2 and 1.
@@ -66,6 +67,21 @@ pub spec fn Pass.has_tap(self, x: Int, y: Int) -> Bool {
 // A pixel's tap has this index. If several taps are on one pixel, the first stands for them all.
 pub spec fn Pass.gives(self, x: Int, y: Int, index: Int) -> Bool {
   is_first(@taps, index, @at(x, y))
+}
+
+pub spec fn Pass.gives_run(self, run: Run, y: Int) -> Bool {
+  every x in Int(run.from)..run.to { @gives(x, y, run.region) }
+}
+
+// Each pixel of these rows has the index of its tap for its region.
+pub spec fn Pass.gives_rows(self, rows: Rows) -> Bool {
+  every y in Int(rows.top)..rows.bottom() { @gives_row(rows.row(y), y) }
+}
+
+pub spec fn Pass.gives_row(self, runs: [Run], y: Int) -> Bool {
+  every x: Int {
+    if covers(runs, x) { @gives(x, y, region_at(runs, x)) }
+  }
 }
 
 pub spec fn is_first(taps: [Pixel], index: Int, cell: Int) -> Bool {

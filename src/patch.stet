@@ -117,7 +117,13 @@ pub inline fn Patch.runs(self, first: Int, count: Size) -> ([i16], [i16]) {
 // Adds each run's size to its row's count, which can't pass the grid's width. `counts` has
 // `padding` more after the last row's.
 pub simd fn Patch.count_pixels(self, edit counts: [i16]) {
+  claim every y in 0..counts.size { counts[y] == @counted((old counts)[y], y) }
+
   for y in @bounds.top..@bounds.bottom by padding {
+    invariant every row in 0..counts.size {
+      counts[row] == if row < y { @counted((old counts)[row], row) } else { (old counts)[row] }
+    }
+
     (froms, tos) = @runs(y, padding)
     edit rows = counts[y..y + padding]
     for k in 0..padding { rows[k] = rows[k] +% max(tos[k] -% froms[k], 0) }
@@ -174,14 +180,7 @@ pub inline fn Territory.reset(edit self, tap: Pixel, limits: Bounds) {
 // by a half settles ties, and keeps the line at least 2^-16 from every whole column. That's
 // hundreds of times the rounding error, so the floats always give the exact answer.
 pub inline fn Territory.add_rival(edit self, rival: Pixel) {
-  claim @tap == old @tap
-  claim every y in 0..max_side {
-    every x in 0..max_side {
-      if @holds(x, y) {
-        (old self).holds(x, y) and rank(@tap.cell(), x, y) <= rank(rival.cell(), x, y)
-      }
-    }
-  }
+  claim @is_part_of(old self) and @beats(rival)
 
   (dx, dy) = (rival.x - @tap.x, rival.y - @tap.y)
   if dx == 0 {
@@ -470,7 +469,7 @@ pub spec fn Patch.from(self, y: Int) -> Int {
 pub spec fn Patch.to(self, y: Int) -> Int {
   opaque
 
-  claim is_run(@from(y), result)
+  claim is_run(@from(y), result) and result < 1 << 15
   claim @from(y) >= result
     or (@bounds.top <= y < @bounds.bottom and @bounds.west <= @from(y) and result <= @bounds.east)
 
@@ -483,6 +482,10 @@ pub spec fn Patch.to(self, y: Int) -> Int {
 
 pub spec fn Patch.holds(self, x: Int, y: Int) -> Bool { @from(y) <= x < @to(y) }
 
+pub spec fn Patch.counted(self, count: i16, y: Int) -> i16 {
+  count +% i16(max(@to(y) - @from(y), 0))
+}
+
 pub spec fn Patch.is_half_size(self) -> Bool {
   every y in @bounds.top..@bounds.bottom { @to(y) <= max_side / 2 }
 }
@@ -492,6 +495,21 @@ pub spec fn Patch.reaches(self, tap: Pixel, x: Int, y: Int) -> Bool {
   (above, below) = ((y - tap.y % 2) >> 1, (y - tap.y % 2 + 1) >> 1)
   is_next_to(@from(above), @to(above), tap.x % 2, x)
     or is_next_to(@from(below), @to(below), tap.x % 2, x)
+}
+
+// One of the patch's pixels that (x, y) is reached from.
+pub spec fn Patch.source(self, tap: Pixel, x: Int, y: Int) -> (Int, Int) {
+  opaque
+
+  claim if @reaches(tap, x, y) {
+    @holds(result.0, result.1)
+      and -1 <= 2 * result.0 + tap.x % 2 - x <= 1
+      and -1 <= 2 * result.1 + tap.y % 2 - y <= 1
+  }
+
+  (above, below) = ((y - tap.y % 2) >> 1, (y - tap.y % 2 + 1) >> 1)
+  row = if is_next_to(@from(above), @to(above), tap.x % 2, x) { above } else { below }
+  (max((x - tap.x % 2) >> 1, @from(row)), row)
 }
 
 spec fn is_next_to(from: Int, to: Int, parity: Int, x: Int) -> Bool {
@@ -516,10 +534,29 @@ spec fn Border.is_east_of(self, x: Int, down: Int) -> Bool {
 }
 
 pub spec fn Territory.holds(self, x: Int, y: Int) -> Bool {
+  opaque
+
   @limits.top <= y < @limits.bottom and @spans(x, y)
 }
 
-// The same, but for the limits to the north and south.
+pub spec fn Territory.is_part_of(self, other: Territory) -> Bool {
+  @tap == other.tap and every y in 0..max_side {
+    every x in 0..max_side {
+      if @holds(x, y) { other.holds(x, y) }
+    }
+  }
+}
+
+// The tap is preferred to this rival all over its territory.
+pub spec fn Territory.beats(self, rival: Pixel) -> Bool {
+  every y in 0..max_side {
+    every x in 0..max_side {
+      if @holds(x, y) { rank(@tap.cell(), x, y) <= rank(rival.cell(), x, y) }
+    }
+  }
+}
+
+// The same as `holds`, but for the limits to the north and south.
 spec fn Territory.spans(self, x: Int, y: Int) -> Bool {
   0 <= x < @limits.east
     and (every border in @west { not border.is_east_of(x, y - @tap.y) })

@@ -34,6 +34,15 @@ pub spec fn region_at(runs: [Run], x: Int) -> Int {
 
 pub spec fn covers(runs: [Run], x: Int) -> Bool { region_at(runs, x) >= 0 }
 
+// Each pixel of these runs is in one of `whole`'s, with the same region.
+pub spec fn is_part_of(runs: [Run], whole: [Run]) -> Bool {
+  every x: Int {
+    if covers(runs, x) {
+      any run in whole { run.from <= x < run.to and run.region == region_at(runs, x) }
+    }
+  }
+}
+
 pub spec fn Rows.is_inside(self, outer: Rows) -> Bool {
   every y: Int {
     every x: Int {
@@ -147,11 +156,13 @@ pub inline fn Rows.add_cut_row(edit self, spans: [Run], whole: [Run]) {
   proved require is_ordered(spans), @unfinished().is_empty()
   claim @has_one_more_row(old self)
   claim every x: Int { covers(@row(@bottom() - 1), x) == covers(spans, x) }
+  claim is_part_of(@row(@bottom() - 1), whole)
 
   var at = 0
   for i, span in spans {
     invariant @has_same_rows(old self) and @frontier() <= if i == 0 { 0 } else { spans[i - 1].to }
     invariant every x: Int { covers(@unfinished(), x) == covers(spans[..i], x) }
+    invariant is_part_of(@unfinished(), whole)
 
     var from = span.from
     while from < span.to {
@@ -159,6 +170,8 @@ pub inline fn Rows.add_cut_row(edit self, spans: [Run], whole: [Run]) {
       invariant every x: Int {
         covers(@unfinished(), x) == (covers(spans[..i], x) or span.from <= x < from)
       }
+
+      invariant is_part_of(@unfinished(), whole)
 
       while whole[at].to <= from { at += 1 }
       if whole[at].from > from { panic("the whole row has no gaps") }
