@@ -15,7 +15,8 @@ pub data Audit {
   sample: ProofOnly<List<Cell>> = proof_only([]),
 }
 
-// The sample has `checked` different pixels of the site, and just `misses` of them are misses.
+// The sample has `checked` different pixels of the site, just `misses` of them are misses, and
+// `worst_excess` is the worst of those.
 pub spec fn Audit.is_true_of(self, catchments: Catchments) -> Bool {
   @sample.size == @checked
     and (every pixel in @sample { catchments.tap_at(pixel % 65_536, pixel / 65_536) >= 0 })
@@ -23,6 +24,7 @@ pub spec fn Audit.is_true_of(self, catchments: Catchments) -> Bool {
       every i in 0..j { @sample[i] != @sample[j] }
     })
     and @misses == @sample.count(pixel => is_missed(catchments, pixel))
+    and is_worst_of(@worst_excess, catchments, @sample)
 }
 
 spec fn is_missed(catchments: Catchments, pixel: Cell) -> Bool {
@@ -30,6 +32,29 @@ spec fn is_missed(catchments: Catchments, pixel: Cell) -> Bool {
     and any tap in catchments.taps {
       squared(pixel, tap.x, tap.y) < squared(pixel, given.x, given.y)
     }
+}
+
+// No miss adds more than this to a distance, and unless it's 0, some pixel adds just that.
+spec fn is_worst_of(worst: F64, catchments: Catchments, sample: [Cell]) -> Bool {
+  worst >= 0.0
+    and (every pixel in sample {
+      not is_missed(catchments, pixel) or excess_at(catchments, pixel) <= worst
+    })
+    and (worst == 0.0 or any pixel in sample { excess_at(catchments, pixel) == worst })
+}
+
+spec fn excess_at(catchments: Catchments, pixel: Cell) -> F64 {
+  opaque
+
+  given = catchments.taps.get(catchments.tap_at(pixel % 65_536, pixel / 65_536)) else return 0.0
+  excess(squared(pixel, given.x, given.y), least_squared(pixel, catchments.taps))
+}
+
+// How much longer one distance is than another, given their squares.
+spec fn excess(given: Int, least: Int) -> F64 {
+  opaque
+
+  F64(i32.of(given) else 0).sqrt() - F64(i32.of(least) else 0).sqrt()
 }
 
 // The sample is drawn a round at a time, and a round's batches are shared among the cores.
@@ -59,6 +84,7 @@ pub fn check(catchments: Catchments, count: Size) -> Audit {
 fn Audit.add(edit self, other: Audit) {
   claim @checked == old @checked + other.checked and @misses == old @misses + other.misses
   claim @sample == old @sample + other.sample
+  claim identical(@worst_excess, max(old @worst_excess, other.worst_excess))
 
   @checked += other.checked
   @misses += other.misses
@@ -99,6 +125,15 @@ fn check_batch(catchments: Catchments, row_ranks: [Int], terms: [Terms], ranks: 
   prove every i in 0..ranks.size {
     is_miss(spots.pixels[i], spots.taps[i], catchments.taps)
       == is_missed(catchments, spots.pixels[i])
+  }
+
+  prove every i in 0..ranks.size {
+    identical(
+      spots.excess(i, least_squared(spots.pixels[i], catchments.taps)),
+      excess_at(catchments, spots.pixels[i]),
+    )
+  } by {
+    unfold excess_at(catchments, spots.pixels[i])
   }
 
   Audit { ..compare(spots, catchments.taps, terms), sample: proof_only(spots.pixels) }
@@ -261,6 +296,16 @@ fn compare(spots: Spots, taps: [Pixel], terms: [Terms]) -> Audit {
   claim result.checked == spots.pixels.size
   claim result.misses
     == range_list(0, spots.pixels.size).count(i => is_miss(spots.pixels[i], spots.taps[i], taps))
+  claim result.worst_excess >= 0.0
+  claim every i in 0..spots.pixels.size {
+    if is_miss(spots.pixels[i], spots.taps[i], taps) {
+      spots.excess(i, least_squared(spots.pixels[i], taps)) <= result.worst_excess
+    }
+  }
+
+  claim result.worst_excess == 0.0 or any i in 0..spots.pixels.size {
+    spots.excess(i, least_squared(spots.pixels[i], taps)) == result.worst_excess
+  }
 
   count_misses(spots, least_squared_distances(spots.pixels, terms, proof_only(taps)))
 }
@@ -334,9 +379,14 @@ simd fn least_squared_distances(
 
 simd fn count_misses(spots: Spots, leasts: [i32]) -> Audit {
   require leasts.size == spots.pixels.size
+  proved require every i in 0..leasts.size {
+    leasts[i] >= 0 and is_on_grid(spots.pixels[i]) and is_on_grid(spots.taps[i])
+  }
+
   claim result.checked == leasts.size
   claim result.misses == range_list(0, leasts.size)
     .count(i => leasts[i] < squared_distance(spots.pixels[i], spots.taps[i]))
+  claim spots.has_worst(result.worst_excess, leasts, leasts.size)
 
   var misses: Size = 0, worst_excess = 0.0
   for i, least in leasts {
@@ -345,7 +395,14 @@ simd fn count_misses(spots: Spots, leasts: [i32]) -> Audit {
 
   if misses > 0 {
     for i, least in leasts {
+      invariant spots.has_worst(worst_excess, leasts, i)
+
       given = squared_distance(spots.pixels[i], spots.taps[i])
+      prove identical(spots.excess(i, least), F64(given).sqrt() - F64(least).sqrt()) by {
+        unfold excess(given, least)
+      }
+
+      prove not (F64(given).sqrt() - F64(least).sqrt()).is_nan()
       worst_excess = max(worst_excess, F64(given).sqrt() - F64(least).sqrt())
     }
   }
@@ -359,6 +416,23 @@ spec fn is_miss(pixel: Cell, given: Cell, taps: [Pixel]) -> Bool {
   any tap in taps {
     squared(pixel, tap.x, tap.y) < squared(pixel, given % 65_536, given / 65_536)
   }
+}
+
+// How much farther a spot is from its tap than the root of `least`.
+spec fn Spots.excess(self, i: Int, least: Int) -> F64 {
+  require 0 <= i < @pixels.size
+
+  excess(squared(@pixels[i], @taps[i] % 65_536, @taps[i] / 65_536), least)
+}
+
+// The same as `is_worst_of`, for the first `count` spots.
+spec fn Spots.has_worst(self, worst: F64, leasts: [i32], count: Int) -> Bool {
+  count <= min(leasts.size, @pixels.size)
+    and worst >= 0.0
+    and (every i in 0..count {
+      leasts[i] >= squared_distance(@pixels[i], @taps[i]) or @excess(i, leasts[i]) <= worst
+    })
+    and (worst == 0.0 or any i in 0..count { @excess(i, leasts[i]) == worst })
 }
 
 spec fn squared(pixel: Cell, x: Int, y: Int) -> Int {
@@ -424,6 +498,7 @@ spec fn Audit.is_of(self, catchments: Catchments, ranks: [Rank]) -> Bool {
     and (every i in 0..ranks.size { rank_of(catchments, @sample[i]) == ranks[i] })
     and (every pixel in @sample { catchments.tap_at(pixel % 65_536, pixel / 65_536) >= 0 })
     and @misses == @sample.count(pixel => is_missed(catchments, pixel))
+    and is_worst_of(@worst_excess, catchments, @sample)
 }
 
 proof fn spot_in_run(

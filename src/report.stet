@@ -187,12 +187,13 @@ fn far_line(total: Row, limit: Limit) -> Text {
 }
 
 fn audit_line(found: Audit, grid: Grid, site_pixels: Size) -> Text {
-  // It gives the sample's size, and the number of misses if there's even one.
+  // It gives the sample's size, and if there's even one miss, their number and the worst.
   spec start = "Checked {found.checked.with_commas()} of {site_pixels.with_commas()} pixels against an exhaustive search: "
   claim if found.misses == 0 {
     result == "{start}none missed its nearest tap."
   } else {
-    result.starts_with("{start}{found.misses.with_commas()} missed")
+    result
+      == "{start}{found.misses.with_commas()} missed the nearest tap, by at most {meters(found.worst_excess, grid)} m."
   }
 
   checked = "{found.checked.with_commas()} of {site_pixels.with_commas()} pixels"

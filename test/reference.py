@@ -49,8 +49,8 @@ def check_png(path):
     return rows
 
 
-def compare(width, height, taps, limit):
-    """Maps a rectangle at a meter a pixel, with a camper on each. Returns the number of misses."""
+def map_rectangle(width, height, taps, limit):
+    """Maps and checks it all at a meter a pixel, with a camper on each. Returns the report's lines."""
     outline = [[0, 0], [width, 0], [width, -height], [0, -height]]
     plan = {
         "name": "Test",
@@ -61,9 +61,24 @@ def compare(width, height, taps, limit):
     with open("plan.json", "w") as file:
         json.dump(plan, file)
     options = ["--size", str(max(width, height)), "--limit", str(limit), "-o", "map.png"]
-    lines = subprocess.check_output(
+    options += ["--check", str(width * height)]
+    return subprocess.check_output(
         [os.environ["PROGRAM"], "map", "plan.json", *options], encoding="utf-8"
     ).splitlines()
+
+
+def ring(side, count):
+    """Spaces taps around a circle, whose thin catchments the flood misses."""
+    angles = [math.tau * i / count for i in range(count)]
+    return [
+        (int(side * (0.5 - 0.45 * math.sin(a))), int(side * (0.5 + 0.45 * math.cos(a))))
+        for a in angles
+    ]
+
+
+def compare(width, height, taps, limit):
+    """Returns the number of misses."""
+    lines = map_rectangle(width, height, taps, limit)
     check_png("map.png")
 
     grid = plain_flood(width, height, taps)
@@ -77,8 +92,13 @@ def compare(width, height, taps, limit):
         expected = [str(i + 1), "T", served, served, served, farthest, far, far]
         assert lines[4 + i].split() == expected, (lines[4 + i], expected)
 
-    misses = sum(squared(p, tap) > min(squared(p, t) for t in taps) for p, tap in grid.items())
-    assert f": {misses or 'none'} missed" in lines[-1], (misses, lines[-1])
+    excesses = [
+        math.sqrt(squared(pixel, tap)) - math.sqrt(min(squared(pixel, other) for other in taps))
+        for pixel, tap in grid.items()
+    ]
+    misses, worst = sum(excess > 0 for excess in excesses), math.ceil(max(excesses) * 100) / 100
+    outcome = f": {misses:,} missed the nearest tap, by at most {worst:.2f} m."
+    assert lines[-1].endswith(outcome if misses else ": none missed its nearest tap."), outcome
     return misses
 
 
@@ -90,6 +110,13 @@ cases = [(131, 97, 1, 60), (67, 140, 4, 90), (16384, 2, 2, 5), (190, 170, 1, 150
 for width, height, spacing, count in cases:
     places = [(y, x) for y in range(0, height, spacing) for x in range(0, width, spacing)]
     compare(width, height, rng.sample(places, count), 10)
+
+# These misses are spread over several of the check's batches.
+assert compare(100, 100, ring(100, 25), 30) == 12
+
+# And these over its rounds. The grid is too large for `plain_flood`, so they were counted once, in C.
+last_line = map_rectangle(2000, 2000, ring(2000, 628), 100)[-1]
+assert last_line.endswith(": 84 missed the nearest tap, by at most 0.14 m."), last_line
 
 # These are from a version that flooded, counted and drew a pixel at a time. A change that's meant to
 # alter the sample's picture or report has to renew them.
