@@ -111,10 +111,11 @@ for width, height, spacing, count in cases:
     places = [(y, x) for y in range(0, height, spacing) for x in range(0, width, spacing)]
     compare(width, height, rng.sample(places, count), 10)
 
-# These misses are spread over several of the check's batches.
+# These misses are in the first and last of the check's batches, and then only in a middle one.
 assert compare(100, 100, ring(100, 25), 30) == 12
+assert compare(128, 128, ring(128, 34), 30) == 2
 
-# And these over its rounds. The grid is too large for `plain_flood`, so they were counted once, in C.
+# These span its rounds. The grid is too large for `plain_flood`, so they were counted once, in C.
 last_line = map_rectangle(2000, 2000, ring(2000, 628), 100)[-1]
 assert last_line.endswith(": 84 missed the nearest tap, by at most 0.14 m."), last_line
 
