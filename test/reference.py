@@ -13,6 +13,9 @@ import struct
 import subprocess
 import zlib
 
+GROUND_INKS = 16  # The others are for lines and marks.
+inks_seen = set()
+
 
 def squared(a, b):
     return (a[0] - b[0]) ** 2 + (a[1] - b[1]) ** 2
@@ -33,7 +36,7 @@ def plain_flood(width, height, taps):
 
 
 def check_png(path):
-    """Returns the picture's rows."""
+    """Returns the picture's rows, its width and its palette."""
     data = open(path, "rb").read()
     assert data[:8] == b"\x89PNG\r\n\x1a\n"
     chunks, at = collections.defaultdict(bytes), 8
@@ -46,7 +49,19 @@ def check_png(path):
     rows = zlib.decompress(chunks[b"IDAT"])
     assert len(rows) == (width + 1) * height
     assert max(rows) < len(chunks[b"PLTE"]) // 3
-    return rows
+    return rows, width, chunks[b"PLTE"]
+
+
+def check_colors(path, width, height, grid, limit):
+    """Near ground has to be blue and far ground orange or red, whether it's hatched or not."""
+    rows, picture_width, palette = check_png(path)
+    left, top = (picture_width - width) // 2, 24 * max((max(width, height) + 500) // 1000, 1)
+    for (y, x), tap in grid.items():
+        ink = rows[(top + y) * (picture_width + 1) + 1 + left + x]
+        if ink < GROUND_INKS:
+            red, _, blue = palette[3 * ink : 3 * ink + 3]
+            assert (red > blue) == (squared((y, x), tap) > limit * limit), (x, y, ink)
+            inks_seen.add(ink)
 
 
 def map_rectangle(width, height, taps, limit):
@@ -79,9 +94,9 @@ def ring(side, count):
 def compare(width, height, taps, limit):
     """Returns the number of misses."""
     lines = map_rectangle(width, height, taps, limit)
-    check_png("map.png")
-
     grid = plain_flood(width, height, taps)
+    check_colors("map.png", width, height, grid, limit)
+
     distances = collections.defaultdict(list)
     for pixel, tap in grid.items():
         distances[tap].append(math.sqrt(squared(pixel, tap)))
@@ -119,9 +134,12 @@ assert compare(128, 128, ring(128, 34), 30) == 2
 last_line = map_rectangle(2000, 2000, ring(2000, 628), 100)[-1]
 assert last_line.endswith(": 84 missed the nearest tap, by at most 0.14 m."), last_line
 
+# The maps above showed every band, both plain and hatched.
+assert len(inks_seen) == GROUND_INKS, inks_seen
+
 # These are from a version that flooded, counted and drew a pixel at a time. A change that's meant to
 # alter the sample's picture or report has to renew them.
 for size, expected in [(2000, "396d76106312302e"), (4000, "74568483a316a543")]:
     options = ["--size", str(size), "-o", "map.png"]
     report = subprocess.check_output([os.environ["PROGRAM"], "sample", *options])
-    assert hashlib.sha256(check_png("map.png") + report).hexdigest()[:16] == expected, size
+    assert hashlib.sha256(check_png("map.png")[0] + report).hexdigest()[:16] == expected, size
