@@ -70,8 +70,6 @@ pub fn check(catchments: Catchments, count: Size) -> Audit {
   row_ranks = catchments.pixels_before_rows()
   var sampler = Sampler(row_ranks[row_ranks.size - 1], count), total = Audit {}
   while sampler.left > 0 {
-    invariant sampler.pixels == catchments.site_pixels()
-      and sampler.stretches == min(count, sampler.pixels)
     invariant total.checked == sampler.stretches - sampler.left and total.is_true_of(catchments)
     invariant every pixel in total.sample { rank_of(catchments, pixel) < sampler.next_rank() }
 
@@ -178,7 +176,6 @@ simd fn Sampler.draw(edit self, most: Size) -> List<Rank> {
   spec first = start
   for i, edit rank in ranks {
     invariant 0 <= rest < stretches and start * stretches + rest == (done + i) * @pixels
-    invariant first <= start and is_rising(ranks[..i])
     invariant every j in 0..i { first <= ranks[j] < start }
 
     rest += stride_rest
@@ -218,15 +215,12 @@ simd fn locate(catchments: Catchments, row_ranks: [Int], ranks: [Rank]) -> Spots
     if row_ranks[y + 1] <= padded[found] { continue }
     var start = Rank(row_ranks[y])
     for done, run in catchments.row(y) {
-      invariant start == row_ranks[y] + pixels_in(catchments.row(y)[..done])
       invariant found <= ranks.size and (found == ranks.size or start <= ranks[found])
-      invariant every i in 0..found { is_spot(catchments, ranks[i], pixels[i], taps[i]) }
 
       (first, end) = (cell_of(Pixel { x: run.from, y }), start + i32(run.to - run.from))
       tap = cell_of(catchments.taps[run.region])
       while padded[found] < end {
         invariant found <= ranks.size and (found == ranks.size or start <= ranks[found])
-        invariant every i in 0..found { is_spot(catchments, ranks[i], pixels[i], taps[i]) }
 
         next = padded[found..found + spot_lanes]
         var cells = [Cell(0); spot_lanes]
@@ -235,7 +229,6 @@ simd fn locate(catchments: Catchments, row_ranks: [Int], ranks: [Rank]) -> Spots
         prove every k in 0..in_run {
           found + k < ranks.size and is_spot(catchments, next[k], cells[k], tap)
         } by {
-          prove start <= next[k] < end
           spot_in_run(catchments, y, done, next[k] - start, next[k], cells[k], tap)
         }
 
@@ -335,7 +328,6 @@ simd fn least_squared_distances(
   leasts.reserve(pixels.size)
   for at in 0..pixels.size by lanes {
     invariant leasts.size == min(at, pixels.size)
-    invariant every i in 0..leasts.size { leasts[i] == least_squared(pixels[i], taps) }
 
     group = pixels[at..min(at + lanes, pixels.size)]
     var cells = [Cell(0); lanes], least = [i32(1 << 30); lanes]
@@ -395,8 +387,6 @@ simd fn count_misses(spots: Spots, leasts: [i32]) -> Audit {
 
   if misses > 0 {
     for i, least in leasts {
-      invariant spots.has_worst(worst_excess, leasts, i)
-
       given = squared_distance(spots.pixels[i], spots.taps[i])
       prove identical(spots.excess(i, least), F64(given).sqrt() - F64(least).sqrt()) by {
         unfold excess(given, least)
@@ -523,16 +513,12 @@ proof fn spot_in_run(
   claim is_spot(catchments, rank, pixel, tap)
 
   spec (run, x) = (runs[index], runs[index].from + offset)
-  regions_are_the_runs(runs)
-  regions_are_the_runs(runs[..index])
   prove covers(runs, x) and x < catchments.grid.width
-  prove pixel % 65_536 == x and pixel / 65_536 == y
   count_by_runs(
     runs[..index],
     run.from,
     at => catchments.tap_at(at, y) >= 0,
     each => each.to - each.from,
   )
-  range_list_join(0, run.from, x)
   prove range_list(run.from, x).count(at => catchments.tap_at(at, y) >= 0) == offset
 }

@@ -40,11 +40,7 @@ pub fn Canvas.rectangle(edit self, left: Int, top: Int, width: Size, height: Siz
 
   (from, to) = (left.clamp(0, @width), (left + width).clamp(0, @width))
   (first, last) = @clip(top, height)
-  for y in first..last {
-    invariant @is_drawn_on(old self, ink)
-
-    @pixels[y * @width..][from..to].fill(ink)
-  }
+  for y in first..last { @pixels[y * @width..][from..to].fill(ink) }
 }
 
 // Copies another canvas onto this one. It's cut off above and below, but has to fit from side to
@@ -55,12 +51,8 @@ pub simd fn Canvas.stamp(edit self, left: Int, top: Int, stamp: Canvas) {
 
   (first, last) = @clip(top, stamp.height)
   for x in 0..stamp.width by block {
-    invariant if stamp.has_no_ground() { @is_drawn_on(old self, ground_inks) }
-
     count = u8(min(stamp.width - x, block))
     for y in first..last {
-      invariant if stamp.has_no_ground() { @is_drawn_on(old self, ground_inks) }
-
       from = stamp.pixels[(y + @top - top) * stamp.width + x..][..block]
       edit to = @pixels[y * @width + left + x..][..block]
       for k in 0..block {

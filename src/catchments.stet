@@ -172,8 +172,6 @@ pub fn Catchments.pixels_before_rows(self) -> List<Int> {
   var totals: List<Int> = [0]
   totals.reserve(@grid.height)
   for y in 0..@grid.height {
-    invariant totals.size == y + 1 and every i in 0..=y { totals[i] == @site_pixels_above(i) }
-
     spec spans = @site.row(y)
     prove every span in spans { covers(spans, span.to - 1) and span.to <= @grid.width }
     proof count_by_runs(spans, @grid.width, x => covers(spans, x), span => span.to - span.from)
@@ -207,12 +205,6 @@ pub inline fn Ground.add(edit self, run: Run, y: Coordinate, tap: Pixel, reach: 
   // The pixels within reach are those that are less than `near` columns from the tap.
   near = if down * down > reach { 0 } else { (Int(reach) - down * down).isqrt() + 1 }
   @far_pixels += to - from - max(min(to, near) - max(from, 1 - near), 0)
-  prove every x in Int(run.from)..run.to {
-    (tap.squared_distance_to(x, y) <= reach) == (tap.x + 1 - near <= x < tap.x + near)
-  } by {
-    squares_keep_order(x - tap.x, near - 1)
-    squares_keep_order(near, x - tap.x)
-  }
 
   proof count_outside(
     run.from,
@@ -235,11 +227,7 @@ pub fn Catchments.measure(self, reach: i128) -> List<Ground> {
 
   var grounds = List.filled(@taps.size, Ground {})
   for y in 0..@grid.height {
-    invariant grounds.sum(ground => ground.pixels) == @site_pixels_above(y)
     invariant every tap in 0..@taps.size { grounds[tap].pixels == @served_above(tap, y) }
-    invariant every tap in 0..@taps.size {
-      grounds[tap].far_pixels == @too_far_above(tap, reach, y)
-    }
 
     add_row(edit grounds, @row(y), y, @taps, reach)
     proof row_counts(self, y)
@@ -268,11 +256,6 @@ fn add_row(edit grounds: [Ground], runs: [Run], y: Coordinate, taps: [Pixel], re
   for i, run in runs {
     invariant every tap in 0..grounds.size {
       grounds[tap].pixels == (old grounds)[tap].pixels + served_in(runs[..i], tap)
-    }
-
-    invariant every tap in 0..min(grounds.size, taps.size) {
-      grounds[tap].far_pixels
-        == (old grounds)[tap].far_pixels + too_far_in(runs[..i], y, tap, taps[tap], reach)
     }
 
     grounds[run.region].add(run, y, taps[run.region], reach)

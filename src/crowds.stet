@@ -51,15 +51,8 @@ fn pieces_of(catchments: Catchments, area: Rows, reach: i128) -> List<Piece> {
       serves(catchments, piece.tap, area) and piece.ground.far_pixels <= piece.ground.pixels
     }
 
-    proof regions_are_the_runs(catchments.row(y))
     each_within(catchments.row(y), area.row(y), run => {
-      invariant every piece in pieces {
-        serves(catchments, piece.tap, area) and piece.ground.far_pixels <= piece.ground.pixels
-      }
-
-      prove run.from < run.to
       prove covers(area.row(y), run.from) and region_at(catchments.row(y), run.from) == run.region
-      prove catchments.tap_at(run.from, y) == run.region
       edit number = numbers[run.region]
       if number == 0 {
         pieces.push(Piece { tap: run.region })

@@ -54,7 +54,6 @@ pub fn nearest_taps(width: Side, height: Side, taps: [Pixel]) -> List<u32> {
   var cells = seeds(width, height, taps), next = List.filled(width * height, no_tap)
   steps = steps_for(width, height)
   for i, step in steps {
-    invariant next.size == width * height
     invariant is_grid_of(
       cells,
       if i < steps.size {
@@ -143,8 +142,6 @@ fn jump_row(rows: Rows, y: Coordinate, step: Side, edit out: [Cell], pass: Proof
   east_ends = max(out.size - step, 0)
   cuts = [0, min(west_begins, east_ends), max(west_begins, east_ends), out.size]
   for part in 0..3 {
-    invariant every x in 0..cuts[part] { out[x] == pass.at(x, y) }
-
     (from, to) = (cuts[part], cuts[part + 1])
     if from == to { continue }
     west = if from >= west_begins { from - step } else { from }

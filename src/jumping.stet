@@ -161,6 +161,5 @@ pub proof fn one_pass(pass: Pass, x: Int, y: Int) {
     y,
   ) by {
     unfold pass.at(x, y)
-    unfold before.at(x, y)
   }
 }

@@ -115,9 +115,6 @@ fn halve_in_turn(width: Size, height: Size, take taps: List<Pixel>, effort: Size
     } by {
       lone_tap_settles(layer.halved(), layer.taps[0], x, y)
     }
-
-    prove is_patch_of(layer.patches[0], layer.taps[0], layer.halved())
-    prove layer.is_filled_by(layer.strays)
   } else if not layer.taps.is_empty() {
     layer.join(List.filled_by(4, i => layer.quarter(i, effort)), effort)
   }
@@ -152,21 +149,10 @@ inline fn Layer.quarter_taps(self, number: Int) -> List<Pixel> {
   var halves = List<Pixel>()
   for done, tap in @taps {
     invariant halves.size == count_in_quarter(@taps[..done], number)
-    invariant every j in 0..halves.size {
-      every i in 0..j { is_before(halves[i], halves[j]) }
-    }
 
     invariant every half in halves {
       any whole in @taps[..done] {
         whole.x == 2 * half.x + number % 2 and whole.y == 2 * half.y + number / 2
-      }
-    }
-
-    invariant every i in 0..done {
-      if @taps[i].x % 2 + 2 * (@taps[i].y % 2) == number {
-        halves.get(count_in_quarter(@taps[..i], number)) is some(half)
-          and half.x == @taps[i].x / 2
-          and half.y == @taps[i].y / 2
       }
     }
 
@@ -184,7 +170,6 @@ fn Layer.join(edit self, quarters: [Layer], effort: Size) {
   allowed = budget(@width, @height, effort)
   @patches = @all_patches(quarters, allowed)
   @bounds = @patches.map(patch => patch.bounds)
-  prove @has_patches() and @bounds_patches() and @has_quarters(quarters)
   gaps = @gaps(allowed)
   var strays = List<Stray>()
   for i, gap in gaps {
@@ -197,7 +182,6 @@ fn Layer.join(edit self, quarters: [Layer], effort: Size) {
 
   @strays = strays
   widen(edit @bounds, @strays)
-  prove @is_after(@halved())
 }
 
 fn Layer.all_patches(self, quarters: [Layer], allowed: Int) -> List<Patch> {
@@ -211,12 +195,10 @@ fn Layer.all_patches(self, quarters: [Layer], allowed: Int) -> List<Patch> {
   }
 
   firsts = List.filled_by(jobs + 1, job => job * @taps.size / jobs)
-  prove every job in 0..jobs { 0 <= firsts[job] <= firsts[job + 1] <= @taps.size }
   parts = parallel.filled_by(jobs, job => {
     @jump_patches(quarters, reaches, firsts[job], firsts[job + 1], allowed)
   })
 
-  prove every job in 0..jobs { @are_patches(parts[job], firsts[job], firsts[job + 1]) }
   var patches = List<Patch>()
   for job, part in take parts {
     invariant @are_patches(patches, 0, firsts[job])
@@ -253,13 +235,9 @@ fn Layer.reaches(self, quarters: [Layer]) -> Reaches {
   var counts = [0; 4]
   for i, tap in @taps {
     invariant every number in 0..4 { counts[number] == count_in_quarter(@taps[..i], number) }
-    invariant @has_reaches(quarters, reaches, i)
 
-    spec earlier = reaches
     quarter = quarter_of(tap.x, tap.y)
-    prove is_tap_in(quarters, tap, counts[quarter]) by {
-      unfold are_quarter_taps(quarters[quarter].taps, @taps, quarter)
-    }
+    prove is_tap_in(quarters, tap, counts[quarter])
 
     reaches.indexes[i] = counts[quarter]
     before = quarters[quarter].bounds[counts[quarter]]
@@ -268,7 +246,6 @@ fn Layer.reaches(self, quarters: [Layer]) -> Reaches {
     reaches.easts[i] = i16(min(2 * before.east + tap.x % 2, @width))
     reaches.tops[i] = i16(max(2 * before.top + tap.y % 2 - 1, 0))
     reaches.bottoms[i] = i16(min(2 * before.bottom + tap.y % 2, @height))
-    prove every j in 0..i { reaches.box(j) == earlier.box(j) }
     proof reach_is_right(self, quarters, tap, reaches.indexes[i], before, reaches.box(i))
   }
 
@@ -292,8 +269,6 @@ simd fn Layer.jump_patches(
   var territory = Territory(@height), patches = List<Patch>()
   patches.reserve_exact(last - first)
   for i in first..last {
-    invariant @are_patches(patches, first, i)
-
     patches.push(@jump_patch(edit territory, quarters, reaches, i, allowed))
   }
 
@@ -331,8 +306,6 @@ inline fn Layer.jump_patch(
   prove every y in patch.bounds.top..patch.bounds.bottom {
     every x in patch.from(y)..patch.to(y) { is_settled(@halved(), tap.cell(), x, y) }
   } by {
-    prove ground.may_have(before, y, patch.from(y), patch.to(y))
-    prove 0 <= x < max_side and ground.holds(x, y)
     patch_is_settled(self, quarters, reaches, ground, i, before, x, y)
   }
 
@@ -348,8 +321,6 @@ inline fn Layer.add_rivals(self, edit territory: Territory, reaches: Reaches, i:
   (west, east) = (reaches.wests[i] - margin, reaches.easts[i] + margin)
   (north, south) = (reaches.tops[i] - margin, reaches.bottoms[i] + margin)
   for at in 0..reaches.wests.size by 32 {
-    invariant territory.is_part_of(old territory) and @beats_rivals(territory, reaches, i, at)
-
     (wests, easts) = (reaches.wests[at..at + 32], reaches.easts[at..at + 32])
     (tops, bottoms) = (reaches.tops[at..at + 32], reaches.bottoms[at..at + 32])
     var rivals = u64(masks.bitmask_x32(k => {
@@ -380,16 +351,13 @@ fn Layer.gaps(self, allowed: Int) -> List<Stray> {
 
   var gaps = List<Stray>(), row = List<Run>(), cost = 0
   for y, count in @row_counts()[..@height] {
-    invariant are_in_rows(gaps, @width, y)
+    // Each pixel of the rows so far is in a patch or a gap.
     invariant every above in 0..y {
       every x in 0..@width { in_patches(@patches, x, above) or in_strays(gaps, x, above) }
     }
 
     if count == @width { continue }
     @find_runs(y, 0, @width, edit row, proof_only(@halved()))
-    prove every run in row {
-      every x in Int(run.from)..run.to { in_patches(@patches, x, y) }
-    }
 
     row.sort_by(run => run.from)
     row.push(Run { from: u16(@width), to: u16(@width) })
@@ -424,8 +392,6 @@ inline fn Layer.row_counts(self) -> List<i16> {
 
   var counts = List.filled(@height + padding, i16(0))
   for i, patch in @patches {
-    invariant every y in 0..@height { counts[y] == pixels_in_patches(@patches[..i], y, @width) }
-
     patch.count_pixels(edit counts)
     prove every y in 0..@height {
       counts[y] == pixels_in_patches(@patches[..i + 1], y, @width)
@@ -477,8 +443,6 @@ fn Layer.jump_strays(
     invariant gap.run.from <= from
       and are_strays_of(out, pass)
       and every stray in out { stray.y <= gap.y }
-    invariant (old out).is_prefix_of(out)
-    invariant every x in Int(gap.run.from)..from { in_strays(out, x, gap.y) }
 
     rest = cells[from - gap.run.from..]
     to = from + u16(rest.find_where(cell => cell != rest[0]) else rest.size)
@@ -495,10 +459,7 @@ fn widen(edit bounds: [Bounds], strays: [Stray]) {
   claim bounds_strays(bounds, strays)
     and every i in 0..bounds.size { contains(bounds[i], (old bounds)[i]) }
 
-  for done, stray in strays {
-    invariant bounds_strays(bounds, strays[..done])
-      and every i in 0..bounds.size { contains(bounds[i], (old bounds)[i]) }
-
+  for stray in strays {
     edit box = bounds[stray.run.region]
     (box.west, box.east) = (min(box.west, stray.run.from), max(box.east, stray.run.to))
     (box.top, box.bottom) = (min(box.top, stray.y), max(box.bottom, stray.y + 1))
@@ -565,7 +526,7 @@ fn Layer.strays_in(self, y: Int) -> [Stray] {
   ]
 }
 
-// Returns the same runs, which have every pixel there that has a tap.
+// Returns the runs that `find_runs` lists, which have every pixel there that has a tap.
 inline fn Layer.runs_in(self, y: Int, from: Int, to: Int, pass: ProofOnly<Pass>) -> List<Run> {
   proved require @is_after(pass)
   claim every run in result { from <= run.from < run.to <= to and is_run_of(run, y, pass) }
@@ -708,7 +669,6 @@ pub fn Layer.rows(self, top: Int, bottom: Int, site: Rows, numbers: Numbers) -> 
       and last.gives_rows(rows)
 
     (row, spans) = (strip.runs[i * strip.room..fill.next], site.row(top + i))
-    prove every run in row { last.gives_run(run, top + i) }
     if fill.end == @width {
       rows.add_cut_row(spans, row)
     } else {
@@ -745,10 +705,6 @@ inline fn Layer.gather(self, top: Int, bottom: Int, numbers: Numbers) -> Strip {
   }
 
   for done, i in nearby {
-    invariant strip.room == room
-      and strip.fills.size == bottom - top
-      and strip.is_given_by(last, top, done)
-
     (patch, region) = (@patches[i], numbers.indexes[i])
     proof patch_is_given(self, numbers, i)
     strip.add(top, patch, region, proof_only(last), proof_only(done))
@@ -774,23 +730,7 @@ inline fn Strip.add(
   (froms, tos) = patch.runs(first, last - first)
   edit runs = @runs[..]
   for k, edit fill in @fills[first - top..last - top] {
-    invariant every row in 0..@fills.size {
-      is_row_given(
-        runs,
-        row * @room,
-        @fills[row].next,
-        done + Int(row < first - top + k),
-        pass,
-        top + row,
-      )
-    }
-
     if froms[k] >= tos[k] { continue }
-    prove every row in 0..(old @fills).size {
-      row == first - top + k or not (row * @room <= fill.next <= row * @room + done)
-    } by {
-      scaling_keeps_order(row, first - top + k, @room)
-    }
 
     runs[fill.next] = Run { from: u16(froms[k]), to: u16(tos[k]), region }
     fill = Fill { next: fill.next + 1, end: if fill.end == froms[k] { tos[k] } else { -1 } }

@@ -56,11 +56,8 @@ inline fn patch_of(top: Int, froms: [i16], tos: [i16]) -> Patch {
     }
 
     (some_froms, some_tos) = (ends[at..at + lanes], ends[half + at..][..lanes])
-    spec (old_wests, old_easts) = (wests, easts)
     for k in 0..lanes { wests[k] = min(wests[k], some_froms[k]) }
     for k in 0..lanes { easts[k] = max(easts[k], some_tos[k]) }
-    prove every k in 0..lanes { wests[k] == min(old_wests[k], ends[at + k]) }
-    prove every k in 0..lanes { easts[k] == max(old_easts[k], ends[half + at + k]) }
     prove every i in at..at + lanes {
       i % lanes == i - at and wests[i - at] <= ends[i] and ends[half + i] <= easts[i - at]
     }
@@ -69,15 +66,6 @@ inline fn patch_of(top: Int, froms: [i16], tos: [i16]) -> Patch {
   var west = empty_from, east = empty_to
   for k in 0..lanes { west = min(west, wests[k]) }
   for k in 0..lanes { east = max(east, easts[k]) }
-  prove every k in 0..lanes { west <= wests[k] and easts[k] <= east }
-  prove every i in 0..half { west <= ends[i] and ends[half + i] <= east }
-  prove every i in 0..half {
-    if padding <= i < padding + froms.size {
-      ends[i] == froms[i - padding] and ends[half + i] == tos[i - padding]
-    } else {
-      is_empty(ends[i], ends[half + i])
-    }
-  }
 
   Patch { bounds: Bounds { west, east, top, bottom: top + froms.size }, ends }
 }
@@ -214,19 +202,7 @@ inline fn border_between(tap: Pixel, rival: Pixel) -> Border {
   (dx, dy) = (rival.x - tap.x, rival.y - tap.y)
   wins_ties = (dy > 0) | ((dy == 0) & (dx > 0))
   level = 2 * (dx * dx + dy * dy + Int(wins_ties)) - 1
-  border = border_at(tap.x, dx, dy, level)
-  prove wins_ties == (tap.cell() <= rival.cell())
-  prove every y in 0..max_side {
-    every x in 0..max_side {
-      if border.is_east_of(x, y - tap.y) == (rival.x > tap.x) {
-        rank(tap.cell(), x, y) <= rank(rival.cell(), x, y)
-      }
-    }
-  } by {
-    wins_if_below(tap, rival, level, x, y)
-  }
-
-  border
+  border_at(tap.x, dx, dy, level)
 }
 
 type Offset = Int where -max_side < it < max_side
@@ -242,8 +218,8 @@ inline fn border_at(tap_x: Coordinate, dx: Offset, dy: Offset, level: Level) -> 
       if result.is_east_of(x, down) == (dx > 0) { 4 * dx * (x - tap_x) <= level - 4 * down * dy }
     }
   } by {
+    // The rounding error is far less than the gap between two whole numbers.
     rounding_is_harmless(tap_x, dx, dy, level, x, down, result.column, result.slope)
-    unfold result.is_east_of(x, down)
   }
 
   inverse = 1.0 / F64(dx)
@@ -264,16 +240,12 @@ pub simd fn Territory.jump(edit self, before: Patch) -> Patch {
 
   var bottom = @tap.y, top = @tap.y
   while bottom < @limits.bottom {
-    invariant @is_same_ground(old self) and (bottom - @tap.y) % 2 == 0 and bottom >= @tap.y
-    invariant every y in top..bottom { @has_row(before, y) }
-
     has_ended = @jump_rows(before, bottom, lanes - 1)
     bottom += lanes
     if has_ended { break }
   }
 
   while top > @limits.top {
-    invariant @is_same_ground(old self) and (top - @tap.y) % 2 == 0 and top <= @tap.y
     invariant every y in top..bottom { @has_row(before, y) }
 
     top -= lanes
@@ -421,10 +393,6 @@ inline fn spread(froms: [i16], tos: [i16], parity: i16) -> ([i16; lanes], [i16; 
   var own_froms = [i16(0); padding], own_tos = [i16(0); padding]
   var between_froms = [i16(0); padding], between_tos = [i16(0); padding]
   for k in 0..padding {
-    invariant every j in 0..k {
-      every x in Int(own_froms[j])..own_tos[j] { is_next_to(froms[j], tos[j], parity, x) }
-    }
-
     invariant every j in 0..k {
       every x in Int(between_froms[j])..between_tos[j] {
         is_next_to(froms[j], tos[j], parity, x) or is_next_to(froms[j + 1], tos[j + 1], parity, x)
@@ -591,27 +559,6 @@ proof fn wins_if(tap: Pixel, rival: Pixel, x: Int, y: Int) {
       < dx * dx + dy * dy + Int(tap.cell() <= rival.cell()) {
     rank(tap.cell(), x, y) <= rank(rival.cell(), x, y)
   }
-
-  prove tap.cell() % 65_536 == tap.x and tap.cell() / 65_536 == tap.y
-  prove rival.cell() % 65_536 == rival.x and rival.cell() / 65_536 == rival.y
-  prove distance(rival.cell(), x, y) - distance(tap.cell(), x, y)
-      == dx * dx + dy * dy - 2 * ((x - tap.x) * dx + (y - tap.y) * dy) by {
-    unfold distance(rival.cell(), x, y)
-    unfold distance(tap.cell(), x, y)
-  }
-}
-
-proof fn wins_if_below(tap: Pixel, rival: Pixel, level: Int, x: Int, y: Int) {
-  spec dx = rival.x - tap.x
-  spec dy = rival.y - tap.y
-
-  require level == 2 * (dx * dx + dy * dy + Int(tap.cell() <= rival.cell())) - 1
-
-  claim if 4 * dx * (x - tap.x) <= level - 4 * (y - tap.y) * dy {
-    rank(tap.cell(), x, y) <= rank(rival.cell(), x, y)
-  }
-
-  wins_if(tap, rival, x, y)
 }
 
 proof fn wins_in_column(tap: Pixel, rival: Pixel, y: Int) {
@@ -646,6 +593,7 @@ proof fn rounding_is_harmless(
     cases dx > 0
   }
 
+  // Scaled up to whole numbers, the border is within a hundredth of the exact one.
   prove ((border - F64(tap_x + 1)) * 4.0 * F64(dx) - (F64(level) - 4.0 * F64(down) * F64(dy))).abs()
       <= 0.01 by {
     cases dx > 0

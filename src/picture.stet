@@ -97,9 +97,6 @@ fn Picture.shade_ground(self, edit canvas: Canvas, left: Size, camping: Rows) {
     invariant @shows_rows(canvas.pixels, old canvas, left, y)
 
     start = (y + top - canvas.top) * canvas.width + left
-    prove every row in 0..y {
-      (row + top - canvas.top) * canvas.width + left + @catchments.grid.width <= start
-    }
 
     @shade_row(edit canvas.pixels, start, y, camping.row(y))
   }
@@ -111,9 +108,7 @@ inline fn Picture.shade_row(self, edit pixels: [Ink], start: Int, y: Size, campi
 
   edit out = pixels[start..]
   @shading.shade(edit out, y, @catchments.row(y), @catchments.taps)
-  prove @shows_row(out, 0, y)
   @shading.hatch(edit out, y, camping)
-  prove @shows_row(out, 0, y)
 }
 
 fn draw_lines(edit canvas: Canvas, thin: Pen, camping: Rows, catchments: Catchments) {

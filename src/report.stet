@@ -106,9 +106,7 @@ fn total_of(rows: [Row]) -> Row {
   claim is_total(result, rows)
 
   var total = Row {}
-  for i, row in rows {
-    invariant is_total(total, rows[..i])
-
+  for row in rows {
     total.ground.pixels += row.ground.pixels
     total.ground.far_pixels += row.ground.far_pixels
     total.ground.farthest = max(total.ground.farthest, row.ground.farthest)

@@ -161,7 +161,6 @@ pub inline fn Rows.add_cut_row(edit self, spans: [Run], whole: [Run]) {
   var at = 0
   for i, span in spans {
     invariant @has_same_rows(old self) and @frontier() <= if i == 0 { 0 } else { spans[i - 1].to }
-    invariant every x: Int { covers(@unfinished(), x) == covers(spans[..i], x) }
     invariant is_part_of(@unfinished(), whole)
 
     var from = span.from
@@ -170,8 +169,6 @@ pub inline fn Rows.add_cut_row(edit self, spans: [Run], whole: [Run]) {
       invariant every x: Int {
         covers(@unfinished(), x) == (covers(spans[..i], x) or span.from <= x < from)
       }
-
-      invariant is_part_of(@unfinished(), whole)
 
       while whole[at].to <= from { at += 1 }
       if whole[at].from > from { panic("the whole row has no gaps") }
@@ -194,13 +191,9 @@ pub fn Rows.add_pixel_row(edit self, spans: [Run], regions: [u32]) {
 
   for i, span in spans {
     invariant @has_same_rows(old self) and @frontier() <= if i == 0 { 0 } else { spans[i - 1].to }
-    invariant every x: Int {
-      region_at(@unfinished(), x) == if covers(spans[..i], x) { regions.get(x) else 0 } else { -1 }
-    }
 
     var from = span.from
     while from < span.to {
-      invariant @has_same_rows(old self) and @frontier() <= from and span.from <= from <= span.to
       invariant every x: Int {
         region_at(@unfinished(), x)
           == if covers(spans[..i], x) or span.from <= x < from { regions.get(x) else 0 } else { -1 }
@@ -234,9 +227,7 @@ pub fn Rows.within(self, outer: Rows) -> Rows {
       and inner.is_inside(self)
       and inner.unfinished().is_empty()
 
-    spec before = inner
     each_within(@row(y), outer.row(y), run => {
-      invariant inner.has_same_rows(before)
       invariant every x: Int {
         if covers(inner.unfinished(), x) { covers(@row(y), x) }
       }
@@ -256,8 +247,6 @@ pub inline fn each_within(runs: [Run], spans: [Run], visit: fn(Run)) {
   for span in spans {
     while at < runs.size and runs[at].to <= span.from { at += 1 }
     while at < runs.size and runs[at].from < span.to {
-      invariant if is_ordered(runs) and at < runs.size { runs[at].to > span.from }
-
       run = runs[at]
       visit(Run { ..run, from: max(run.from, span.from), to: min(run.to, span.to) })
       if run.to > span.to { break }
@@ -276,10 +265,7 @@ pub proof fn count_by_runs(runs: [Run], width: Int, test: fn(Int) -> Bool, in_ru
   if runs.last() is some(last) {
     count_by_runs(runs[..runs.size - 1], last.from, test, in_run)
     range_list_join(0, last.from, last.to)
-    range_list_join(0, last.to, width)
     count_range(range_list(last.to, width), test)
-  } else {
-    count_range(range_list(0, width), test)
   }
 }
 

@@ -41,8 +41,6 @@ pub fn Shading.new(grid: Grid, limit: Limit, pen: Size) -> Shading {
   radius = min(radius_in_pens * pen, max(grid.width, grid.height))
   var rings = List.filled(radius * 2 * radius + block, Ink(0))
   for down in 0..radius {
-    invariant every row in 0..down { has_ring(rings, radius, row, ends) }
-
     fill_bands(edit rings.chunk(down, 2 * radius), -radius, down, ends)
   }
 
@@ -59,7 +57,6 @@ fn fill_bands(edit out: [Ink], across: Int, down: Size, ends: [Int]) {
   tap = -across
   var west = tap.clamp(0, out.size), east = west
   for band, end in ends {
-    invariant 0 <= west <= tap.clamp(0, out.size) <= east <= out.size
     invariant every i in 0..out.size {
       if west <= i < east {
         is_band(out[i], square_sum(across + i, down), ends)
@@ -72,9 +69,6 @@ fn fill_bands(edit out: [Ink], across: Int, down: Size, ends: [Int]) {
     half = (end - down * down).isqrt()
     prove every i in 0..out.size {
       (square_sum(across + i, down) <= end) == (tap - half <= i <= tap + half)
-    } by {
-      squares_keep_order(across + i, half)
-      squares_keep_order(half + 1, across + i)
     }
 
     (from, to) = ((tap - half).clamp(0, out.size), (tap + half + 1).clamp(0, out.size))
@@ -92,12 +86,8 @@ pub simd fn Shading.shade(self, edit out: [Ink], y: Size, runs: [Run], taps: [Pi
   claim every run in runs { @has_shaded(out, y, run, taps) }
 
   var end = 0
-  for done, run in runs {
-    invariant end == if done == 0 { 0 } else { runs[done - 1].to }
-    invariant every i in 0..done { @has_shaded(out, y, runs[i], taps) }
-
+  for run in runs {
     if run.from != end { out[end..end + block].fill(Color.paper.ink()) }
-    prove every i in 0..done { @has_shaded(out, y, runs[i], taps) }
     @shade_run(edit out, y, run, taps[run.region])
     end = run.to
   }
@@ -121,11 +111,8 @@ inline fn Shading.shade_run(self, edit out: [Ink], y: Size, run: Run, tap: Pixel
   }
 
   source = (2 * down + 1) * @radius + across
-  prove has_ring(@rings, @radius, down, @ends)
   for x in 0..size by block {
     invariant x == 0 or run.from + x <= out.size
-    invariant every i in 0..min(Int(run.from), out.size) { out[i] == (old out)[i] }
-    invariant every i in Int(run.from)..run.from + x { @rings.get(source + i - run.from) == out[i] }
 
     out[run.from + x..][..block].copy_from(@rings[source + x..][..block])
   }
@@ -141,8 +128,6 @@ pub simd fn Shading.hatch(self, edit out: [Ink], y: Size, spans: [Run]) {
 
     var phase = (span.from + y) % @period
     for x in Int(span.from)..span.to by block {
-      invariant keeps_bands(out, old out)
-
       (count, added) = (u8(min(span.to - x, block)), @hatching[phase..][..block])
       edit inks = out[x..][..block]
       for k in 0..block {

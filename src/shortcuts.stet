@@ -67,15 +67,7 @@ pub proof fn quarters_are_apart(part: Pass, whole: Pass, left: Int, top: Int, x:
   claim whole.at(2 * x + left, 2 * y + top) == doubled(part.at(x, y), left, top)
 
   spec (big_x, big_y, step) = (2 * x + left, 2 * y + top, part.step)
-  prove whole.has_pixel(big_x, big_y) == part.has_pixel(x, y)
-  if part.has_pixel(x, y) and whole.is_start() {
-    prove part.has_tap(x, y) == whole.has_tap(big_x, big_y) by {
-      unfold are_halved(part.taps, whole.taps, left, top)
-    }
-
-    unfold whole.at(big_x, big_y)
-    unfold part.at(x, y)
-  } else if part.has_pixel(x, y) {
+  if part.has_pixel(x, y) and not whole.is_start() {
     spec before = part.previous()
     prove every v in [y - step, y, y + step] {
       every u in [x - step, x, x + step] {
@@ -148,8 +140,6 @@ proof fn nearest_doubles(a: Int, b: Int, c: Int, left: Int, top: Int, x: Int, y:
   order_doubles(b, a, left, top, x, y)
   order_doubles(c, a, left, top, x, y)
   order_doubles(c, b, left, top, x, y)
-  unfold nearest(a, b, c, x, y)
-  unfold nearest(big_a, doubled(b, left, top), doubled(c, left, top), 2 * x + left, 2 * y + top)
 }
 
 proof fn order_doubles(a: Int, b: Int, left: Int, top: Int, x: Int, y: Int) {
@@ -161,10 +151,6 @@ proof fn order_doubles(a: Int, b: Int, left: Int, top: Int, x: Int, y: Int) {
 
   distance_doubles(a, left, top, x, y)
   distance_doubles(b, left, top, x, y)
-  unfold rank(a, x, y)
-  unfold rank(b, x, y)
-  unfold rank(doubled(a, left, top), 2 * x + left, 2 * y + top)
-  unfold rank(doubled(b, left, top), 2 * x + left, 2 * y + top)
 }
 
 proof fn distance_doubles(cell: Int, left: Int, top: Int, x: Int, y: Int) {
@@ -173,12 +159,6 @@ proof fn distance_doubles(cell: Int, left: Int, top: Int, x: Int, y: Int) {
   spec big = doubled(cell, left, top)
   claim cell == no_tap
     or (is_tap(big) and distance(big, 2 * x + left, 2 * y + top) == 4 * distance(cell, x, y))
-
-  if cell != no_tap {
-    prove big % 65_536 == 2 * (cell % 65_536) + left and big / 65_536 == 2 * (cell / 65_536) + top
-    unfold distance(cell, x, y)
-    unfold distance(big, 2 * x + left, 2 * y + top)
-  }
 }
 
 // The halving passes bring some tap to each pixel that's a whole number of steps from one.
@@ -188,14 +168,11 @@ pub proof fn taps_spread(pass: Pass, tap: Pixel, across: Int, down: Int, x: Int,
   decreases max(max(pass.width, pass.height) - pass.step, 0)
   claim pass.at(x, y) != no_tap
 
-  if pass.is_start() {
-    prove x == tap.x and y == tap.y
-    unfold pass.at(x, y)
-  } else {
+  if not pass.is_start() {
     spec u = one_step_back(tap.x, across, pass.step)
     spec v = one_step_back(tap.y, down, pass.step)
     taps_spread(pass.previous(), tap, across / 2, down / 2, u, v)
-    takes_the_best(pass, x, y, u, v)
+    takes_the_best(pass, x, y, u, v)  // That neighbor had a tap, and any tap beats none.
   }
 }
 

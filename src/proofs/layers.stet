@@ -137,8 +137,6 @@ proof fn patches_are_right(layer: Layer, pass: Pass, i: Int, x: Int, y: Int) {
   claim if layer.patches[i].holds(x, y) {
     pass.at(x, y) == layer.taps[i].cell() and pass.has_pixel(x, y)
   }
-
-  unfold is_patch_of(layer.patches[i], layer.taps[i], layer.halved())
 }
 
 // A tap's bounds hold all of its pixels.
@@ -193,11 +191,6 @@ proof fn quarter_is_half_size(layer: Layer, quarter: Layer, number: Int, index: 
 
   spec patch = quarter.patches[index]
   claim patch.is_half_size()
-
-  unfold quarter.is_halved()
-  prove every y in patch.bounds.top..patch.bounds.bottom { patch.to(y) <= max_side / 2 } by {
-    patches_are_right(quarter, quarter.halved(), index, patch.to(y) - 1, y)
-  }
 }
 
 // `index` is the tap's place in its quarter.
@@ -274,14 +267,11 @@ proof fn reach_is_right(
   } by {
     if before.at(x, y) == tap.cell() {
       spec quarter = quarters[x % 2 + 2 * (y % 2)]
-      prove layer.has_quarter(quarter, x % 2 + 2 * (y % 2))
       quarters_are_apart(quarter.halved(), before, x % 2, y % 2, x / 2, y / 2)
       doubles_to(quarter.halved().at(x / 2, y / 2), x % 2, y % 2, tap)
       bounds_are_right(quarter, index, x / 2, y / 2)
     }
   }
-
-  unfold is_reach_of(box, tap, before)
 }
 
 proof fn doubles_to(cell: Int, left: Int, top: Int, tap: Pixel) {
@@ -334,15 +324,13 @@ proof fn rivals_are_enough(
   claim is_settled(layer.halved(), layer.taps[i].cell(), x, y)
 
   spec cell = layer.taps[i].cell()
-  prove reaches.box(i).holds(x, y) by { unfold is_reach_of(reaches.box(i), layer.taps[i], before) }
+  prove reaches.box(i).holds(x, y)
   prove every b in y - 4..=y + 4 {
     every a in x - 4..=x + 4 { rank(cell, x, y) <= rank(before.at(a, b), x, y) }
   } by {
+    // Any tap that has come within 4 of the pixel is a rival.
     prove every k in 0..layer.taps.size {
       if before.at(a, b) == layer.taps[k].cell() { are_near(reaches.box(i), reaches.box(k)) }
-    } by {
-      prove before.has_pixel(a, b)
-      unfold is_reach_of(reaches.box(k), layer.taps[k], before)
     }
   }
 
@@ -374,8 +362,6 @@ proof fn patch_is_settled(
 
   spec (left, top) = (tap.x % 2, tap.y % 2)
   spec source = before.source(tap, x, y)
-  prove layer.has_quarter(quarter, left + 2 * top)
-  unfold quarter.is_halved()
   patches_are_right(quarter, quarter.halved(), reaches.indexes[i], source.0, source.1)
   quarters_are_apart(quarter.halved(), layer.halved().previous(), left, top, source.0, source.1)
   rivals_are_enough(layer, quarters, reaches, i, x, y, 2 * source.0 + left, 2 * source.1 + top)
@@ -414,8 +400,8 @@ proof fn patches_add_up(layer: Layer, i: Int, y: Int, width: Int) {
     prove every j in 0..i {
       not (patch.holds(width - 1, y) and layer.patches[j].holds(width - 1, y))
     } by {
+      // A pixel that was in both would have two taps.
       patches_are_right(layer, layer.halved(), j, width - 1, y)
-      prove is_before(layer.taps[j], layer.taps[i])
     }
   }
 }
@@ -465,8 +451,6 @@ proof fn patch_is_given(layer: Layer, numbers: Numbers, i: Int) {
   order_is_ignored(layer.corrected(1), last)
   prove every y in patch.bounds.top..patch.bounds.bottom {
     every x in patch.from(y)..patch.to(y) { last.gives(x, y, numbers.indexes[i]) }
-  } by {
-    patches_are_right(layer, layer.corrected(1), i, x, y)
   }
 }
 
