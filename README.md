@@ -81,21 +81,43 @@ On four cores with AVX-512, a site like the sample (about 300 taps) takes:
 `bench/load.sh tmp/tapmap` times twenty sites at the default size, and one at 8000.
 
 ## What's proved, and what's tested
-These are proved of the counts behind every report:
-- The taps' pixel counts add up to the pixels in the runs that the flood returns, and each tap's
-  count is just the pixels of its own runs. That those runs fill the boundary exactly is only tested.
-- The taps' crowds add up to the plan's campers.
+The numbers are those of the rules in NOTES.md. The proofs are about runs that finish: that a good
+plan is accepted, and never ends in a panic, is only tested.
 
-These are only tested:
-- Both floods match a plain pixel-by-pixel one, ties and misses included. That's tried on generated
-  grids, before and after the correction passes, and in the built program against a separate version
-  in Python.
-- Which pixels are inside an outline, and which taps an area's campers go to.
-- Each tap's count of pixels that are too far.
-- That no report is made without the comparison, how its sample is drawn, and the number and size of
-  its misses.
-- The areas in square meters, the farthest distances, the campers who are too far, and the printed
-  report.
-- That good plans are accepted and bad ones refused, and that `--limit` reaches the counts unchanged.
-- The picture, against one that's drawn a pixel at a time, and its PNG file.
-- That a map never overwrites its plan.
+1. **Catchments.** It's proved that each of the site's pixels is in exactly one catchment and no
+   other pixel is in any, that each tap's count is that of its own pixels, and that the counts add up
+   to the site's. Laying the grid over the plan is only tested: its size, which pixel a tap is on, and
+   which pixels are inside an outline.
+2. **The flood.** It's proved that each of the site's pixels gets the tap that a plain jump flood
+   gives it, ties and misses included, whichever of the two floods is used. The plain one is written
+   out in src/jumping.stet, which is the file to read to see what that means.
+3. **Campers.** It's proved that the taps' crowds add up to the plan's campers, and that an area's
+   campers only go to taps that serve a pixel of it. That they're shared in proportion to those
+   pixels is only tested, and so is how many of them are too far.
+4. **The check.** It's proved that every report ends with the check's result, and that its sample is
+   as many different pixels of the site as were asked for, or all of them. Every miss in the sample is
+   counted, nothing else is, and the worst is found. That the sample is spread over the site is only
+   tested, and so is turning the worst miss from pixels into meters.
+5. **Too far.** It's proved that a pixel is counted as too far just if it's more than `--limit` from
+   its tap, and that it's painted with a far band just then, unless a line or a mark covers it. The
+   bands' colors, where the lines and marks go, the legend and the PNG file are only tested.
+6. **Plans.** It's proved that no map is saved until the system has said that its path and the plan's
+   are different files. Reading a plan, and refusing a bad one with the reason, is only tested.
+
+The proofs of the counts go on to the report that's printed. Each tap's line of the table has its own
+name, pixels and campers. The last line has the totals of the pixels, areas and campers, and of those
+that are too far, and its area is the site's. The report says that no ground is too far just if none
+is. Each tap's square meters, the farthest distances, the percentage, the lines about taps that share a
+pixel, and lining up the table's cells are only tested.
+
+A few facts are checked on every run and not proved, so a slip there would end in a panic and not in
+a wrong map: that the flood of pixels reaches every pixel, that a row's runs still leave no gap once
+they've been put in order, and that indexes and sums stay in range.
+
+The tests also compare the floods, the counts and the picture with plain versions, on generated
+inputs. The scripts in test/ run on real vector instructions. floods.stet compares the two floods on
+about a thousand layouts, some of them at full size, that are chosen to make the flood miss.
+reference.py compares the built program's report and colors with a separate flood in Python.
+
+    stet prove --thorough
+    stet test --thorough --scripts
