@@ -26,6 +26,11 @@ test "overlapping areas add up" {
   expect crowds_of([camp(200, 0.0, 10.0), camp(5, 0.0, 1.0)]) == [(65, 0), (140, 50)]
 }
 
+test "many small areas give the same crowds as one large one" {
+  expect crowds_of([camp(60, 0.0, 10.0)]) == [(18, 0), (42, 15)]
+  expect crowds_of(List.filled(60, camp(1, 0.0, 10.0))) == [(18, 0), (42, 15)]
+}
+
 test "an area that crosses the boundary has all of its campers on the part that's inside" {
   expect crowds_of([camp(40, -50.0, 4.0)]) == [(30, 0), (10, 0)]
 }

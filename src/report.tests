@@ -1,6 +1,6 @@
 import ./catchments { assign }
 import ./fixtures { plan_of, rectangle, strip }
-import ./plan { Camp }
+import ./plan { Camp, Point }
 
 fn report_of(plan: Plan, size: Int, limit: Limit) -> Text {
   write(plan, assign(plan, size), limit, 1000)
@@ -32,6 +32,15 @@ test "areas add up to the site's, though none is a whole number" {
   catchments = assign(plan, 3)
   rows = rows_of(catchments.grid, catchments.measure(0), [Crowd {}; 3])
   expect rows.map(row => row.area) == [7, 6, 6]  // Each is 6.25, and the site is 18.75.
+}
+
+test "a little that's too far at each of many taps still adds up" {
+  // Each of the 8 taps has a quarter of a square meter that's too far, and a quarter of a camper.
+  lane = rectangle(0.0, 0.0, 24.0, 0.5)
+  taps: List<Point> = List.filled_by(8, i => (1.25 + 3.0 * F64(i), 0.25))
+  plan = plan_of(lane, taps, [Camp { name: "Oak", campers: 12, outline: lane }])
+  total = tabulate(plan, assign(plan, 48), 1).total
+  expect (total.far_area, total.crowd.far_campers) == (2, 2)
 }
 
 test "explains a tap that has no catchment because it shares a pixel" {
