@@ -1,7 +1,7 @@
 // The plain way to count and to draw, a pixel at a time, for tests to compare with.
 import random
 import ./catchments { Catchments }
-import ./fixtures { plan_of }
+import ./fixtures { plan_of, rectangle }
 import ./flood
 import ./pixel { Pixel }
 import ./plan { Camp, Outline, Plan, Point }
@@ -34,6 +34,19 @@ pub fn tangled_plan(seed: Int) -> Plan {
   })
 
   plan_of(boundary, points(edit rng, 1) + points(edit rng, 0), camps)
+}
+
+// Invents a plan whose camping areas overlap, and each cover some of the site at a size of 20.
+pub fn pitched_plan(seed: Int, areas: Size, most_campers: u8) -> Plan {
+  var rng = random.new(seed)
+  camps = List.filled_by(areas, _ => {
+    (west, south) = (F64(rng.below(90)), F64(rng.below(90)))
+    (east, north) = (west + F64(rng.between(6, 60)), south + F64(rng.between(6, 60)))
+    campers = u32(rng.between(0, most_campers))
+    Camp { name: "Oak", campers, outline: rectangle(west, south, east, north) }
+  })
+
+  plan_of(rectangle(0.0, 0.0, 100.0, 100.0), points(edit rng, 1 + rng.below(30)), camps)
 }
 
 fn points(edit rng: random.Rng, fewest: Int) -> List<Point> {

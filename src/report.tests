@@ -1,6 +1,8 @@
 import ./catchments { assign }
 import ./fixtures { plan_of, rectangle, strip }
+import ./plain
 import ./plan { Camp, Point }
+import ./runs { Rows }
 
 fn report_of(plan: Plan, size: Int, limit: Limit) -> Text {
   write(plan, assign(plan, size), limit, 1000)
@@ -41,6 +43,66 @@ test "a little that's too far at each of many taps still adds up" {
   plan = plan_of(lane, taps, [Camp { name: "Oak", campers: 12, outline: lane }])
   total = tabulate(plan, assign(plan, 48), 1).total
   expect (total.far_area, total.crowd.far_campers) == (2, 2)
+}
+
+// An amount before any rounding, and the part of it that's too far.
+data Unrounded { all: F64 = 0.0, far: F64 = 0.0 }
+
+// Spreads an amount evenly over the site's pixels that are in `area`, and adds each pixel's share
+// to its tap's.
+fn spread(amount: Int, area: Rows, catchments: Catchments, limit: Limit, edit sums: [Unrounded]) {
+  grid = catchments.grid
+  var pixels = List<(Int, Bool)>()
+  for index, given in plain.pixel_taps(catchments) {
+    tap = given else continue
+    if plain.holds(area, index % grid.width, index / grid.width) {
+      squared_mm = plain.squared_distance(catchments, index, tap) * grid.pixel_mm.pow(2)
+      pixels.push((tap, squared_mm > (limit * 1000).pow(2)))
+    }
+  }
+
+  for (tap, is_far) in pixels {
+    sums[tap].all += F64(amount) / F64(pixels.size)
+    if is_far { sums[tap].far += F64(amount) / F64(pixels.size) }
+  }
+}
+
+// Each figure is rounded up or down, and the total that's too far to the nearest.
+fn expect_rounded(figures: [(Int, Int)], sums: [Unrounded]) {
+  slack = 0.0001  // For the floats.
+  for tap, (all, far) in figures {
+    expect (F64(all) - sums[tap].all).abs() < 1.0 + slack
+    expect (F64(far) - sums[tap].far).abs() < 1.0 + slack
+    expect 0 <= far <= all
+  }
+
+  far_total = figures.sum(figure => figure.1)
+  expect (F64(far_total) - sums.sum(sum => sum.far)).abs() < 0.5 + slack
+}
+
+type ShortLimit = Int where 1 <= it <= 60
+type AreaCount = Int where 0 <= it <= 30
+
+test "however many areas and taps there are, every figure is only rounded once" (
+  seed: u32,
+  areas: AreaCount,
+  most_campers: u8,
+  limit: ShortLimit,
+) {
+  plan = plain.pitched_plan(seed, areas, most_campers)
+  catchments = assign(plan, 20)
+  numbers = tabulate(plan, catchments, limit)
+
+  var campers = List.filled(plan.taps.size, Unrounded {})
+  for camp in plan.camps {
+    spread(camp.campers, catchments.grid.cover(camp.outline), catchments, limit, edit campers)
+  }
+
+  expect_rounded(numbers.rows.map(row => (row.crowd.campers, row.crowd.far_campers)), campers)
+
+  var ground = List.filled(plan.taps.size, Unrounded {})
+  spread(numbers.total.area, catchments.site, catchments, limit, edit ground)
+  expect_rounded(numbers.rows.map(row => (row.area, row.far_area)), ground)
 }
 
 test "explains a tap that has no catchment because it shares a pixel" {
