@@ -34,9 +34,12 @@
   campers are on the part that's inside.
 - A plan is refused if it has no tap or an unknown field, if its boundary holds no pixel, or if an
   area with campers covers no pixel of the site. No image is written then.
-- Campers and square meters are shared out by largest remainder, so that each column adds up. The
-  percentage of ground that's too far is rounded up. A tap's square meters and campers that are too
-  far are rounded to the nearest, so they can be 0 where a few of its pixels are too far.
+- A tap's campers are added up over all the camping areas before they're rounded. Campers and square
+  meters are then shared out by largest remainder, so that each column adds up.
+- The site's campers and square meters that are too far are rounded to the nearest, and shared out
+  in the same way. So a tap's can be 0 where a few of its pixels are too far. They're shared out
+  first, so a tap that serves almost nothing within the limit can gain one in its other columns,
+  at another tap's expense. The percentage of ground that's too far is rounded up.
 - A miss is a pixel that has a strictly nearer tap. The sample is spread over the site, is the same
   on every run, and can't be turned off.
 - Tap numbers are left off the map if the average catchment is too small to hold one.

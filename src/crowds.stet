@@ -3,9 +3,13 @@ import parallel
 import ./catchments { Catchments, Ground }
 import ./plan { Camp }
 import ./runs { Rows, covers, each_within, region_at, regions_are_the_runs }
-import ./shares
+import ./shares { Exact }
 
 pub data Crowd { campers: Int = 0, far_campers: Int = 0 }
+
+// Areas are shared out in such small fractions of a camper that it would take millions of areas for
+// the errors to add up to one.
+const one_camper = 1 << 24
 
 // The part of a camping area that one tap serves.
 type Piece { tap: u32, ground: Ground = Ground {} }
@@ -23,23 +27,25 @@ pub fn expected(catchments: Catchments, camps: [Camp], reach: i128) -> List<Crow
     0 <= result[tap].far_campers <= result[tap].campers <= campers_near(catchments, camps, tap)
   }
 
-  var crowds = List.filled(catchments.taps.size, Crowd {})
+  var amounts = List.filled(catchments.taps.size, Exact {})
   camp_pieces = parallel.map(catchments.camps, area => pieces_of(catchments, area, reach))
   for i, camp in camps {
-    invariant every tap in 0..crowds.size {
+    invariant amounts.sum(amount => amount.all) == one_camper * camps[..i].sum(each => each.campers)
+    invariant every tap in 0..amounts.size {
       0
-        <= crowds[tap].far_campers
-        <= crowds[tap].campers
-        <= campers_near(catchments, camps[..i], tap)
+        <= amounts[tap].far
+        <= amounts[tap].all
+        <= one_camper * campers_near(catchments, camps[..i], tap)
     }
 
-    if camp.campers > 0 { add_campers(camp.campers, camp_pieces[i], edit crowds) }
+    if camp.campers > 0 { add_campers(camp.campers, camp_pieces[i], edit amounts) }
   }
 
-  crowds
+  shares.round(amounts, one_camper)
+    .map(share => Crowd { campers: share.all, far_campers: share.far })
 }
 
-// The pieces are in the order that their first pixels are read, which settles ties between shares.
+// The pieces are in the order that their first pixels are read.
 fn pieces_of(catchments: Catchments, area: Rows, reach: i128) -> List<Piece> {
   claim every piece in result {
     serves(catchments, piece.tap, area) and piece.ground.far_pixels <= piece.ground.pixels
@@ -66,31 +72,31 @@ fn pieces_of(catchments: Catchments, area: Rows, reach: i128) -> List<Piece> {
   pieces
 }
 
-fn add_campers(campers: u32, pieces: [Piece], edit crowds: [Crowd]) {
+fn add_campers(campers: u32, pieces: [Piece], edit amounts: [Exact]) {
   proved require every piece in pieces { piece.ground.far_pixels <= piece.ground.pixels }
-  claim crowds.sum(crowd => crowd.campers) == (old crowds).sum(crowd => crowd.campers) + campers
+  claim amounts.sum(amount => amount.all)
+    == (old amounts).sum(amount => amount.all) + one_camper * campers
 
   // Only the pieces' taps get any, and none gets more than there are or loses any.
-  claim every tap in 0..crowds.size {
+  claim every tap in 0..amounts.size {
     0
-      <= crowds[tap].far_campers - (old crowds)[tap].far_campers
-      <= crowds[tap].campers - (old crowds)[tap].campers
-      <= if pieces.any(piece => piece.tap == tap) { campers } else { 0 }
+      <= amounts[tap].far - (old amounts)[tap].far
+      <= amounts[tap].all - (old amounts)[tap].all
+      <= if pieces.any(piece => piece.tap == tap) { one_camper * campers } else { 0 }
   }
 
-  counts = shares.split(campers, pieces.map(piece => piece.ground.pixels))
+  counts = shares.split(one_camper * Int(campers), pieces.map(piece => piece.ground.pixels))
   for i, piece in pieces {
-    invariant every tap in 0..crowds.size {
+    invariant every tap in 0..amounts.size {
       0
-        <= crowds[tap].far_campers - (old crowds)[tap].far_campers
-        <= crowds[tap].campers - (old crowds)[tap].campers
+        <= amounts[tap].far - (old amounts)[tap].far
+        <= amounts[tap].all - (old amounts)[tap].all
         <= if pieces.any(piece => piece.tap == tap) { counts[..i].sum() } else { 0 }
     }
 
-    edit crowd = crowds[piece.tap]
-    crowd.campers += counts[i]
-    (pixels, far_pixels) = (piece.ground.pixels, piece.ground.far_pixels)
-    crowd.far_campers += (counts[i] * far_pixels + pixels / 2) / pixels
+    edit amount = amounts[piece.tap]
+    amount.all += counts[i]
+    amount.far += i128(counts[i]) * piece.ground.far_pixels / piece.ground.pixels
   }
 }
 

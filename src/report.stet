@@ -7,7 +7,7 @@ import ./catchments { Catchments, Ground }
 import ./crowds { Crowd, campers_near }
 import ./grid { Grid }
 import ./plan { Limit, Plan }
-import ./shares
+import ./shares { Exact }
 
 // A line of the table. Areas are in square meters.
 type Row { ground: Ground = Ground {}, crowd: Crowd = Crowd {}, area: Int = 0, far_area: Int = 0 }
@@ -85,21 +85,20 @@ fn rows_of(grid: Grid, grounds: [Ground], tap_crowds: [Crowd]) -> List<Row> {
   claim every tap, row in result { row.ground == grounds[tap] and row.crowd == tap_crowds[tap] }
   claim result.sum(row => row.area) == square_meters(grounds.sum(ground => ground.pixels), grid)
 
-  pixels = grounds.map(ground => ground.pixels)
-  site_area = (i128(pixels.sum()) * grid.pixel_mm * grid.pixel_mm + 500_000) / 1_000_000
-  areas = shares.split(Int(site_area), pixels)
+  pixels = grounds.sum(ground => Int(ground.pixels))
+  site_area = (i128(pixels) * grid.pixel_mm * grid.pixel_mm + 500_000) / 1_000_000
+  amounts = grounds.map(ground => Exact {
+    all: site_area * ground.pixels,
+    far: site_area * ground.far_pixels,
+  })
+
+  areas = shares.round(amounts, pixels)
   List.filled_by(grounds.size, tap => Row {
     ground: grounds[tap],
     crowd: tap_crowds[tap],
-    area: areas[tap],
-    far_area: far_area(grounds[tap], areas[tap]),
+    area: areas[tap].all,
+    far_area: areas[tap].far,
   })
-}
-
-fn far_area(ground: Ground, area: Int) -> Int {
-  if ground.pixels == 0 { return 0 }
-  area.mul_div(ground.far_pixels, ground.pixels, :half_even)
-    else panic("a part fits if the whole does")
 }
 
 fn total_of(rows: [Row]) -> Row {

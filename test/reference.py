@@ -137,9 +137,9 @@ assert last_line.endswith(": 84 missed the nearest tap, by at most 0.14 m."), la
 # The maps above showed every band, both plain and hatched.
 assert len(inks_seen) == GROUND_INKS, inks_seen
 
-# These are from a version that flooded, counted and drew a pixel at a time. A change that's meant to
-# alter the sample's picture or report has to renew them.
-for size, expected in [(2000, "396d76106312302e"), (4000, "74568483a316a543")]:
+# These pictures are those of a version that flooded and drew a pixel at a time. A change that's meant
+# to alter the sample's picture or report has to renew the hashes.
+for size, expected in [(2000, "a3257085c9e01291"), (4000, "06d09800f2d9f1c2")]:
     options = ["--size", str(size), "-o", "map.png"]
     report = subprocess.check_output([os.environ["PROGRAM"], "sample", *options])
     assert hashlib.sha256(check_png("map.png")[0] + report).hexdigest()[:16] == expected, size
