@@ -98,6 +98,14 @@ test "the map never overwrites its plan" with scenarios {
   })
 }
 
+test "a sample that's refused for naming one file twice leaves that file alone" with scenarios {
+  with_tool(() => {
+    expect run_command("sample --save-plan fair.json -o ./fair.json")
+      == refused(2, "the map would overwrite the plan, fair.json")
+    expect read_file("fair.json") == fair
+  })
+}
+
 test "a map that can't be saved is an error" with scenarios {
   with_tool(() => {
     expect run_command("map fair.json -o no/map.png --size 10")
