@@ -121,12 +121,13 @@ fn print_report(text: Str) {
 }
 
 fn run(options: Options) {
-  // No map is saved until its path has been compared with the plan's.
-  claim before save_map(path, _) {
-    path == options.out.path() and match options.command {
-      :map(file) => io.is_same_file(file.path(), path) returned false
+  // Nothing is saved until the map's path has been compared with the plan's.
+  claim before save_map(path, _) { path == options.out.path() }
+  claim before io.save_or_print(_, _) {
+    match options.command {
+      :map(file) => io.is_same_file(file.path(), options.out.path()) returned false
       :sample(request) => if request.save_plan is some(file) {
-        io.is_same_file(file.path(), path) returned false
+        io.is_same_file(file.path(), options.out.path()) returned false
       }
     }
   }
