@@ -43,4 +43,5 @@
 - A miss is a pixel that has a strictly nearer tap. The sample is spread over the site, is the same
   on every run, and can't be turned off.
 - Tap numbers are left off the map if the average catchment is too small to hold one.
-- The image and the saved plan replace any files of those names, whole or not at all.
+- The image and the saved plan replace any files of those names, whole or not at all. If they
+  name the same file, the run is refused, and a file that was there is left alone.

@@ -54,7 +54,7 @@ fn save(path: Path, fill: fn(fn([u8]) fails io.Error) fails io.Error) {
   io.save_or_print(path, fill) catch e { fail Failure.unwritable("{e}") }
 }
 
-// The plan has to exist by now, so that any other name for it is recognized.
+// This only recognizes another name for the plan if the plan exists.
 fn protect_plan(file: cli.File, options: Options) {
   is_same = io.is_same_file(file.path(), options.out.path()) catch e {
     fail Failure.bad_file("{e}")
@@ -63,6 +63,18 @@ fn protect_plan(file: cli.File, options: Options) {
   if is_same {
     fail Failure.bad_file("the map would overwrite the plan, {file.text()}")
   }
+}
+
+fn save_plan(file: cli.File, site: Plan, options: Options) {
+  // If the file is new, its other names only show once it's saved, so the paths are compared again.
+  claim after save(_, _) returned _ { io.is_same_file(file.path(), options.out.path()) called }
+  claim if succeeds {
+    last io.is_same_file(file.path(), options.out.path()) returned false
+  }
+
+  protect_plan(file, options)
+  save(file.path(), add => add(plan.to_json(site)))
+  protect_plan(file, options)
 }
 
 fn save_map(path: Path, picture: Picture) {
@@ -122,7 +134,13 @@ fn print_report(text: Str) {
 
 fn run(options: Options) {
   // Nothing is saved until the map's path has been compared with the plan's.
-  claim before save_map(path, _) { path == options.out.path() }
+  claim before save_map(path, _) {
+    path == options.out.path()
+      and if options.command is :sample(request) {
+        request.save_plan is none or save_plan returned _
+      }
+  }
+
   claim before io.save_or_print(_, _) {
     match options.command {
       :map(file) => io.is_same_file(file.path(), options.out.path()) returned false
@@ -139,11 +157,7 @@ fn run(options: Options) {
     }
     :sample(request) => {
       site = sample.invent(request.seed)
-      if request.save_plan is some(file) {
-        save(file.path(), add => add(plan.to_json(site)))
-        protect_plan(file, options)
-      }
-
+      if request.save_plan is some(file) { save_plan(file, site, options) }
       map_site(site, options)
     }
   }
