@@ -1,6 +1,7 @@
 // These tests run the real main on a simulated machine.
 import server/scenarios {
-  CommandResult, check_all_or_nothing, read_file, read_file_bytes, run_command, write_file,
+  CommandResult, check_all_or_nothing, main_host, read_file, read_file_bytes, run_command,
+  write_file,
 }
 
 const fair = `
@@ -110,6 +111,14 @@ test "a map that can't be saved is an error" with scenarios {
   with_tool(() => {
     expect run_command("map fair.json -o no/map.png --size 10")
       == refused(3, `"no/map.png": no such file or folder`)
+  })
+}
+
+test "a map that's denied to the user is an output that can't be written" with scenarios {
+  with_tool(() => {
+    main_host().edit_disk(disk => { disk.denied = ["map.png"] })
+    expect run_command("map fair.json -o map.png --size 10")
+      == refused(3, `"map.png": access is denied`)
   })
 }
 
