@@ -122,6 +122,23 @@ test "a map that's denied to the user is an output that can't be written" with s
   })
 }
 
+test "whichever file is denied, the exit code says if it was to be read or written" with scenarios {
+  (command, denied, exit_code) = each(
+    ("map fair.json", "fair.json", 2),
+    ("map fair.json", "map.png", 3),
+    ("sample", "map.png", 3),
+    ("sample --save-plan site.json", "map.png", 3),
+    ("sample --save-plan site.json", "site.json", 3),
+  )
+  is_there = each(false, true)
+  with_tool(() => {
+    if is_there { write_file(denied, fair) }
+    main_host().edit_disk(disk => { disk.denied = [denied] })
+    expect run_command("{command} -o map.png --size 40")
+      == refused(u8(exit_code), "\"{denied}\": access is denied")
+  })
+}
+
 test "whatever fails, the image is the old one or the new one" with scenarios {
   with_tool(() => {
     write_file("map.png", "old")
