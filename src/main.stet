@@ -54,6 +54,11 @@ fn save(path: Path, fill: fn(fn([u8]) fails io.Error) fails io.Error) {
   io.save_or_print(path, fill) catch e { fail Failure.unwritable("{e}") }
 }
 
+// Fails if an output can't be looked at, so that a later failure to compare it is the plan's.
+fn check_output(file: cli.File) {
+  _ = io.stat(file.path()) catch e { fail Failure.unwritable("{e}") }
+}
+
 // This only recognizes another name for the plan if the plan exists.
 fn protect_plan(file: cli.File, options: Options) {
   is_same = io.is_same_file(file.path(), options.out.path()) catch e {
@@ -72,6 +77,7 @@ fn save_plan(file: cli.File, site: Plan, options: Options) {
     last io.is_same_file(file.path(), options.out.path()) returned false
   }
 
+  check_output(file)
   protect_plan(file, options)
   save(file.path(), add => add(plan.to_json(site)))
   protect_plan(file, options)
@@ -150,6 +156,7 @@ fn run(options: Options) {
     }
   }
 
+  check_output(options.out)
   match options.command {
     :map(file) => {
       protect_plan(file, options)
