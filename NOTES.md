@@ -45,3 +45,4 @@
 - Tap numbers are left off the map if the average catchment is too small to hold one.
 - The image and the saved plan replace any files of those names, whole or not at all. If they
   name the same file, the run is refused, and a file that was there is left alone.
+- Standard output is for the report, so it's refused as the place for the image or the saved plan.

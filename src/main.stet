@@ -54,9 +54,17 @@ fn save(path: Path, fill: fn(fn([u8]) fails io.Error) fails io.Error) {
   io.save_or_print(path, fill) catch e { fail Failure.unwritable("{e}") }
 }
 
-// Fails if an output can't be looked at, so that a later failure to compare it is the plan's.
+// Fails if an output can't be looked at, so that a later failure to compare it is the plan's. It
+// can't be where the report goes either, unless that's a device such as /dev/null.
 fn check_output(file: cli.File) {
-  _ = io.stat(file.path()) catch e { fail Failure.unwritable("{e}") }
+  found = io.stat(file.path()) catch e { fail Failure.unwritable("{e}") }
+  some(output) = found else return
+  if output.kind is :char_device { return }
+
+  is_stdout = io.is_same_file(file.path(), "/dev/stdout") catch e { fail Failure.unwritable("{e}") }
+  if is_stdout {
+    fail Failure.bad_file("{file.text()} is standard output, where the report goes")
+  }
 }
 
 // This only recognizes another name for the plan if the plan exists.
