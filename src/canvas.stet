@@ -4,8 +4,9 @@ import ./font
 // An index into the picture's palette.
 pub type Ink = u8
 
-// The first inks shade the ground. Lines, marks and paper have the later ones.
+// The first inks shade the ground. The next is the paper, and lines and marks have the rest.
 pub const ground_inks = 16
+pub const first_line_ink = ground_inks + 1
 
 // Where a stamp has this, it leaves the canvas as it was.
 pub const clear: Ink = 255
@@ -47,7 +48,7 @@ pub fn Canvas.rectangle(edit self, left: Int, top: Int, width: Size, height: Siz
 // side.
 pub simd fn Canvas.stamp(edit self, left: Int, top: Int, stamp: Canvas) {
   require 0 <= left <= @width - stamp.width
-  claim if stamp.has_no_ground() { @is_drawn_on(old self, ground_inks) }
+  claim if stamp.has_no_ground() { @is_drawn_on(old self, first_line_ink) }
 
   (first, last) = @clip(top, stamp.height)
   for x in 0..stamp.width by block {
@@ -115,5 +116,5 @@ pub spec fn Canvas.is_drawn_on(self, before: Canvas, least: Int) -> Bool {
 }
 
 pub spec fn Canvas.has_no_ground(self) -> Bool {
-  every ink in @pixels { ink >= ground_inks }
+  every ink in @pixels { ink >= first_line_ink }
 }

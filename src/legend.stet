@@ -1,5 +1,5 @@
 // The key below the map. Its measures are in pens, so that it grows with the map.
-import ./canvas { Canvas, ground_inks, text_width }
+import ./canvas { Canvas, first_line_ink, text_width }
 import ./palette { Color, band_ink, bands, is_hatch, near_bands }
 import ./plan { Limit }
 
@@ -40,7 +40,7 @@ pub fn draw(edit canvas: Canvas, left: Size, top: Size, pen: Size, limit: Limit,
 }
 
 pub fn mark_tap(edit canvas: Canvas, x: Int, y: Int, radius: Size) {
-  claim canvas.is_drawn_on(old canvas, ground_inks)
+  claim canvas.is_drawn_on(old canvas, first_line_ink)
 
   canvas.disc(x, y, radius + radius / 3, Color.white.ink())
   canvas.disc(x, y, radius, Color.tap.ink())

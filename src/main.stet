@@ -107,7 +107,6 @@ fn map_site(site: Plan, options: Options) {
   // It prints the report of this plan's catchments, for the limit and the sample that were asked
   // for.
   claim if succeeds { print_report returned _ }
-  claim before Picture.new(_, limit) { limit == options.limit }
   claim before print_report(text) {
     any report.write(_, _, _, _) returned written { written == text }
   }
@@ -120,6 +119,14 @@ fn map_site(site: Plan, options: Options) {
         identical(from, site) and size == options.size and identical(made, mapped)
       }
   }
+
+  // It saves a picture of those catchments too, for the same limit.
+  claim if succeeds { save_map returned _ }
+  claim before Picture.new(mapped, limit) {
+    limit == options.limit and any catchments.assign(_, _) returned made { identical(made, mapped) }
+  }
+
+  claim catchments.assign.calls.size == 1
 
   assigned = catchments.assign(site, options.size) catch e {
     fail Failure.bad_plan(match e {

@@ -1,5 +1,5 @@
 // Marks each tap with a dot and its number. Those are drawn once, and then stamped on the map.
-import ./canvas { Canvas, clear, ground_inks, text_width }
+import ./canvas { Canvas, clear, first_line_ink, text_width }
 import ./catchments { Catchments }
 import ./font
 import ./legend
@@ -36,7 +36,7 @@ fn digit_stamp(digit: Int, scale: Size) -> Canvas {
 
 // The grid's corner is at `left` and `top`.
 pub fn Marks.draw(self, edit canvas: Canvas, left: Size, top: Size, catchments: Catchments) {
-  claim canvas.is_drawn_on(old canvas, ground_inks)
+  claim canvas.is_drawn_on(old canvas, first_line_ink)
 
   if @digits.first() is some(zero) {
     for i, tap in catchments.taps {

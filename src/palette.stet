@@ -47,6 +47,7 @@ fn mix(base: u32, tint: u32) -> u32 {
 }
 
 expect ground_inks == 2 * bands
+expect Color.paper.ink() == ground_inks
 expect colors()[Color.tap.ink()] == Color.tap.rgb
 expect colors()[band_ink(7, false)] == band_colors[7]
 expect mix(0x30_00_ff, 0x00_30_ff) == 0x20_10_ff

@@ -1,5 +1,5 @@
 // Draws the map, a strip at a time.
-import ./canvas { Canvas, Ink, ground_inks }
+import ./canvas { Canvas, Ink, first_line_ink, ground_inks }
 import ./catchments { Catchments }
 import ./grid { Grid }
 import ./legend
@@ -112,8 +112,8 @@ inline fn Picture.shade_row(self, edit pixels: [Ink], start: Int, y: Size, campi
 }
 
 fn draw_lines(edit canvas: Canvas, thin: Pen, camping: Rows, catchments: Catchments) {
-  proved require thin.ink >= ground_inks
-  claim canvas.is_drawn_on(old canvas, ground_inks)
+  proved require thin.ink >= first_line_ink
+  claim canvas.is_drawn_on(old canvas, first_line_ink)
 
   (first, last) = thin.rows(canvas)
   outline(edit canvas, thin, camping)
@@ -160,7 +160,7 @@ fn union(areas: [Rows], top: Int, bottom: Int) -> Rows {
 }
 
 // Row `y` of the grid begins at `start`. Each of its pixels that's in the site has a near band just
-// if it's within the limit of its tap, unless a line or a mark covers it.
+// if it's within the limit of its tap, unless a line or a mark covers it. None is left blank.
 pub spec fn Picture.shows_row(self, pixels: [Ink], start: Int, y: Int) -> Bool {
   reach = @catchments.grid.reach(@limit * 1000)
   every x in 0..@catchments.grid.width {
@@ -171,7 +171,7 @@ pub spec fn Picture.shows_row(self, pixels: [Ink], start: Int, y: Int) -> Bool {
 }
 
 spec fn shows(ink: Ink, is_near: Bool) -> Bool {
-  ink >= ground_inks or (ink % bands < near_bands) == is_near
+  ink >= first_line_ink or (ink < ground_inks and (ink % bands < near_bands) == is_near)
 }
 
 // The same, for each of the grid's rows above `bottom` that's on the strip.

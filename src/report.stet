@@ -58,6 +58,11 @@ fn tabulate(plan: Plan, catchments: Catchments, limit: Limit) -> Table {
         <= campers_near(catchments, plan.camps, tap)
   }
 
+  // Its square meters are less than 1 from its pixels' share of the site's.
+  claim every row in result.rows {
+    has_its_area(row, result.total.area, catchments.site_pixels())
+  }
+
   // The columns add up to the last row, which has the whole site and all of the plan's campers.
   claim is_total(result.total, result.rows)
   claim result.total.ground.pixels == catchments.site_pixels()
@@ -84,6 +89,9 @@ fn rows_of(grid: Grid, grounds: [Ground], tap_crowds: [Crowd]) -> List<Row> {
   claim result.size == grounds.size and result.size <= tap_crowds.size
   claim every tap, row in result { row.ground == grounds[tap] and row.crowd == tap_crowds[tap] }
   claim result.sum(row => row.area) == square_meters(grounds.sum(ground => ground.pixels), grid)
+  claim every row in result {
+    has_its_area(row, result.sum(each => each.area), grounds.sum(ground => ground.pixels))
+  }
 
   pixels = grounds.sum(ground => Int(ground.pixels))
   site_area = (i128(pixels) * grid.pixel_mm * grid.pixel_mm + 500_000) / 1_000_000
@@ -205,6 +213,11 @@ fn audit_line(found: Audit, grid: Grid, site_pixels: Size) -> Text {
 
 spec fn square_meters(pixels: Int, grid: Grid) -> Int {
   (pixels * grid.pixel_mm * grid.pixel_mm + 500_000) / 1_000_000
+}
+
+spec fn has_its_area(row: Row, site_area: Int, site_pixels: Int) -> Bool {
+  (row.area * site_pixels - site_area * row.ground.pixels).abs() < site_pixels
+    and (row.far_area * site_pixels - site_area * row.ground.far_pixels).abs() < site_pixels
 }
 
 spec fn is_total(total: Row, rows: [Row]) -> Bool {
