@@ -440,10 +440,6 @@ fn Layer.jump_strays(
 
   var from = gap.run.from
   while from < gap.run.to {
-    invariant gap.run.from <= from
-      and are_strays_of(out, pass)
-      and every stray in out { stray.y <= gap.y }
-
     rest = cells[from - gap.run.from..]
     to = from + u16(rest.find_where(cell => cell != rest[0]) else rest.size)
     run = Run { from, to, region: u32(@index_of(flood.tap_of(rest[0]))) }

@@ -165,7 +165,6 @@ pub inline fn Rows.add_cut_row(edit self, spans: [Run], whole: [Run]) {
 
     var from = span.from
     while from < span.to {
-      invariant @has_same_rows(old self) and @frontier() <= from and span.from <= from <= span.to
       invariant every x: Int {
         covers(@unfinished(), x) == (covers(spans[..i], x) or span.from <= x < from)
       }

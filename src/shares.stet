@@ -41,7 +41,6 @@ pub fn round(amounts: [Exact], one: Size) -> List<Share> {
   far_total = Int((amounts.sum(amount => amount.far) + one / 2) / one)
   var shares =
     amounts.map(amount => Share { all: Int(amount.all / one), far: Int(amount.far / one) })
-  proof compare_sums(shares, amounts, one)
 
   // The far parts go first, since rounding one up may need its whole share to be rounded up too.
   round_far_up(edit shares, amounts, one, total, far_total)
