@@ -1,6 +1,22 @@
 # Notes
 
 ## Open questions
+- Should a plan be refused when its pixels are too coarse for the limit? Today the only sign is the
+  report's second line. One tap mistyped 700 km away shrinks a 400 m site to one pixel, and the
+  report says that no ground is too far. A plan in degrees gets the same verdict, as a site a few
+  centimeters across. The alternative is to refuse a pixel above, say, a tenth of the limit, and a
+  site of under a meter.
+- Should a camping area that's mostly outside the boundary be refused? Today all of its campers are
+  on the part that's inside, without a word. If a strip 1 m wide is inside and near a tap, none of
+  5,000 campers is too far. The alternative is to refuse it, or to name it in the report.
+- Should taps that are side by side count as one? Each is moved to its pixel's center, so the line
+  between two that are a pixel or so apart can swing widely. One pair split a crowd 21:79 at size
+  2000, and 50:50 at 1999. Their sum is steady. The check uses the same centers, so it sees no miss.
+- Should far ground be drawn over the lines? It first appears where catchments meet, which is under
+  their outlines. On a lattice of taps, 2,166 m² that was up to 1.3 m too far showed no orange at
+  all, though the report counted it. The alternative is to color the lines there.
+- Should campers and square meters that are too far be rounded up? They're rounded to the nearest, so
+  the report can say that some ground is too far, "with 0 of the campers", for under half a camper.
 - The spec doesn't say how far is too far. The default is 100 m, and `--limit` changes it.
 - It doesn't say who wins a tie. The tap that's farther north does, and then the one farther west,
   so that the order of the plan's taps doesn't move a catchment.

@@ -82,7 +82,9 @@ On four cores with AVX-512, a site like the sample (about 300 taps) takes:
 
 ## What's proved, and what's tested
 The numbers are those of the rules in NOTES.md. The proofs are about runs that finish: that a good
-plan is accepted, and never ends in a panic, is only tested.
+plan is accepted, and never ends in a panic, is only tested. They're also about pixels, and not the
+ground itself. Every distance runs from a pixel's center to that of its tap's pixel, so it can be off
+by as much as the report's second line says.
 
 1. **Catchments.** It's proved that each of the site's pixels is in exactly one catchment and no
    other pixel is in any, that each tap's count is that of its own pixels, and that the counts add up
@@ -92,23 +94,28 @@ plan is accepted, and never ends in a panic, is only tested.
    gives it, ties and misses included, whichever of the two floods is used. The plain one is written
    out in src/jumping.stet, which is the file to read to see what that means.
 3. **Campers.** It's proved that the taps' crowds add up to the plan's campers, and that an area's
-   campers only go to taps that serve a pixel of it. That they're shared in proportion to those
-   pixels is only tested, and so is how many of them are too far.
+   campers only go to taps that serve a pixel of it. It's also proved that the final rounding moves no
+   tap's crowd by a whole camper, and takes the total that's too far to the nearest. The shares that
+   it rounds are only tested: that they're in proportion to the pixels, and how much is too far.
 4. **The check.** It's proved that every report ends with the check's result, and that its sample is
    as many different pixels of the site as were asked for, or all of them. Every miss in the sample is
    counted, nothing else is, and the worst is found. That the sample is spread over the site is only
    tested, and so is turning the worst miss from pixels into meters.
 5. **Too far.** It's proved that a pixel is counted as too far just if it's more than `--limit` from
-   its tap, and that it's painted with a far band just then, unless a line or a mark covers it. The
-   bands' colors, where the lines and marks go, the legend and the PNG file are only tested.
-6. **Plans.** It's proved that no map is saved until the system has said that its path and the plan's
-   are different files. Reading a plan, and refusing a bad one with the reason, is only tested.
+   its tap, and that it's painted with a far band just then, unless a line or a mark covers it. Where
+   the lines and marks go is only tested, and they can hide a patch of far ground a few pixels wide.
+   The bands' colors, the legend and getting the picture into the PNG file are only tested too.
+6. **Plans.** It's proved that nothing is saved until the system has said that the map's path and the
+   plan's are different files. Reading a plan, refusing a bad one with the reason, and keeping the
+   map and the saved plan out of standard output are only tested.
 
-The proofs of the counts go on to the report that's printed. Each tap's line of the table has its own
-name, pixels and campers. The last line has the totals of the pixels, areas and campers, and of those
-that are too far, and its area is the site's. The report says that no ground is too far just if none
-is. Each tap's square meters, the farthest distances, the percentage, the lines about taps that share a
-pixel, and lining up the table's cells are only tested.
+The proofs of the counts go on to the report that's printed. A run that succeeds has printed it, and
+saved a map of the same catchments. Each tap's line of the table has its own name, pixels and campers,
+and its square meters, in all and too far, are less than 1 from its pixels' share of the site's. The
+last line has the totals of the pixels, areas and campers, and of those that are too far, and its area
+is that of the site's pixels. The report says that no ground is too far just if no pixel is. The
+farthest distances, the percentage, the lines about taps that share a pixel, and lining up the table's
+cells are only tested.
 
 A few facts are checked on every run and not proved, so a slip there would end in a panic and not in
 a wrong map: that the flood of pixels reaches every pixel, that a row's runs still leave no gap once
