@@ -61,6 +61,23 @@ test "a plan that can't be mapped is refused with the reason" with scenarios {
   })
 }
 
+const meadow = `
+  {"name": "Meadow Fair", "boundary": [[0, 0], [400, 0], [400, 250], [100, 300], [0, 200]],
+  "camps": [],
+  "taps": [{"name": "Gate", "at": [80, 90]}, {"name": "Stage", "at": [260, 170]}]}
+  `
+
+test "a tap that's mistyped far away is named, and there's no report" with scenarios {
+  with_tool(() => {
+    write_file("plan.json", meadow.replace("260", "700000"))
+    expect run_command("map plan.json -o map.png") == refused(
+      1,
+      `pixels of 350 m are too coarse for a limit of 100 m: raise --size until they're at most a tenth of it, or check tap 2, "Stage", which is outside the boundary`,
+    )
+    expect read_file_bytes("map.png") is none
+  })
+}
+
 test "options out of range are refused, so the comparison can't be turned off" with scenarios {
   option = each("--check 0", "--size 0", "--size 16385", "--limit 0")
   with_tool(() => {
