@@ -45,6 +45,9 @@ Options is cli.Cli {
 // The ways that a run can fail. Each one holds the message for the user.
 type Failure = bad_plan(Text) | bad_file(Text) | unwritable(Text)
 
+// No report comes from pixels that are wider than a tenth of its limit.
+claim before report.write(_, mapped, limit, _) { 10 * mapped.grid.pixel_mm <= 1000 * limit }
+
 fn read_plan(file: cli.File) -> Plan {
   contents = io.read(file.path()) catch e { fail Failure.bad_file("{e}") }
   plan.parse(contents) catch e { fail Failure.bad_plan("{file.text()}: {e}") }
