@@ -1,11 +1,8 @@
 # Notes
 
 ## Open questions
-- Should a plan be refused when its pixels are too coarse for the limit? Today the only sign is the
-  report's second line. One tap mistyped 700 km away shrinks a 400 m site to one pixel, and the
-  report says that no ground is too far. A plan in degrees gets the same verdict, as a site a few
-  centimeters across. The alternative is to refuse a pixel above, say, a tenth of the limit, and a
-  site of under a meter.
+- Should a site of under a meter be refused? A plan in degrees is mapped as a site a few centimeters
+  across, and the report says that no ground is too far.
 - Should a camping area that's mostly outside the boundary be refused? Today all of its campers are
   on the part that's inside, without a word. If a strip 1 m wide is inside and near a tap, none of
   5,000 campers is too far. The alternative is to refuse it, or to name it in the report.
@@ -36,6 +33,7 @@
 5. A pixel that's too far from water is never shaded or counted as near.
 6. A plan that can't be mapped is refused with the reason, and a plan is never overwritten by its
    own map.
+7. No report comes from pixels wider than a tenth of the limit.
 
 ## Other rules
 - Distances run between the centers of pixels, in a straight line that may leave the site. The
@@ -50,6 +48,9 @@
   campers are on the part that's inside.
 - A plan is refused if it has no tap or an unknown field, if its boundary holds no pixel, or if an
   area with campers covers no pixel of the site. No image is written then.
+- A refusal for coarse pixels names the tap that's farthest outside the boundary's bounding
+  rectangle, in a straight line, and the earlier on a tie. A tap on its edge isn't outside.
+- `sample --save-plan` saves the plan even if its pixels are then refused, since the plan is sound.
 - A tap's campers are added up over all the camping areas before they're rounded. Campers and square
   meters are then shared out by largest remainder, so that each column adds up.
 - The site's campers and square meters that are too far are rounded to the nearest, and shared out

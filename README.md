@@ -20,6 +20,9 @@ outlined, and prints the area and expected crowd that each tap serves.
 It exits with 1 for a plan that can't be mapped, 2 for a wrong option or a plan that can't be read,
 and 3 if its output can't be written.
 
+A run is refused as too coarse if a pixel would be wider than a tenth of `--limit`. The map grows to
+hold every tap, so a mistyped one can cause that, and the message names the likeliest.
+
 ## A plan
 Points are meters `[east, north]` from any origin, and not degrees. Every field is required, but
 `camps` may be empty.

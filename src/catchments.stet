@@ -41,9 +41,10 @@ pub data StrandedCamp { name: Text }
 
 // The flood covers the whole grid, since a straight line to a tap may leave the site.
 pub fn assign(plan: Plan, size: Side) -> Catchments {
-  // The site, the camping areas and the taps are the plan's own.
+  // The grid, the site, the camping areas and the taps are the plan's own.
   claim if succeeds {
-    identical(result.site, result.grid.cover(plan.boundary))
+    result.grid == fit(plan, size)
+      and identical(result.site, result.grid.cover(plan.boundary))
       and result.taps == plan.taps.map(tap => result.grid.pixel_at(tap.at))
       and result.camps.size == plan.camps.size
       and every i, camp in plan.camps { result.camps[i].is_inside(result.grid.cover(camp.outline)) }

@@ -11,21 +11,37 @@ pub fn millimeters(meters: Meters) -> Int {
   (meters * 1000.0).round().to_int() else panic("Meters is a narrow range")
 }
 
+// The smallest rectangle that holds some points, in millimeters.
+pub data Bounds { west: Int, east: Int, south: Int, north: Int }
+
+pub fn bounds_of(points: [Point]) -> Bounds {
+  (west, east) = extremes(points.map(point => millimeters(point.0)))
+  (south, north) = extremes(points.map(point => millimeters(point.1)))
+  Bounds { west, east, south, north }
+}
+
+// This is 0 for a point that's in the rectangle or on its edge.
+pub fn Bounds.squared_distance(self, point: Point) -> i128 {
+  (x, y) = (millimeters(point.0), millimeters(point.1))
+  (dx, dy) = (i128(x - x.clamp(@west, @east)), i128(y - y.clamp(@south, @north)))
+  dx * dx + dy * dy
+}
+
 // Returns the finest grid of at most `size` pixels a side that holds the boundary and every tap.
 pub fn fit(plan: Plan, size: Side) -> Grid {
-  points = plan.boundary + plan.taps.map(tap => tap.at)
-  (west_mm, east_mm) = extremes(points.map(point => millimeters(point.0)))
-  (south_mm, north_mm) = extremes(points.map(point => millimeters(point.1)))
-  (across, down) = (max(east_mm - west_mm, 1), max(north_mm - south_mm, 1))
+  bounds = bounds_of(plan.boundary + plan.taps.map(tap => tap.at))
+  (across, down) = (max(bounds.east - bounds.west, 1), max(bounds.north - bounds.south, 1))
   pixel_mm = max(across, down).ceil_div(size)
   Grid {
     width: across.ceil_div(pixel_mm),
     height: down.ceil_div(pixel_mm),
     pixel_mm,
-    west_mm,
-    north_mm,
+    west_mm: bounds.west,
+    north_mm: bounds.north,
   }
 }
+
+pub fn Grid.pixel_meters(self) -> F64 { F64(@pixel_mm) / 1000.0 }
 
 fn extremes(numbers: [Int]) -> (Int, Int) {
   (numbers.min() else panic("a plan has points"), numbers.max() else panic("a plan has points"))

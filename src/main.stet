@@ -4,6 +4,8 @@ import io
 import system
 import tasks
 import ./catchments
+import ./grid { Grid, fit }
+import ./mistakes
 import ./palette
 import ./picture { Picture }
 import ./pixel { Side, max_side }
@@ -106,6 +108,24 @@ fn save_map(path: Path, picture: Picture) {
   })
 }
 
+fn check_plan(site: Plan, options: Options) {
+  grid = fit(site, options.size)
+  mistakes.check(site, grid, options.limit) catch e {
+    fail Failure.bad_plan(too_coarse_message(site, grid, options.limit, e.stray_tap))
+  }
+}
+
+fn too_coarse_message(site: Plan, grid: Grid, limit: Limit, stray_tap: Int?) -> Text {
+  var message =
+    "pixels of {grid.pixel_meters()} m are too coarse for a limit of {limit.with_commas()} m"
+  message.add(": raise --size until they're at most a tenth of it")
+  if stray_tap is some(i) {
+    message.add(", or check tap {i + 1}, \"{site.taps[i].name}\", which is outside the boundary")
+  }
+
+  message
+}
+
 fn map_site(site: Plan, options: Options) {
   // It prints the report of this plan's catchments, for the limit and the sample that were asked
   // for.
@@ -129,8 +149,9 @@ fn map_site(site: Plan, options: Options) {
     limit == options.limit and any catchments.assign(_, _) returned made { identical(made, mapped) }
   }
 
-  claim catchments.assign.calls.size == 1
+  claim catchments.assign.calls.size == if check_plan returned _ { 1 } else { 0 }
 
+  check_plan(site, options)
   assigned = catchments.assign(site, options.size) catch e {
     fail Failure.bad_plan(match e {
       catchments.EmptySite(_) => "the boundary encloses no pixel: check the plan, or raise --size"

@@ -22,19 +22,19 @@ fn refused(exit_code: u8, message: Str) -> CommandResult {
 test "maps a plan" with scenarios {
   expected = """
     Fair
-    10 x 2 pixels of 10 m, which can put a distance off by 14.15 m
+    50 x 10 pixels of 2 m, which can put a distance off by 2.83 m
 
     #  Tap         Pixels  Area m²  Campers  Farthest m  Too far m²  Campers too far
-    1  West             6      600       60       22.37           0                0
-    2  East            14    1,400      140       51.00         500               50
-       Whole site      20    2,000      200       51.00         500               50
+    1  West           130      520       52       24.42           0                0
+    2  East           370    1,480      148       55.79         524               52
+       Whole site     500    2,000      200       55.79         524               52
 
-    25.0% of the ground is more than 30 m from a tap, with 50 of the campers.
-    Checked 7 of 20 pixels against an exhaustive search: none missed its nearest tap.
+    26.2% of the ground is more than 30 m from a tap, with 52 of the campers.
+    Checked 7 of 500 pixels against an exhaustive search: none missed its nearest tap.
 
     """
   with_tool(() => {
-    expect run_command("map fair.json -o map.png --size 10 --limit 30 --check 7")
+    expect run_command("map fair.json -o map.png --size 50 --limit 30 --check 7")
       == CommandResult { stdout: expected }
     expect read_file_bytes("map.png") is some(image) and image[1..].starts_with("PNG")
   })
@@ -63,16 +63,54 @@ test "a plan that can't be mapped is refused with the reason" with scenarios {
 
 const meadow = `
   {"name": "Meadow Fair", "boundary": [[0, 0], [400, 0], [400, 250], [100, 300], [0, 200]],
-  "camps": [],
+  "camps": [{"name": "Oak", "campers": 1200, "outline": [[20, 20], [300, 20], [300, 120], [20, 120]]}],
   "taps": [{"name": "Gate", "at": [80, 90]}, {"name": "Stage", "at": [260, 170]}]}
   `
 
 test "a tap that's mistyped far away is named, and there's no report" with scenarios {
+  campers = each("0", "1200")  // Their area covers no pixel now, but that isn't the cause.
   with_tool(() => {
-    write_file("plan.json", meadow.replace("260", "700000"))
+    write_file("plan.json", meadow.replace("260", "700000").replace("1200", campers))
     expect run_command("map plan.json -o map.png") == refused(
       1,
       `pixels of 350 m are too coarse for a limit of 100 m: raise --size until they're at most a tenth of it, or check tap 2, "Stage", which is outside the boundary`,
+    )
+    expect read_file_bytes("map.png") is none
+  })
+}
+
+test "a pixel of exactly a tenth of the limit is mapped" with scenarios {
+  expected = """
+    Meadow Fair
+    40 x 30 pixels of 10 m, which can put a distance off by 14.15 m
+
+    #  Tap         Pixels  Area m²  Campers  Farthest m  Too far m²  Campers too far
+    1  Gate           445   44,500      767      210.24      14,900               86
+    2  Stage          635   63,500      433      206.16      31,800              201
+       Whole site   1,080  108,000    1,200      210.24      46,700              287
+
+    43.3% of the ground is more than 100 m from a tap, with 287 of the campers.
+    Checked 1,080 of 1,080 pixels against an exhaustive search: none missed its nearest tap.
+
+    """
+  with_tool(() => {
+    write_file("plan.json", meadow)
+    expect run_command("map plan.json -o map.png --size 40") == CommandResult { stdout: expected }
+  })
+}
+
+test "a wider pixel is refused by either command" with scenarios {
+  (command, pixel, limit) = each(
+    ("map plan.json --size 40 --limit 99", "10", 99),
+    ("map wider.json --size 40", "10.001", 100),
+    ("sample --size 40", "49.668", 100),
+  )
+  with_tool(() => {
+    write_file("plan.json", meadow)
+    write_file("wider.json", meadow.replace("400", "400.001"))
+    expect run_command("{command} -o map.png") == refused(
+      1,
+      "pixels of {pixel} m are too coarse for a limit of {limit} m: raise --size until they're at most a tenth of it",
     )
     expect read_file_bytes("map.png") is none
   })
@@ -93,16 +131,21 @@ test "a damaged plan is mapped or refused, and never crashes" (position: u16, ne
   if new_byte is some(byte) { damaged[index] = byte } else { damaged.truncate(index) }
   with_tool(() => {
     write_file("damaged.json", damaged)
-    result = run_command("map damaged.json -o map.png --size 10")
-    expect result.exit_code == if result.stdout.contains("exhaustive search") { 0 } else { 1 }
+
+    // A plan that the damage makes larger is too coarse for the first, and needs the others.
+    for options in ["--size 10", "--size 100", "--size 10 --limit 100000000"] {
+      result = run_command("map damaged.json -o map.png {options}")
+      expect result.exit_code == if result.stdout.contains("exhaustive search") { 0 } else { 1 }
+    }
   })
 }
 
 test "the sample's saved plan gives the same report as the sample" with scenarios {
   with_tool(() => {
-    invented = run_command("sample -o map.png --seed 5 --save-plan site.json --size 40")
+    invented =
+      run_command("sample -o map.png --seed 5 --save-plan site.json --size 220 --check 1600")
     expect invented.exit_code == 0 and invented.stdout.starts_with("Sample festival 5\n")
-    expect run_command("map site.json -o map.png --size 40") == invented
+    expect run_command("map site.json -o map.png --size 220 --check 1600") == invented
   })
 }
 

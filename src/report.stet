@@ -80,7 +80,7 @@ fn tabulate(plan: Plan, catchments: Catchments, limit: Limit) -> Table {
 
 // A spot and its tap are each within half a diagonal of their pixel's center.
 fn grid_line(grid: Grid) -> Text {
-  pixels = "{grid.width} x {grid.height} pixels of {F64(grid.pixel_mm) / 1000.0} m"
+  pixels = "{grid.width} x {grid.height} pixels of {grid.pixel_meters()} m"
   "{pixels}, which can put a distance off by {meters(F64(2).sqrt(), grid)} m"
 }
 

@@ -118,7 +118,7 @@ def compare(width, height, taps, limit):
 
 
 rng = random.Random(1)
-assert compare(32, 16, [(9, 20), (0, 26), (1, 12), (2, 20)], 9) == 6
+assert compare(32, 16, [(9, 20), (0, 26), (1, 12), (2, 20)], 10) == 6
 # A spacing above 1 puts the taps on a lattice, where many pixels are tied. 150 taps are enough to
 # share the flood of runs among cores, and 400 on a small grid get the flood of pixels.
 cases = [(131, 97, 1, 60), (67, 140, 4, 90), (16384, 2, 2, 5), (190, 170, 1, 150), (50, 40, 1, 400)]
