@@ -116,6 +116,21 @@ test "a wider pixel is refused by either command" with scenarios {
   })
 }
 
+const in_degrees = `
+  {"name": "In degrees", "boundary": [[-2.6, 51.14], [-2.57, 51.14], [-2.57, 51.16], [-2.6, 51.16]],
+  "camps": [], "taps": [{"name": "Gate", "at": [-2.59, 51.15]}]}
+  `
+
+const not_degrees = "the boundary is under 1 m across: points are meters, not degrees"
+
+test "a plan in degrees is refused" with scenarios {
+  with_tool(() => {
+    write_file("plan.json", in_degrees)
+    expect run_command("map plan.json -o map.png") == refused(1, not_degrees)
+    expect read_file_bytes("map.png") is none
+  })
+}
+
 test "options out of range are refused, so the comparison can't be turned off" with scenarios {
   option = each("--check 0", "--size 0", "--size 16385", "--limit 0")
   with_tool(() => {
