@@ -3,6 +3,8 @@ import server/scenarios {
   CommandResult, check_all_or_nothing, main_host, read_file, read_file_bytes, run_command,
   write_file,
 }
+import ./fixtures { plan_of, rectangle }
+import ./plan { Point }
 
 const fair = `
   {"name": "Fair", "boundary": [[0, 0], [100, 0], [100, 20], [0, 20]],
@@ -128,6 +130,45 @@ test "a plan in degrees is refused" with scenarios {
     write_file("plan.json", in_degrees)
     expect run_command("map plan.json -o map.png") == refused(1, not_degrees)
     expect read_file_bytes("map.png") is none
+  })
+}
+
+test "a site of exactly a meter is mapped" with scenarios {
+  expected = """
+    One meter
+    10 x 5 pixels of 0.1 m, which can put a distance off by 0.15 m
+
+    #  Tap         Pixels  Area m²  Campers  Farthest m  Too far m²  Campers too far
+    1  Gate            50        1        0        0.73           0                0
+       Whole site      50        1        0        0.73           0                0
+
+    No ground is more than 100 m from a tap.
+    Checked 50 of 50 pixels against an exhaustive search: none missed its nearest tap.
+
+    """
+  var site = plan_of(rectangle(0.0, 0.0, 1.0, 0.5), [(0.25, 0.25)])
+  (site.name, site.taps[0].name) = ("One meter", "Gate")
+  with_tool(() => {
+    write_file("plan.json", plan.to_json(site))
+    expect run_command("map plan.json -o map.png --size 10") == CommandResult { stdout: expected }
+  })
+}
+
+type Thousandths = Int where -180_000 <= it <= 180_000
+
+test "degrees are the reason just if both spans are under a meter, whatever else is wrong" (
+  west: Thousandths,
+  south: Thousandths,
+  stray: Point?,
+) with scenarios {
+  with_tool(() => {
+    for (across, up) in [(0, 0), (30, 20), (999, 999), (1000, 999), (999, 1000), (0, 1000)] {
+      edges = [west, south, west + across, south + up].map(edge => F64(edge) / 1000.0)
+      boundary = rectangle(edges[0], edges[1], edges[2], edges[3])
+      write_file("plan.json", plan.to_json(plan_of(boundary, [stray else boundary[0]])))
+      result = run_command("map plan.json -o map.png --size 10")
+      expect (result == refused(1, not_degrees)) == (across < 1000 and up < 1000)
+    }
   })
 }
 
