@@ -1,8 +1,6 @@
 # Notes
 
 ## Open questions
-- Should a site of under a meter be refused? A plan in degrees is mapped as a site a few centimeters
-  across, and the report says that no ground is too far.
 - Should a camping area that's mostly outside the boundary be refused? Today all of its campers are
   on the part that's inside, without a word. If a strip 1 m wide is inside and near a tap, none of
   5,000 campers is too far. The alternative is to refuse it, or to name it in the report.
@@ -48,6 +46,8 @@
   campers are on the part that's inside.
 - A plan is refused if it has no tap or an unknown field, if its boundary holds no pixel, or if an
   area with campers covers no pixel of the site. No image is written then.
+- Of several reasons to refuse a plan, degrees is given first, then pixels that are too coarse, and
+  then a boundary or a camping area that covers no pixel.
 - A refusal for coarse pixels names the tap that's farthest outside the boundary's bounding
   rectangle, in a straight line, and the earlier on a tie. A tap on its edge isn't outside.
 - `sample --save-plan` saves the plan even if its pixels are then refused, since the plan is sound.

@@ -24,8 +24,8 @@ A run is refused as too coarse if a pixel would be wider than a tenth of `--limi
 hold every tap, so a mistyped one can cause that, and the message names the likeliest.
 
 ## A plan
-Points are meters `[east, north]` from any origin, and not degrees. Every field is required, but
-`camps` may be empty.
+Points are meters `[east, north]` from any origin, and not degrees, so a boundary that spans under 1 m
+both east to west and north to south is refused. Every field is required, but `camps` may be empty.
 
 ```json
 {

@@ -111,7 +111,10 @@ fn save_map(path: Path, picture: Picture) {
 fn check_plan(site: Plan, options: Options) {
   grid = fit(site, options.size)
   mistakes.check(site, grid, options.limit) catch e {
-    fail Failure.bad_plan(too_coarse_message(site, grid, options.limit, e.stray_tap))
+    fail Failure.bad_plan(match e {
+      :in_degrees => "the boundary is under 1 m across: points are meters, not degrees"
+      :too_coarse(stray_tap) => too_coarse_message(site, grid, options.limit, stray_tap)
+    })
   }
 }
 
