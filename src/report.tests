@@ -111,6 +111,25 @@ test "explains a tap that has no catchment because it shares a pixel" {
   expect report.contains("Tap 2 is on the same pixel as tap 1, whose row counts for both.\n")
 }
 
+test "names a camping area that's nearly all off the site" {
+  camp = Camp { name: "Overflow", campers: 5000, outline: rectangle(399.0, 100.0, 700.0, 200.0) }
+  var plan = plan_of(rectangle(0.0, 0.0, 400.0, 300.0), [(380.0, 150.0)], [camp])
+  (plan.name, plan.taps[0].name) = ("Strip", "Gate")
+  expect write(plan, assign(plan, 400), 100, 100_000) == """
+    Strip
+    400 x 300 pixels of 1 m, which can put a distance off by 1.42 m
+
+    #  Tap          Pixels  Area m²  Campers  Farthest m  Too far m²  Campers too far
+    1  Gate        120,000  120,000    5,000      408.54     100,420                0
+       Whole site  120,000  120,000    5,000      408.54     100,420                0
+
+    Only 100 of the 30,100 m² of camping area "Overflow" are mapped, and all its campers are counted there.
+    83.7% of the ground is more than 100 m from a tap, with 0 of the campers.
+    Checked 100,000 of 120,000 pixels against an exhaustive search: none missed its nearest tap.
+
+    """
+}
+
 test "the smallest miss is still reported" {
   grid = Grid { width: 1, height: 1, pixel_mm: 1, west_mm: 0, north_mm: 0 }
   expect audit_line(Audit { checked: 1000, misses: 1, worst_excess: 0.0001 }, grid, 2000)
