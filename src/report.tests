@@ -1,7 +1,7 @@
 import ./catchments { assign }
 import ./fixtures { plan_of, rectangle, strip }
 import ./plain
-import ./plan { Camp, Point }
+import ./plan { Camp, Outline, Point }
 import ./runs { Rows }
 
 fn report_of(plan: Plan, size: Int, limit: Limit) -> Text {
@@ -128,6 +128,45 @@ test "names a camping area that's nearly all off the site" {
     Checked 100,000 of 120,000 pixels against an exhaustive search: none missed its nearest tap.
 
     """
+}
+
+fn overhangs_in(report: Str) -> List<Text> {
+  report.lines().filter(line => line.starts_with("Only")).map(line => "{line}")
+}
+
+type Length = Int where 1 <= it <= 8
+type Shift = Int where 0 <= it <= 16
+
+// A rectangle that reaches `inside` meters into the site and `outside` meters out of its east side,
+// and then a triangle that's `point` meters long.
+data Field { inside: Length, outside: Shift, point: Shift, breadth: Length, is_clockwise: Bool }
+
+test "an area is named just if it has campers and under half of it is mapped" (
+  fields: List<(Field, u8)>,
+  origin: (i16, i16),
+) {
+  at = (3000 * Int(origin.0), 3000 * Int(origin.1))
+  var camps = List<Camp>(), expected = List<Text>()
+  for i, (Field { inside, outside, point, breadth, is_clockwise }, campers) in fields {
+    var outline =
+      moved(at, [(-inside, 0), (outside + point, 0), (outside, breadth), (-inside, breadth)])
+    if is_clockwise { outline.reverse() }
+    camps.push(Camp { name: "F{i}", campers, outline })
+
+    (mapped, whole) = (inside * breadth, F64(breadth) * (F64(inside + outside) + F64(point) / 2.0))
+    if campers > 0 and F64(mapped) < whole / 2.0 {
+      expected.push(
+        "Only {mapped} of the {whole.round()} m² of camping area \"F{i}\" are mapped, and all its campers are counted there."
+      )
+    }
+  }
+
+  boundary = moved(at, [(-8, 0), (0, 0), (0, 8), (-8, 8)])
+  expect overhangs_in(report_of(plan_of(boundary, [boundary[0]], camps), 16, 100)) == expected
+}
+
+fn moved(origin: (Int, Int), corners: [(Int, Int)]) -> Outline {
+  corners.map(((x, y)) => (F64(origin.0 + x), F64(origin.1 + y)))
 }
 
 test "the smallest miss is still reported" {
