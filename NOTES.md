@@ -1,9 +1,6 @@
 # Notes
 
 ## Open questions
-- Should a camping area that's mostly outside the boundary be refused? Today all of its campers are
-  on the part that's inside, without a word. If a strip 1 m wide is inside and near a tap, none of
-  5,000 campers is too far. The alternative is to refuse it, or to name it in the report.
 - Should taps that are side by side count as one? Each is moved to its pixel's center, so the line
   between two that are a pixel or so apart can swing widely. One pair split a crowd 21:79 at size
   2000, and 50:50 at 1999. Their sum is steady. The check uses the same centers, so it sees no miss.
@@ -44,6 +41,9 @@
 - If several taps are on one pixel, the first in the plan gets the catchment, and the report says so.
 - Camping areas may overlap, and their campers add up. If one crosses the boundary, all of its
   campers are on the part that's inside.
+- An area that's under half mapped is found before any rounding, and its two figures are then rounded
+  to the nearest, halves up. Its line comes in the plan's order, after any about taps that share a
+  pixel and before the verdict. A line break or other control character in a name prints as U+FFFD.
 - A plan is refused if it has no tap or an unknown field, if its boundary holds no pixel, or if an
   area with campers covers no pixel of the site. No image is written then.
 - Of several reasons to refuse a plan, degrees is given first, then pixels that are too coarse, and

@@ -56,6 +56,13 @@ Meadow Fair
 Checked 100,000 of 2,687,750 pixels against an exhaustive search: none missed its nearest tap.
 ```
 
+An area's campers are all counted on the part of it that's in the site. If that's less than half of
+it, the report says so before its verdict:
+
+    Only 100 of the 30,100 m² of camping area "Overflow" are mapped, and all its campers are counted there.
+
+An outline that crosses itself, or is only a few pixels wide, may be misjudged either way.
+
 On the map, ground within the limit is blue, and ground beyond it is orange to red. Camping areas are
 hatched in green, and each tap has its number from the table.
 

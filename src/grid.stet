@@ -27,6 +27,17 @@ pub fn Bounds.squared_distance(self, point: Point) -> i128 {
   dx * dx + dy * dy
 }
 
+// Returns twice an outline's area in square millimeters, which is whole, by the shoelace formula.
+pub fn doubled_area(outline: Outline) -> i128 {
+  var sum: i128 = 0
+  for i, a in outline {
+    b = outline[(i + 1) % outline.size]
+    sum += i128(millimeters(a.0)) * millimeters(b.1) - i128(millimeters(b.0)) * millimeters(a.1)
+  }
+
+  sum.abs()
+}
+
 // Returns the finest grid of at most `size` pixels a side that holds the boundary and every tap.
 pub fn fit(plan: Plan, size: Side) -> Grid {
   bounds = bounds_of(plan.boundary + plan.taps.map(tap => tap.at))

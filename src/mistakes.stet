@@ -1,6 +1,6 @@
 // Finds the mistakes that would give a plan a misleading report.
-import ./grid { Grid, bounds_of }
-import ./plan { Limit, Outline, Plan }
+import ./grid { Grid, bounds_of, doubled_area }
+import ./plan { Camp, Limit, Outline, Plan }
 
 // `stray_tap` is the index of the tap that's the likeliest to have been mistyped.
 pub type Mistake = in_degrees | too_coarse(stray_tap: Int?)
@@ -23,4 +23,15 @@ fn stray_tap(plan: Plan) -> Int? {
   distances = plan.taps.map(tap => site.squared_distance(tap.at))
   farthest = try distances.max()
   if farthest > 0 { distances.find(farthest) } else { none }
+}
+
+// The square meters of a camping area that are in the site, and those of its whole outline.
+pub data Overhang { mapped: i128, whole: i128 }
+
+// Returns an area's overhang if it has campers, and its `pixels` in the site are under half of it.
+pub fn overhang(camp: Camp, pixels: Int, grid: Grid) -> Overhang? {
+  mapped = i128(pixels) * grid.pixel_mm * grid.pixel_mm
+  doubled = doubled_area(camp.outline)
+  if camp.campers == 0 or 4 * mapped >= doubled { return none }
+  Overhang { mapped: (mapped + 500_000) / 1_000_000, whole: (doubled + 1_000_000) / 2_000_000 }
 }

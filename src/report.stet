@@ -6,6 +6,7 @@ import ./audit { Audit }
 import ./catchments { Catchments, Ground }
 import ./crowds { Crowd, campers_near }
 import ./grid { Grid }
+import ./mistakes
 import ./plan { Limit, Plan }
 import ./shares { Exact }
 
@@ -22,7 +23,7 @@ pub fn write(plan: Plan, catchments: Catchments, limit: Limit, sample_size: Size
   claim result
     == "{printf.replace_control_chars(plan.name)}\n{grid_line(grid)}\n\n"
       + "{format(lines_of(plan, grid, numbers))}\n{shared_pixel_lines(catchments)}"
-      + "{far_line(numbers.total, limit)}\n"
+      + "{overhang_lines(plan, catchments)}{far_line(numbers.total, limit)}\n"
       + "{audit_line(audit.check(catchments, sample_size), grid, numbers.total.ground.pixels)}\n"
 
   (found, (table, table_text)) = parallel.both_complete(
@@ -38,6 +39,7 @@ pub fn write(plan: Plan, catchments: Catchments, limit: Limit, sample_size: Size
   text.add("{grid_line(catchments.grid)}\n\n")
   text.add("{table_text}\n")
   text.add(shared_pixel_lines(catchments))
+  text.add(overhang_lines(plan, catchments))
   text.add("{far_line(table.total, limit)}\n")
   text.add("{audit_line(found, catchments.grid, table.total.ground.pixels)}\n")
   text
@@ -175,6 +177,18 @@ fn shared_pixel_lines(catchments: Catchments) -> Text {
     if owner != i {
       lines.add("Tap {i + 1} is on the same pixel as tap {owner + 1}, whose row counts for both.\n")
     }
+  }
+
+  lines
+}
+
+fn overhang_lines(plan: Plan, catchments: Catchments) -> Text {
+  var lines = ""
+  for i, camp in plan.camps {
+    overhang = mistakes.overhang(camp, catchments.camps[i].pixels(), catchments.grid) else continue
+    part = "{overhang.mapped.text().with_commas()} of the {overhang.whole.text().with_commas()} m²"
+    area = "camping area \"{printf.replace_control_chars(camp.name)}\""
+    lines.add("Only {part} of {area} are mapped, and all its campers are counted there.\n")
   }
 
   lines

@@ -130,8 +130,62 @@ test "names a camping area that's nearly all off the site" {
     """
 }
 
+test "such areas come in the plan's order, between the shared pixels and the verdict" {
+  var plan = plan_of(rectangle(0.0, 0.0, 200.0, 100.0), [(31.0, 51.0), (31.5, 51.0), (171.0, 51.0)])
+  plan.name = "Edges"
+  for i, name in ["Gate", "Twin", "Lane"] { plan.taps[i].name = name }
+  plan.camps = [
+    Camp { name: "West", campers: 300, outline: rectangle(-52.0, 0.0, 50.0, 40.0).reversed() },
+    Camp { name: "Half", campers: 200, outline: rectangle(150.0, 0.0, 250.0, 40.0) },
+    Camp { name: "Empty", campers: 0, outline: rectangle(190.0, 50.0, 400.0, 90.0) },
+    Camp { name: "East", campers: 100, outline: rectangle(180.0, 60.0, 300.0, 100.0) },
+  ]
+  expect write(plan, assign(plan, 100), 50, 100_000) == """
+    Edges
+    100 x 50 pixels of 2 m, which can put a distance off by 2.83 m
+
+    #  Tap         Pixels  Area m²  Campers  Farthest m  Too far m²  Campers too far
+    1  Gate         2,550   10,200      300       86.03       3,400               28
+    2  Twin             0        0        0           -           0                0
+    3  Lane         2,450    9,800      300       84.41       3,164               25
+       Whole site   5,000   20,000      600       86.03       6,564               53
+
+    Tap 2 is on the same pixel as tap 1, whose row counts for both.
+    Only 2,000 of the 4,080 m² of camping area "West" are mapped, and all its campers are counted there.
+    Only 800 of the 4,800 m² of camping area "East" are mapped, and all its campers are counted there.
+    32.9% of the ground is more than 50 m from a tap, with 53 of the campers.
+    Checked 5,000 of 5,000 pixels against an exhaustive search: none missed its nearest tap.
+
+    """
+}
+
 fn overhangs_in(report: Str) -> List<Text> {
   report.lines().filter(line => line.starts_with("Only")).map(line => "{line}")
+}
+
+// The lines about one area on the strip, whose pixels are 10 cm here.
+fn overhangs_of(outline: Outline, name: Str = "Oak") -> List<Text> {
+  overhangs_in(report_of(strip([Camp { name, campers: 1, outline }]), 100, 3))
+}
+
+test "the areas are compared before they're rounded, and halves are rounded up" {
+  expect overhangs_of(rectangle(-1.4, 0.0, 1.4, 1.0)) == []
+  expect overhangs_of(rectangle(-1.501, 0.0, 1.5, 1.0))[0].starts_with("Only 2 of the 3 m²")
+  expect overhangs_of(rectangle(-4.0, 0.0, 0.5, 1.0))[0].starts_with("Only 1 of the 5 m²")
+  expect overhangs_of(rectangle(-4.099, 0.0, 0.4, 1.0))[0].starts_with("Only 0 of the 4 m²")
+}
+
+test "an outline whose area is too large for an Int is still named" {
+  corners = rectangle(-1e8, -1e8, 1e8, 1e8)
+  expect overhangs_of(List.filled_by(4 * 251, i => corners[i % 4]))[0]
+    .starts_with("Only 20 of the 10,040,000,000,000,000,000 m²")
+}
+
+test "an area's name never breaks its line" {
+  character = each("\n", "\r", "\u{1b}", "\u{85}", "\u{2028}", "\u{2029}")
+  expect overhangs_of(rectangle(-2.0, 0.0, 1.0, 1.0), "A{character}B") == [
+    "Only 1 of the 3 m² of camping area \"A\u{fffd}B\" are mapped, and all its campers are counted there.",
+  ]
 }
 
 type Length = Int where 1 <= it <= 8
