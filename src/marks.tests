@@ -12,7 +12,7 @@ test "stamps match marks that are drawn a dot at a time" (places: List<(Place, P
     (places.first_items(12).list() + [(0, 0)]).map(((x, y)) => (F64(2 * x), F64(2 * y)))
   catchments = assign(plan_of(rectangle(0.0, 0.0, 200.0, 200.0), taps), 200)
   var stamped = Canvas(100, 100, 0, top: 180), drawn = Canvas(100, 100, 0, top: 180)
-  Marks(catchments, pen).draw(edit stamped, 30, 30, catchments)
+  Marks(catchments, pen, Rect(-30, -30, 100, 280)).draw(edit stamped, 30, 30, catchments)
   plain_picture.mark_taps(edit drawn, Layout { left: 30, top: 30, pen }, catchments)
   expect stamped == drawn and drawn.pixels.has(Color.tap.ink())
 }
@@ -22,7 +22,7 @@ fn marked(pixels: [(Int, Int)]) -> Canvas {
   taps: List<Point> = pixels.map(((x, y)) => (F64(x), -F64(y)))
   catchments = assign(plan_of(rectangle(0.0, -100.0, 100.0, 0.0), taps), 100)
   var canvas = Canvas(100, 100, 0)
-  Marks(catchments, 1).draw(edit canvas, 0, 0, catchments)
+  Marks(catchments, 1, Rect(0, 0, 100, 100)).draw(edit canvas, 0, 0, catchments)
   canvas
 }
 

@@ -7,6 +7,7 @@ import ./marks { Marks }
 import ./outlines { Pen, Tracer }
 import ./palette { Color, bands, near_bands }
 import ./plan { Limit }
+import ./rects { Rect }
 import ./runs { Rows, Run }
 import ./shading { Shading }
 
@@ -40,14 +41,16 @@ pub fn Picture.new(catchments: Catchments, limit: Limit) -> Picture {
 
   grid = catchments.grid
   layout = layout_for(grid, limit)
+  (width, legend_top) = (grid.width + 2 * layout.left, grid.height + 2 * layout.top)
+  above_legend = Rect(-layout.left, -layout.top, width, legend_top)
   Picture {
-    width: grid.width + 2 * layout.left,
-    height: grid.height + 2 * layout.top + legend.height * layout.pen,
+    width,
+    height: legend_top + legend.height * layout.pen,
     catchments,
     limit,
     layout,
     shading: Shading(grid, limit, layout.pen),
-    marks: Marks(catchments, layout.pen),
+    marks: Marks(catchments, layout.pen, above_legend),
   }
 }
 
