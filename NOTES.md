@@ -29,6 +29,7 @@
 6. A plan that can't be mapped is refused with the reason, and a plan is never overwritten by its
    own map.
 7. No report comes from pixels wider than a tenth of the limit.
+8. No tap's number overlaps another number or a dot.
 
 ## Other rules
 - Distances run between the centers of pixels, in a straight line that may leave the site. The
@@ -60,6 +61,9 @@
 - A miss is a pixel that has a strictly nearer tap. The sample is spread over the site, is the same
   on every run, and can't be turned off.
 - Tap numbers are left off the map if the average catchment is too small to hold one.
+- When a number is placed, it counts as a rectangle that includes its white edge, and a dot as the
+  square around its white ring. The one exception is that a very small dot may hide a pixel's width of
+  its own number's edge. Of several taps on one pixel, only the first is numbered.
 - The image and the saved plan replace any files of those names, whole or not at all. If they
   name the same file, the run is refused, and a file that was there is left alone.
 - Standard output is for the report, so it's refused as the place for the image or the saved plan.

@@ -64,7 +64,10 @@ it, the report says so before its verdict:
 An outline that crosses itself, or is only a few pixels wide, may be misjudged either way.
 
 On the map, ground within the limit is blue, and ground beyond it is orange to red. Camping areas are
-hatched in green, and each tap has its number from the table.
+hatched in green, and each tap is a dot with its number from the table. In the plan's order, a number
+goes below its dot, or else above, to the right or to the left: the first place that's wholly in the
+picture, off the legend and every dot, and a digit's width clear of the numbers so far. Where taps are
+crowded there may be no such place. The number is then left off, but the dot is still drawn.
 
 ## How it works
 The jump flood's steps halve down to 1, and two correction passes follow, with steps of 2 and 1.

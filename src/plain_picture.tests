@@ -71,9 +71,7 @@ pub fn mark_taps(edit canvas: Canvas, layout: Layout, catchments: Catchments) {
   room = (catchments.site.pixels() / catchments.taps.size).isqrt()
   radius = min(3 * layout.pen, room / 10)
   scale = min(layout.pen, room / (2 * font.advance * "{catchments.taps.size}".size))
-  if scale > 0 {
-    number_taps(edit canvas, layout, catchments, 2 * radius, scale)
-  }
+  if scale > 0 { number_taps(edit canvas, layout, catchments, radius, scale) }
 
   // The marks come last, so that no number hides one.
   for tap in catchments.taps {
@@ -81,18 +79,54 @@ pub fn mark_taps(edit canvas: Canvas, layout: Layout, catchments: Catchments) {
   }
 }
 
+// The first and last of some columns or rows.
+type Span = (Int, Int)
+
+// The columns and the rows that a dot or a number takes up, with its white edge.
+data Patch { across: Span, down: Span }
+
+// How many columns or rows lie between them. It's negative if they overlap.
+fn gap(a: Patch, b: Patch) -> Int { max(span_gap(a.across, b.across), span_gap(a.down, b.down)) }
+
+fn span_gap(a: Span, b: Span) -> Int { max(a.0, b.0) - min(a.1, b.1) - 1 }
+
+// Compares each place with every dot and every number so far.
 fn number_taps(
   edit canvas: Canvas,
   layout: Layout,
   catchments: Catchments,
-  drop: Size,
+  radius: Size,
   scale: Size,
 ) {
-  for i, tap in catchments.taps {
-    if catchments.taps.find(tap) != i { continue }  // It shares a pixel with an earlier tap.
+  (ring, spread) = (radius + radius / 3, (scale + 1) / 2)
+  picture_width = catchments.grid.width + 2 * layout.left
+  legend_top = catchments.grid.height + 2 * layout.top
+  centers = catchments.taps.map(tap => (layout.left + tap.x, layout.top + tap.y))
+  dots = centers.map(((x, y)) => Patch { across: (x - ring, x + ring), down: (y - ring, y + ring) })
+  var placed = List<Patch>()
+  for i, (x, y) in centers {
+    if centers.find((x, y)) != i { continue }  // It shares a pixel with an earlier tap.
     number = "{i + 1}"
-    (left, top) = (layout.left + tap.x - text_width(number, scale) / 2, layout.top + tap.y + drop)
-    canvas.text(left, top, number, scale, Color.white.ink(), spread: (scale + 1) / 2)
-    canvas.text(left, top, number, scale, Color.tap.ink())
+    (width, height) = (text_width(number, scale), font.height * scale)
+    below = (x - width / 2, y + 2 * radius)
+    above = (x - width / 2, y - 2 * radius - (height - 1))
+    to_right = (x + 2 * radius, y - height / 2)
+    to_left = (x - 2 * radius - (width - 1), y - height / 2)
+    for (left, top) in [below, above, to_right, to_left] {
+      across = (left - spread, left + width - 1 + spread)
+      down = (top - spread, top + height - 1 + spread)
+      if across.0 < 0 or across.1 >= picture_width or down.0 < 0 or down.1 >= legend_top {
+        continue
+      }
+
+      patch = Patch { across, down }
+      if dots.any(dot => dot != dots[i] and gap(patch, dot) < 0) { continue }
+      if placed.any(other => gap(patch, other) < font.width * scale) { continue }
+
+      placed.push(patch)
+      canvas.text(left, top, number, scale, Color.white.ink(), spread)
+      canvas.text(left, top, number, scale, Color.tap.ink())
+      break
+    }
   }
 }

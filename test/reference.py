@@ -14,6 +14,7 @@ import subprocess
 import zlib
 
 GROUND_INKS = 16  # The others are for lines and marks.
+TAP_INK = 21
 inks_seen = set()
 
 
@@ -137,9 +138,18 @@ assert last_line.endswith(": 84 missed the nearest tap, by at most 0.14 m."), la
 # The maps above showed every band, both plain and hatched.
 assert len(inks_seen) == GROUND_INKS, inks_seen
 
+# The last two taps are on the edges, with a dot above and below each. Four digits don't fit in the
+# margin, so both numbers have to go on the inner side.
+blockers = [(y, x) for y in (790, 810) for x in (0, 1599)]
+map_rectangle(1600, 1600, blockers + [(0, x) for x in range(1000)] + [(800, 0), (800, 1599)], 100)
+rows, width, _ = check_png("map.png")
+row = rows[(24 + 800) * (width + 1) + 1 :][:width]
+for inward in (row, row[::-1]):
+    assert TAP_INK not in inward[:20] and TAP_INK in inward[30:53]
+
 # These pictures are those of a version that flooded and drew a pixel at a time. A change that's meant
 # to alter the sample's picture or report has to renew the hashes.
-for size, expected in [(2000, "a3257085c9e01291"), (4000, "06d09800f2d9f1c2")]:
+for size, expected in [(2000, "67ea74f3b0fb8f84"), (4000, "efb6e987a99a0350")]:
     options = ["--size", str(size), "-o", "map.png"]
     report = subprocess.check_output([os.environ["PROGRAM"], "sample", *options])
     assert hashlib.sha256(check_png("map.png")[0] + report).hexdigest()[:16] == expected, size
