@@ -1,22 +1,7 @@
 # Notes
 
 ## Open questions
-- Should taps that are side by side count as one? Each is moved to its pixel's center, so the line
-  between two that are a pixel or so apart can swing widely. One pair split a crowd 21:79 at size
-  2000, and 50:50 at 1999. Their sum is steady. The check uses the same centers, so it sees no miss.
-- Should far ground be drawn over the lines? It first appears where catchments meet, which is under
-  their outlines. On a lattice of taps, 2,166 m² that was up to 1.3 m too far showed no orange at
-  all, though the report counted it. The alternative is to color the lines there.
-- Should campers and square meters that are too far be rounded up? They're rounded to the nearest, so
-  the report can say that some ground is too far, "with 0 of the campers", for under half a camper.
-- The spec doesn't say how far is too far. The default is 100 m, and `--limit` changes it.
-- It doesn't say who wins a tie. The tap that's farther north does, and then the one farther west,
-  so that the order of the plan's taps doesn't move a catchment.
-- It doesn't say where in a camping area people are. They're taken to be spread evenly, and to use
-  the tap that serves their pixel.
-- It asks for vector instructions that compare candidate taps along whole rows, and doesn't say what
-  a lane holds. For most plans a lane holds a row's run of pixels, and not one pixel. Every pass is
-  still made, and misses the same pixels.
+None.
 
 ## Rules that must always hold
 1. Every pixel inside the boundary belongs to exactly one catchment, so the catchments add up to
@@ -39,6 +24,10 @@
 - A pixel is inside an outline if its center is, by the even-odd rule. A center on a west or north
   edge is inside, and one on an east or south edge isn't.
 - A tap may be outside the boundary. It still serves the site, and the map grows to hold it.
+- A tie for a pixel goes to the tap that's farther north, and then to the one farther west, so that
+  the order of the plan's taps doesn't move a catchment.
+- A vector lane may hold a row's run of pixels, so long as the assignments match the plain flood.
+- Campers are spread evenly over their area, and use the tap that serves their pixel.
 - If several taps are on one pixel, the first in the plan gets the catchment, and the report says so.
 - Camping areas may overlap, and their campers add up. If one crosses the boundary, all of its
   campers are on the part that's inside.
@@ -57,7 +46,8 @@
 - The site's campers and square meters that are too far are rounded to the nearest, and shared out
   in the same way. So a tap's can be 0 where a few of its pixels are too far. They're shared out
   first, so a tap that serves almost nothing within the limit can gain one in its other columns,
-  at another tap's expense. The percentage of ground that's too far is rounded up.
+  at another tap's expense. The percentage of ground that's too far is rounded up, so some
+  ground can be too far "with 0 of the campers".
 - A miss is a pixel that has a strictly nearer tap. The sample is spread over the site, is the same
   on every run, and can't be turned off.
 - Tap numbers are left off the map if the average catchment is too small to hold one.

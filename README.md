@@ -56,6 +56,9 @@ Meadow Fair
 Checked 100,000 of 2,687,750 pixels against an exhaustive search: none missed its nearest tap.
 ```
 
+Taps that are side by side have separate rows, but read the rows of taps within a few pixels of each
+other as one sum. Their split can swing widely with `--size`, while the sum is steady.
+
 An area's campers are all counted on the part of it that's in the site. If that's less than half of
 it, the report says so before its verdict:
 
@@ -68,6 +71,7 @@ hatched in green, and each tap is a dot with its number from the table. In the p
 goes below its dot, or else above, to the right or to the left: the first place that's wholly in the
 picture, off the legend and every dot, and a digit's width clear of the numbers so far. Where taps are
 crowded there may be no such place. The number is then left off, but the dot is still drawn.
+Lines and marks are drawn on top of the ground, even where it's too far.
 
 ## How it works
 The jump flood's steps halve down to 1, and two correction passes follow, with steps of 2 and 1.
@@ -121,14 +125,20 @@ by as much as the report's second line says.
 6. **Plans.** It's proved that nothing is saved until the system has said that the map's path and the
    plan's are different files. Reading a plan, refusing a bad one with the reason, and keeping the
    map and the saved plan out of standard output are only tested.
+7. **Coarse pixels.** It's proved that no report comes from pixels wider than a tenth of the limit.
+   The refusal's message, the tap that it names, and recognizing a plan in degrees are only tested.
+8. **Numbers.** It's proved that the place chosen for a number's digits is off the square of every
+   dot, and at least a digit's width from every other number's. That it's the first free place, that
+   it's in the picture and off the legend, and that the numbers and dots are drawn just in their
+   places are only tested.
 
 The proofs of the counts go on to the report that's printed. A run that succeeds has printed it, and
 saved a map of the same catchments. Each tap's line of the table has its own name, pixels and campers,
 and its square meters, in all and too far, are less than 1 from its pixels' share of the site's. The
 last line has the totals of the pixels, areas and campers, and of those that are too far, and its area
 is that of the site's pixels. The report says that no ground is too far just if no pixel is. The
-farthest distances, the percentage, the lines about taps that share a pixel, and lining up the table's
-cells are only tested.
+farthest distances, the percentage, the lines about taps that share a pixel and about camping areas
+that are mostly off the site, and lining up the table's cells are only tested.
 
 A few facts are checked on every run and not proved, so a slip there would end in a panic and not in
 a wrong map: that the flood of pixels reaches every pixel, that a row's runs still leave no gap once
