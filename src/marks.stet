@@ -1,5 +1,5 @@
 // Marks each tap with a dot and its number. Those are drawn once, and then stamped on the map.
-import ./canvas { Canvas, clear, first_line_ink, text_width }
+import ./canvas { Canvas, clear, first_line_ink }
 import ./catchments { Catchments }
 import ./font
 import ./labels { Label, Style }
