@@ -15,6 +15,11 @@ None.
    own map.
 7. No report comes from pixels wider than a tenth of the limit.
 8. No tap's number overlaps another number or a dot.
+9. Every new tap that `suggest` adds is on a pixel of the site and gains a dry pixel, and it adds
+   fewer than `--taps` only if no pixel is left dry.
+10. `map` on the plan that `suggest` saved, with the same options, prints exactly the report that
+    `suggest` printed.
+11. The plan being read is never changed.
 
 ## Other rules
 - Distances run between the centers of pixels, in a straight line that may leave the site. The
@@ -57,3 +62,17 @@ None.
 - The image and the saved plan replace any files of those names, whole or not at all. If they
   name the same file, the run is refused, and a file that was there is left alone.
 - Standard output is for the report, so it's refused as the place for the image or the saved plan.
+- The spots for a new tap are the site's pixels whose column and row, counted from 0 at the grid's
+  north-west corner, are both multiples of the number of whole pixels in a tenth of the limit.
+- A new tap's campers gained are each camping area's campers, times the share of that area's pixels in
+  the site that it gains, rounded to the nearest, halves up, and then added together. So they needn't
+  add up to the change in the report's campers too far. Its area gained is rounded in the same way.
+- A new tap stands at its pixel's center, with half a millimeter rounded west and north. It goes after
+  the other taps, and takes the first of the names "New 1", "New 2" and so on that no tap has.
+- Only a new tap's dot has the new color, and not its number. If no tap was added, the image is just
+  the one that `map` writes.
+- `suggest` refuses whatever `map` refuses, in the same way, and writes nothing then. It saves the
+  image before the plan, so an image that can't be written leaves no plan. If it's the plan that can't
+  be written, the image has been saved, and nothing is printed.
+- `suggest --save-plan` keeps every name and number that the plan had, but not its file's layout. It
+  refuses standard output even if that's a terminal or /dev/null.
