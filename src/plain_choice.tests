@@ -1,0 +1,24 @@
+// The plain way to choose new taps, a pixel at a time, for tests to compare with.
+import ./catchments { Catchments }
+import ./pixel { Pixel }
+import ./plain
+import ./plan { Limit }
+import ./runs { Rows }
+
+// From north to south, and then from west to east.
+pub fn pixels_of(catchments: Catchments, area: Rows) -> List<Pixel> {
+  (width, height) = (catchments.grid.width, catchments.grid.height)
+  List
+    .filled_by(width * height, i => Pixel { x: i % width, y: i / width })
+    .filter(pixel => plain.holds(area, pixel.x, pixel.y))
+}
+
+fn is_within(catchments: Catchments, limit: Limit, a: Pixel, b: Pixel) -> Bool {
+  (pixel_mm, limit_mm) = (i128(catchments.grid.pixel_mm), i128(1000 * limit))
+  a.squared_distance(b) * pixel_mm * pixel_mm <= limit_mm * limit_mm
+}
+
+pub fn dry_pixels(catchments: Catchments, limit: Limit, taps: [Pixel]) -> List<Pixel> {
+  pixels_of(catchments, catchments.site)
+    .filter(pixel => not taps.any(tap => is_within(catchments, limit, pixel, tap)))
+}
