@@ -1,8 +1,9 @@
 // The plain way to choose new taps, a pixel at a time, for tests to compare with.
 import ./catchments { Catchments }
+import ./gains { Gain }
 import ./pixel { Pixel }
 import ./plain
-import ./plan { Limit }
+import ./plan { Camp, Limit }
 import ./runs { Rows }
 
 // From north to south, and then from west to east.
@@ -21,4 +22,24 @@ fn is_within(catchments: Catchments, limit: Limit, a: Pixel, b: Pixel) -> Bool {
 pub fn dry_pixels(catchments: Catchments, limit: Limit, taps: [Pixel]) -> List<Pixel> {
   pixels_of(catchments, catchments.site)
     .filter(pixel => not taps.any(tap => is_within(catchments, limit, pixel, tap)))
+}
+
+pub fn gain_at(
+  spot: Pixel,
+  dry: [Pixel],
+  catchments: Catchments,
+  camps: [Camp],
+  limit: Limit,
+) -> Gain {
+  gained = dry.filter(pixel => is_within(catchments, limit, pixel, spot))
+  var campers = 0
+  for i, camp in camps {
+    area = catchments.camps[i]
+    part = gained.count(pixel => plain.holds(area, pixel.x, pixel.y))
+    if part == 0 { continue }
+    (exact, whole) = (Int(camp.campers) * part, area.pixels())
+    campers += exact / whole + Int(2 * (exact % whole) >= whole)
+  }
+
+  Gain { campers, pixels: gained.size }
 }
