@@ -1,7 +1,7 @@
 // Works out what a new tap would gain, for a block of spots at a time.
 import ./catchments { Catchments }
 import ./dry { Dry }
-import ./pixel { Coordinate, Side }
+import ./pixel { Coordinate, Pixel, Side }
 import ./plan { Camp }
 import ./runs { Rows, Run, each_within }
 
@@ -30,6 +30,18 @@ pub data Block { left: Coordinate, top: Coordinate, spacing: Side }
 
 pub fn Block.x(self, column: Int) -> Int { @left + column * @spacing }
 pub fn Block.y(self, row: Int) -> Int { @top + row * @spacing }
+
+// Visits the block's columns that are in one of the runs, from west to east.
+pub inline fn Block.each_column(self, runs: [Run], visit: fn(Int)) {
+  for run in near(runs, @left, @x(side)) {
+    first = max(Int(run.from) - @left, 0).ceil_div(@spacing)
+    for column in first..min((Int(run.to) - @left).ceil_div(@spacing), side) { visit(column) }
+  }
+}
+
+pub fn at(pixel: Pixel, dry: Dry, camping: [Camping]) -> Gain {
+  Block { left: pixel.x, top: pixel.y, spacing: 1 }.gains(dry, camping)[0]
+}
 
 // Returns the gain of each spot, row by row.
 pub fn Block.gains(self, dry: Dry, camping: [Camping]) -> List<Gain> {

@@ -1,5 +1,6 @@
 // The plain way to choose new taps, a pixel at a time, for tests to compare with.
 import ./catchments { Catchments }
+import ./choosing { Choice }
 import ./gains { Gain }
 import ./pixel { Pixel }
 import ./plain
@@ -42,4 +43,32 @@ pub fn gain_at(
   }
 
   Gain { campers, pixels: gained.size }
+}
+
+pub fn choose(catchments: Catchments, camps: [Camp], limit: Limit, most: Int) -> List<Choice> {
+  spacing = 100 * limit / catchments.grid.pixel_mm
+  spots = pixels_of(catchments, catchments.site)
+    .filter(pixel => pixel.x % spacing == 0 and pixel.y % spacing == 0)
+  var taps = copy catchments.taps, choices = List<Choice>()
+  while choices.size < most {
+    dry = dry_pixels(catchments, limit, taps)
+    loneliest = dry.max_by(pixel => remoteness(pixel, taps)) else break
+    useful = spots
+      .map(pixel => Choice { pixel, gain: gain_at(pixel, dry, catchments, camps, limit) })
+      .filter(spot => spot.gain.pixels > 0)
+    best_spot =
+      useful.max_by(spot => (spot.gain.campers, spot.gain.pixels, remoteness(spot.pixel, taps)))
+    choice = best_spot
+      else Choice { pixel: loneliest, gain: gain_at(loneliest, dry, catchments, camps, limit) }
+    choices.push(choice)
+    taps.push(choice.pixel)
+  }
+
+  choices
+}
+
+// The greatest is the farthest from its nearest tap, then to the north, then to the west.
+fn remoteness(pixel: Pixel, taps: [Pixel]) -> (Int, Int, Int) {
+  distance = taps.map(tap => tap.squared_distance(pixel)).min() else panic("a plan has a tap")
+  (distance, -pixel.y, -pixel.x)
 }

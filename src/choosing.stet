@@ -1,0 +1,141 @@
+// Chooses where new taps go, one at a time.
+import parallel
+import ./catchments { Catchments }
+import ./dry { Dry }
+import ./gains { Block, Camping, Gain, camping_in, side }
+import ./pixel { Pixel, Side, max_side }
+import ./plan { Camp, Limit }
+
+pub data Choice { pixel: Pixel, gain: Gain }
+
+// Adds taps until no pixel is dry, or there are `most` new ones.
+pub fn choose(catchments: Catchments, camps: [Camp], limit: Limit, most: Size) -> List<Choice> {
+  require 10 * catchments.grid.pixel_mm <= 1000 * limit
+
+  camping = camping_in(catchments, camps)
+  spacing = min(limit * 1000 / 10 / catchments.grid.pixel_mm, max_side)
+  var dry = Dry(catchments, limit), choices = List<Choice>()
+  var search = Search(:spots(spacing), dry, camping)
+  while choices.size < most and not dry.is_empty() {
+    var best = search.best(dry, camping)
+    if best is none {
+      // No spot gains a pixel, and none ever will again.
+      search = Search(:dry_pixels, dry, camping)
+      best = search.best(dry, camping)
+    }
+
+    pixel = best else panic("a dry pixel can always have a tap")
+    choices.push(Choice { pixel, gain: gains.at(pixel, dry, camping) })
+    dry.add_tap(pixel)
+  }
+
+  choices
+}
+
+// The pixels that a search chooses among.
+type Among = spots(spacing: Side) | dry_pixels
+
+// The best pixel of a block. `distance` is to its nearest tap, squared. Dry pixels are compared
+// without their gains.
+type Candidate { block: Block, pixel: Pixel, gain: Gain, distance: Size }
+
+fn Candidate.rank(self) -> (Int, Int, Int, Int, Int) {
+  (@gain.campers, @gain.pixels, @distance, -@pixel.y, -@pixel.x)
+}
+
+fn is_better(a: Candidate, b: Candidate) -> Bool { a.rank() > b.rank() }
+
+// The queue has each block's candidate from when it was last looked at. A new tap never raises a
+// pixel's rank, so only the block at the front has to be looked at again.
+type Search { among: Among, queue: Heap<Candidate> }
+
+fn Search.new(among: Among, dry: Dry, camping: [Camping]) -> Search {
+  spacing = match among {
+    :spots(apart) => apart
+    :dry_pixels => 1
+  }
+
+  (grid, span) = (dry.catchments.grid, side * spacing)
+  across = grid.width.ceil_div(span)
+  found = parallel.filled_by(across * grid.height.ceil_div(span), i => {
+    best_in(Block { left: i % across * span, top: i / across * span, spacing }, among, dry, camping)
+  })
+
+  Search { among, queue: Heap.of(found.filter_map(candidate => candidate), is_better) }
+}
+
+fn Search.best(edit self, dry: Dry, camping: [Camping]) -> Pixel? {
+  loop {
+    before = try @queue.pop(is_better)
+    now = best_in(before.block, @among, dry, camping) else continue
+    @queue.push(now, is_better)
+    if now == before { return now.pixel }
+  }
+}
+
+fn best_in(block: Block, among: Among, dry: Dry, camping: [Camping]) -> Candidate? {
+  (gain, pixels) = match among {
+    :spots(_) => spots_that_gain_most(block, dry, camping)
+    :dry_pixels => (Gain {}, dry_pixels_in(block, dry))
+  }
+
+  if pixels.is_empty() { return none }
+  (pixel, distance) = farthest(pixels, dry.taps)
+  Candidate { block, pixel, gain, distance }
+}
+
+// There are none if no spot gains a pixel.
+fn spots_that_gain_most(block: Block, dry: Dry, camping: [Camping]) -> (Gain, List<Pixel>) {
+  gains = block.gains(dry, camping)
+  var most = Gain { pixels: 1 }, spots = List<Pixel>()
+  for row in 0..side {
+    block.each_column(dry.catchments.site.row(block.y(row)), column => {
+      gain = gains[row * side + column]
+      if (gain.campers, gain.pixels) > (most.campers, most.pixels) {
+        most = gain
+        spots.clear()
+      }
+
+      if gain == most { spots.push(Pixel { x: block.x(column), y: block.y(row) }) }
+    })
+  }
+
+  (most, spots)
+}
+
+fn dry_pixels_in(block: Block, dry: Dry) -> List<Pixel> {
+  var pixels = List<Pixel>()
+  for row in 0..side {
+    y = block.y(row)
+    if y >= dry.rows.size { break }
+    block.each_column(dry.rows[y], column => pixels.push(Pixel { x: block.x(column), y }))
+  }
+
+  pixels
+}
+
+// Returns the first of the pixels that are farthest from their nearest taps, and its squared
+// distance.
+fn farthest(pixels: [Pixel], taps: [Pixel]) -> (Pixel, Size) {
+  // By the triangle inequality, a tap that's farther than this from the first pixel isn't the
+  // nearest to any of them.
+  first = pixels[0]
+  spread = pixels.map(pixel => pixel.squared_distance(first)).max() else panic("there's a pixel")
+  bound = (nearest(first, taps).isqrt() + 1) + 2 * (spread.isqrt() + 1)
+  rivals = taps.filter(tap => tap.squared_distance(first) <= bound * bound)
+
+  var best = (first, nearest(first, rivals))
+  for pixel in pixels {
+    distance = nearest(pixel, rivals)
+    if distance > best.1 { best = (pixel, distance) }
+  }
+
+  best
+}
+
+// Returns the squared distance to the nearest tap.
+fn nearest(pixel: Pixel, taps: [Pixel]) -> Size {
+  var least = pixel.squared_distance(taps[0])
+  for tap in taps { least = min(least, pixel.squared_distance(tap)) }
+  least
+}
