@@ -70,6 +70,18 @@ pub fn Grid.pixel_at(self, point: Point) -> Pixel {
   Pixel { x: min(x / @pixel_mm, @width - 1), y: min(y / @pixel_mm, @height - 1) }
 }
 
+// Half a millimeter is rounded west and north, which keeps the point on its pixel.
+pub fn Grid.center(self, pixel: Pixel) -> Point {
+  east_mm = @west_mm + pixel.x * @pixel_mm + @pixel_mm / 2
+  north_mm = @north_mm - pixel.y * @pixel_mm - @pixel_mm / 2
+  (F64(east_mm) / 1000.0, F64(north_mm) / 1000.0)
+}
+
+// Rounds to the nearest, halves up.
+pub fn Grid.square_meters(self, pixels: Int) -> i128 {
+  (i128(pixels) * @pixel_mm * @pixel_mm + 500_000) / 1_000_000
+}
+
 // Returns the pixels whose centers are inside the polygon by the even-odd rule. A center that's on
 // a west or north edge is inside, and one on an east or south edge isn't.
 pub fn Grid.cover(self, outline: Outline) -> Rows {

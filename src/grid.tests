@@ -30,6 +30,35 @@ test "any plan fits its grid" (a: Point, b: Point, c: Point, tap: Point, size: S
   for y in 0..grid.height { expect cover.row(y).all(span => span.to <= grid.width) }
 }
 
+test "half a millimeter of a center is rounded west and north" {
+  grid = Grid { width: 9, height: 9, pixel_mm: 3, west_mm: -6, north_mm: 6 }
+  expect grid.center(Pixel { x: 0, y: 0 }) == (-0.005, 0.005)
+  expect grid.center(Pixel { x: 3, y: 3 }) == (0.004, -0.004)
+}
+
+type Shrink = Int where 0 <= it <= 10
+
+test "a tap at the center of a pixel of the site is on that pixel, and leaves the grid as it was" (
+  corners: Outline,
+  tap: Point,
+  shrink: Shrink,
+) {
+  scale = F64(10.pow(shrink))  // The smallest plans have pixels of a millimeter.
+  boundary: Outline = corners.map(((x, y)) => (x / scale, y / scale))
+  first: Point = (tap.0 / scale, tap.1 / scale)
+  grid = fit(plan_of(boundary, [first]), 9)
+  site = grid.cover(boundary)
+  for y in 0..grid.height {
+    for run in site.row(y) {
+      for x in run.from..run.to {
+        center = grid.center(Pixel { x, y })
+        expect grid.pixel_at(center) == Pixel { x, y }
+        expect fit(plan_of(boundary, [first, center]), 9) == grid
+      }
+    }
+  }
+}
+
 test "the largest plan doesn't overflow" {
   far = 100_000_000.0
   square: Outline = [(-far, -far), (far, -far), (far, far), (-far, far)]

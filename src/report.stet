@@ -96,7 +96,7 @@ fn rows_of(grid: Grid, grounds: [Ground], tap_crowds: [Crowd]) -> List<Row> {
   }
 
   pixels = grounds.sum(ground => Int(ground.pixels))
-  site_area = (i128(pixels) * grid.pixel_mm * grid.pixel_mm + 500_000) / 1_000_000
+  site_area = grid.square_meters(pixels)
   amounts = grounds.map(ground => Exact {
     all: site_area * ground.pixels,
     far: site_area * ground.far_pixels,
