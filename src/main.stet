@@ -3,7 +3,8 @@ import cli
 import io
 import system
 import tasks
-import ./catchments
+import ./catchments { Catchments }
+import ./choosing
 import ./grid { Grid, fit }
 import ./mistakes
 import ./palette
@@ -13,6 +14,7 @@ import ./plan { Limit, Plan }
 import ./png
 import ./report
 import ./sample
+import ./suggestions
 
 // Shades a festival site by distance to the nearest water tap, and reports what each tap serves.
 data Options {
@@ -24,17 +26,24 @@ data Options {
 }
 
 type Command =
-  | map(plan: cli.File)  // map a site plan
-  | sample(Sample)       // invent a site and map it
+  | map(plan: cli.File)               // map a site plan
+  | sample(Sample)                    // invent a site and map it
+  | suggest(plan: cli.File, Suggest)  // add taps where they'd help most, and map the result
 
 data Sample {
   seed: Int = 1,         // which site to invent
   save_plan: cli.File?,  // also write its plan
 }
 
+data Suggest {
+  taps: NewTaps = 1000,  // the most taps to add
+}
+
+type NewTaps = Int where 1 <= it <= 1000
 type SampleSize = Int where 1 <= it <= max_side * max_side
 
 Sample is cli.Cli
+Suggest is cli.Cli { taps as "--taps N" }
 
 Options is cli.Cli {
   out as "-o --out IMAGE"
@@ -129,12 +138,22 @@ fn too_coarse_message(site: Plan, grid: Grid, limit: Limit, stray_tap: Int?) -> 
   message
 }
 
-fn map_site(site: Plan, options: Options) {
-  // It prints the report of this plan's catchments, for the limit and the sample that were asked
-  // for.
-  claim if succeeds { print_report returned _ }
-  claim before print_report(text) {
-    any report.write(_, _, _, _) returned written { written == text }
+// Refuses any plan that can't be mapped.
+fn assign_site(site: Plan, options: Options) -> Catchments {
+  check_plan(site, options)
+  catchments.assign(site, options.size) catch e {
+    fail Failure.bad_plan(match e {
+      catchments.EmptySite(_) => "the boundary encloses no pixel: check the plan, or raise --size"
+      catchments.StrandedCamp(camp) => "the camping area \"{camp.name}\" covers no pixel of the site: check its outline, or raise --size"
+    })
+  }
+}
+
+// Saves the plan's map, and returns its report.
+fn draw_site(site: Plan, options: Options) -> Text {
+  // It's the report of this plan's catchments, for the limit and the sample that were asked for.
+  claim if succeeds {
+    any report.write(_, _, _, _) returned written { written == result }
   }
 
   claim before report.write(plan, mapped, limit, sample_size) {
@@ -154,13 +173,7 @@ fn map_site(site: Plan, options: Options) {
 
   claim catchments.assign.calls.size == if check_plan returned _ { 1 } else { 0 }
 
-  check_plan(site, options)
-  assigned = catchments.assign(site, options.size) catch e {
-    fail Failure.bad_plan(match e {
-      catchments.EmptySite(_) => "the boundary encloses no pixel: check the plan, or raise --size"
-      catchments.StrandedCamp(camp) => "the camping area \"{camp.name}\" covers no pixel of the site: check its outline, or raise --size"
-    })
-  }
+  assigned = assign_site(site, options)
 
   // The report is worked out while the map waits for the disk.
   out = options.out.path()
@@ -169,7 +182,27 @@ fn map_site(site: Plan, options: Options) {
     () => save_map(out, Picture(assigned, options.limit)),
   )
 
-  print_report(text)
+  text
+}
+
+fn map_site(site: Plan, options: Options) {
+  // It prints this plan's report, for the options that were given.
+  claim if succeeds { print_report returned _ }
+  claim before print_report(text) {
+    any draw_site(plan, given) returned written {
+      identical(plan, site) and identical(given, options) and written == text
+    }
+  }
+
+  print_report(draw_site(site, options))
+}
+
+fn suggest_taps(site: Plan, request: Suggest, options: Options) {
+  assigned = assign_site(site, options)
+  choices = choosing.choose(assigned, site.camps, options.limit, request.taps)
+  better = suggestions.add_taps(site, assigned.grid, choices)
+  text = draw_site(better, options)
+  print_report("{suggestions.write(better, assigned.grid, choices)}\n{text}")
 }
 
 fn print_report(text: Str) {
@@ -191,7 +224,8 @@ fn run(options: Options) {
 
   claim before io.save_or_print(_, _) {
     match options.command {
-      :map(file) => io.is_same_file(file.path(), options.out.path()) returned false
+      :map(file) | :suggest(file, _) =>
+        io.is_same_file(file.path(), options.out.path()) returned false
       :sample(request) => if request.save_plan is some(file) {
         io.is_same_file(file.path(), options.out.path()) returned false
       }
@@ -208,6 +242,10 @@ fn run(options: Options) {
       site = sample.invent(request.seed)
       if request.save_plan is some(file) { save_plan(file, site, options) }
       map_site(site, options)
+    }
+    :suggest(file, request) => {
+      protect_plan(file, options)
+      suggest_taps(read_plan(file), request, options)
     }
   }
 }

@@ -261,3 +261,149 @@ test "whatever fails, the image is the old one or the new one" with scenarios {
     check_all_or_nothing("map fair.json -o map.png --size 10")
   })
 }
+
+// Runs `suggest` on a plan, and expects it to print this and save a picture.
+fn expect_suggestion(site: Str, options: Str, expected: Str) {
+  with_tool(() => {
+    write_file("plan.json", site)
+    expect run_command("suggest plan.json -o map.png {options}")
+      == CommandResult { stdout: expected }
+    expect read_file_bytes("map.png") is some(image) and image[1..].starts_with("PNG")
+  })
+}
+
+test "new taps skip a name that's in use, and ties go north and then west" with scenarios {
+  site = `
+    {"name": "Square", "boundary": [[0, 0], [210, 0], [210, 210], [0, 210]],
+    "camps": [],
+    "taps": [{"name": "New 2", "at": [105, 105]}]}
+    `
+  expected = """
+    #  New tap     East    North  Campers gained  Gained m²
+    2  New 1     95.000  165.000               0      4,600
+    3  New 3     95.000   45.000               0      4,600
+    4  New 4    205.000  105.000               0      2,800
+    5  New 5      5.000  115.000               0        200
+    6  New 6    195.000  105.000               0        200
+
+    Square
+    21 x 21 pixels of 10 m, which can put a distance off by 14.15 m
+
+    #  Tap         Pixels  Area m²  Campers  Farthest m  Too far m²  Campers too far
+    1  New 2           58    5,800        0       53.86           0                0
+    2  New 1          103   10,300        0       98.49           0                0
+    3  New 3          111   11,100        0       98.49           0                0
+    4  New 4           21    2,100        0      100.00           0                0
+    5  New 5           70    7,000        0       90.00           0                0
+    6  New 6           78    7,800        0      100.00           0                0
+       Whole site     441   44,100        0      100.00           0                0
+
+    No ground is more than 100 m from a tap.
+    Checked 441 of 441 pixels against an exhaustive search: none missed its nearest tap.
+
+    """
+  expect_suggestion(site, "--size 21", expected)
+}
+
+test "campers come before ground, in areas that overlap or cross the boundary" with scenarios {
+  site = `
+    {"name": "Hill", "boundary": [[-300, -100], [200, -100], [200, 60], [-300, 60]],
+    "camps": [{"name": "Ash", "campers": 901, "outline": [[-400, -100], [-240, -100], [-240, -20], [-400, -20]]},
+    {"name": "Elm", "campers": 2500, "outline": [[-280, -60], [-120, -60], [-120, 40], [-280, 40]]},
+    {"name": "Crew", "campers": 3, "outline": [[170, 30], [200, 30], [200, 60], [170, 60]]}],
+    "taps": [{"name": "Well", "at": [-150, 70]}]}
+    `
+  expected = """
+    #  New tap      East    North  Campers gained  Gained m²
+    2  New 1    -219.893  -39.237           2,261     17,537
+    3  New 2     110.247   -0.397               3     26,423
+    4  New 3     -35.403  -39.237               0     18,621
+
+    Hill
+    103 x 36 pixels of 4.855 m, which can put a distance off by 6.87 m
+
+    #  Tap         Pixels  Area m²  Campers  Farthest m  Too far m²  Campers too far
+    1  Well           368    8,674      559      102.42          24                0
+    2  New 1          947   22,322    2,809      124.35       1,061                0
+    3  New 2        1,107   26,093        3      130.64       1,838                0
+    4  New 3          977   23,029       33      109.11         401                0
+       Whole site   3,399   80,118    3,404      130.64       3,324                0
+
+    Only 4,526 of the 12,800 m² of camping area "Ash" are mapped, and all its campers are counted there.
+    4.2% of the ground is more than 100 m from a tap, with 0 of the campers.
+    Checked 3,399 of 3,399 pixels against an exhaustive search: none missed its nearest tap.
+
+    """
+  expect_suggestion(site, "--size 103 --taps 3", expected)
+}
+
+test "a lane that has no spot still gets its taps" with scenarios {
+  site = `
+    {"name": "Lane", "boundary": [[358000, 139000], [358100, 139000], [358100, 139050], [358500, 139050], [358500, 139055],
+    [358100, 139055], [358100, 139100], [358000, 139100]],
+    "camps": [],
+    "taps": [{"name": "Yard", "at": [358050, 139050]}]}
+    `
+  expected = """
+    #  New tap        East       North  Campers gained  Gained m²
+    2  New 1    358092.500  139077.500               0        200
+    3  New 2    358497.500  139052.500               0        525
+    4  New 3    358292.500  139052.500               0      1,025
+
+    Lane
+    100 x 20 pixels of 5 m, which can put a distance off by 7.08 m
+
+    #  Tap         Pixels  Area m²  Campers  Farthest m  Too far m²  Campers too far
+    1  Yard           316    7,900        0       70.72           0                0
+    2  New 1          102    2,550        0       98.24           0                0
+    3  New 2           21      525        0      100.00           0                0
+    4  New 3           41    1,025        0      100.00           0                0
+       Whole site     480   12,000        0      100.00           0                0
+
+    No ground is more than 100 m from a tap.
+    Checked 480 of 480 pixels against an exhaustive search: none missed its nearest tap.
+
+    """
+  expect_suggestion(site, "--size 100", expected)
+}
+
+test "if no pixel is dry, the usual report follows a line that says so" with scenarios {
+  with_tool(() => {
+    mapped = run_command("map fair.json -o map.png --size 50 --limit 56")
+    expect run_command("suggest fair.json -o same.png --size 50 --limit 56")
+      == CommandResult { stdout: "No new tap is needed.\n\n{mapped.stdout}" }
+    expect read_file_bytes("same.png") == read_file_bytes("map.png")
+  })
+}
+
+test "from 1 to 1,000 taps may be asked for" with scenarios {
+  (taps, exit_code) = each(("1", 0), ("1000", 0), ("0", 2), ("1001", 2), ("-1", 2), ("1.5", 2))
+  with_tool(() => {
+    expect run_command("suggest fair.json -o map.png --size 10 --taps {taps}").exit_code
+      == exit_code
+  })
+}
+
+test "suggest refuses what map refuses, in the same way" with scenarios {
+  (site, options) = each(
+    (meadow, "-o map.png --size 40 --limit 99"),
+    (meadow.replace("260", "700000"), "-o map.png"),
+    (in_degrees, "-o map.png"),
+    (fair.replace("200", "-1"), "-o map.png"),
+    (fair.replace(", 20]", ", 0]"), "-o map.png --size 10"),
+    (
+      fair.replace(`"outline": [[0, 0], [100, 0]`, `"outline": [[0, 90], [100, 90]`),
+      "-o map.png --size 10",
+    ),
+    (fair, "-o ./plan.json"),
+    (fair, "-o no/map.png --size 10"),
+  )
+  with_tool(() => {
+    write_file("plan.json", site)
+    refusal = run_command("map plan.json {options}")
+    expect refusal.exit_code != 0
+    expect run_command("suggest plan.json {options}") == refusal
+    expect read_file_bytes("map.png") is none
+    expect read_file("plan.json") == site
+  })
+}
