@@ -15,7 +15,15 @@ fn swatch_width(limit: Limit) -> Int { max(56, text_width("{limit * bands / near
 
 pub fn width(limit: Limit) -> Int { bands * swatch_width(limit) }
 
-pub fn draw(edit canvas: Canvas, left: Size, top: Size, pen: Size, limit: Limit, pixel_mm: Int) {
+pub fn draw(
+  edit canvas: Canvas,
+  left: Size,
+  top: Size,
+  pen: Size,
+  limit: Limit,
+  pixel_mm: Int,
+  has_new_taps: Bool = false,
+) {
   black = Color.black.ink()
   swatch = swatch_width(limit) * pen
   canvas.text(left, top, "METERS TO WATER", pen, black)
@@ -30,8 +38,12 @@ pub fn draw(edit canvas: Canvas, left: Size, top: Size, pen: Size, limit: Limit,
   text_top = middle - 3 * pen
   camping_swatch(edit canvas, left, middle - swatch_height * pen / 2, pen)
   canvas.text(left + 30 * pen, text_top, "CAMPING AREA", pen, black)
-  mark_tap(edit canvas, left + 128 * pen, middle, 3 * pen)
+  mark_tap(edit canvas, left + 128 * pen, middle, 3 * pen, :tap)
   canvas.text(left + 137 * pen, text_top, "TAP", pen, black)
+  if has_new_taps {
+    mark_tap(edit canvas, left + 166 * pen, middle, 3 * pen, :new_tap)
+    canvas.text(left + 174 * pen, text_top, "NEW TAP", pen, black)
+  }
 
   bar_mm = round_length(longest_scale_bar * pen * pixel_mm)
   (bar_left, bar) = (left + near_bands * swatch, (bar_mm + pixel_mm / 2) / pixel_mm)
@@ -39,11 +51,12 @@ pub fn draw(edit canvas: Canvas, left: Size, top: Size, pen: Size, limit: Limit,
   canvas.text(bar_left + bar + 6 * pen, text_top, "{F64(bar_mm) / 1000.0} m", pen, black)
 }
 
-pub fn mark_tap(edit canvas: Canvas, x: Int, y: Int, radius: Size) {
+pub fn mark_tap(edit canvas: Canvas, x: Int, y: Int, radius: Size, color: Color) {
+  proved require color.ink() >= first_line_ink
   claim canvas.is_drawn_on(old canvas, first_line_ink)
 
   canvas.disc(x, y, radius + radius / 3, Color.white.ink())
-  canvas.disc(x, y, radius, Color.tap.ink())
+  canvas.disc(x, y, radius, color.ink())
 }
 
 fn camping_swatch(edit canvas: Canvas, left: Size, top: Size, pen: Size) {

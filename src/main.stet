@@ -7,7 +7,6 @@ import ./catchments { Catchments }
 import ./choosing
 import ./grid { Grid, fit }
 import ./mistakes
-import ./palette
 import ./picture { Picture }
 import ./pixel { Side, max_side }
 import ./plan { Limit, Plan }
@@ -110,7 +109,7 @@ fn save_map(path: Path, picture: Picture) {
     png.write(
       picture.width,
       picture.height,
-      palette.colors(),
+      picture.colors(),
       add,
       (top, count) => picture.paint(top, count),
     )
@@ -149,8 +148,8 @@ fn assign_site(site: Plan, options: Options) -> Catchments {
   }
 }
 
-// Saves the plan's map, and returns its report.
-fn draw_site(site: Plan, options: Options) -> Text {
+// Saves the plan's map, on which the last `new_taps` of its taps are new, and returns its report.
+fn draw_site(site: Plan, options: Options, new_taps: Size) -> Text {
   // It's the report of this plan's catchments, for the limit and the sample that were asked for.
   claim if succeeds {
     any report.write(_, _, _, _) returned written { written == result }
@@ -167,7 +166,7 @@ fn draw_site(site: Plan, options: Options) -> Text {
 
   // It saves a picture of those catchments too, for the same limit.
   claim if succeeds { save_map returned _ }
-  claim before Picture.new(mapped, limit) {
+  claim before Picture.new(mapped, limit, _) {
     limit == options.limit and any catchments.assign(_, _) returned made { identical(made, mapped) }
   }
 
@@ -179,7 +178,7 @@ fn draw_site(site: Plan, options: Options) -> Text {
   out = options.out.path()
   (text, _) = tasks.all(
     () => report.write(site, assigned, options.limit, options.check),
-    () => save_map(out, Picture(assigned, options.limit)),
+    () => save_map(out, Picture(assigned, options.limit, new_taps)),
   )
 
   text
@@ -189,19 +188,19 @@ fn map_site(site: Plan, options: Options) {
   // It prints this plan's report, for the options that were given.
   claim if succeeds { print_report returned _ }
   claim before print_report(text) {
-    any draw_site(plan, given) returned written {
+    any draw_site(plan, given, _) returned written {
       identical(plan, site) and identical(given, options) and written == text
     }
   }
 
-  print_report(draw_site(site, options))
+  print_report(draw_site(site, options, 0))
 }
 
 fn suggest_taps(site: Plan, request: Suggest, options: Options) {
   assigned = assign_site(site, options)
   choices = choosing.choose(assigned, site.camps, options.limit, request.taps)
   better = suggestions.add_taps(site, assigned.grid, choices)
-  text = draw_site(better, options)
+  text = draw_site(better, options, choices.size)
   print_report("{suggestions.write(better, assigned.grid, choices)}\n{text}")
 }
 

@@ -18,6 +18,7 @@ pub table Color | rgb: u32 {
   catchment     | 0x3a5068
   camp_edge     | 0x1f8a34
   tap           | 0x08306b
+  new_tap       | 0xf000d8
 }
 
 pub fn Color.ink(self) -> Ink { u8(ground_inks + Int(self)) }
@@ -30,10 +31,11 @@ pub fn is_hatch(x: Size, y: Size, pen: Size) -> Bool { (x + y) % hatch_period(pe
 
 pub fn hatch_period(pen: Size) -> Size { 6 * pen }
 
-// Returns the color of each ink.
-pub fn colors() -> List<u32> {
+// Returns the color of each ink. The last is left out of a map that has no use for it.
+pub fn colors(has_new_taps: Bool) -> List<u32> {
   hatches = band_colors.map(color => mix(color, Color.camp_edge.rgb))
-  band_colors.map(color => color) + hatches + Color.all.map(color => color.rgb)
+  lines = Color.all.filter(color => has_new_taps or color is not :new_tap)
+  band_colors.map(color => color) + hatches + lines.map(color => color.rgb)
 }
 
 // Takes two parts of `base` to one of `tint`.
@@ -48,6 +50,8 @@ fn mix(base: u32, tint: u32) -> u32 {
 
 expect ground_inks == 2 * bands
 expect Color.paper.ink() == ground_inks
-expect colors()[Color.tap.ink()] == Color.tap.rgb
-expect colors()[band_ink(7, false)] == band_colors[7]
+expect colors(false)[Color.tap.ink()] == Color.tap.rgb
+expect colors(true)[Color.new_tap.ink()] == Color.new_tap.rgb
+expect colors(true) == colors(false) + [Color.new_tap.rgb]
+expect colors(false)[band_ink(7, false)] == band_colors[7]
 expect mix(0x30_00_ff, 0x00_30_ff) == 0x20_10_ff

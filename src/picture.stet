@@ -29,6 +29,7 @@ pub type Picture {
   pub readonly height: Size,
   catchments: read Catchments,
   limit: Limit,
+  new_taps: Size,  // How many of the taps, at the end of the list, are new.
   layout: Layout,
   shading: Shading,
   marks: Marks,
@@ -36,7 +37,7 @@ pub type Picture {
   claim @width == @catchments.grid.width + 2 * @layout.left
   claim @shading.is_for(@catchments.grid.reach(@limit * 1000))
 
-pub fn Picture.new(catchments: Catchments, limit: Limit) -> Picture {
+pub fn Picture.new(catchments: Catchments, limit: Limit, new_taps: Size = 0) -> Picture {
   claim identical(result.catchments, catchments) and result.limit == limit
 
   grid = catchments.grid
@@ -48,11 +49,14 @@ pub fn Picture.new(catchments: Catchments, limit: Limit) -> Picture {
     height: legend_top + legend.height * layout.pen,
     catchments,
     limit,
+    new_taps,
     layout,
     shading: Shading(grid, limit, layout.pen),
     marks: Marks(catchments, layout.pen, above_legend),
   }
 }
+
+pub fn Picture.colors(self) -> List<u32> { palette.colors(@new_taps > 0) }
 
 // Returns `count` rows, starting from `top`. Each has a spare byte before its pixels, as PNG needs.
 pub fn Picture.paint(self, top: Size, count: Size) -> List<Ink> {
@@ -67,7 +71,15 @@ pub fn Picture.paint(self, top: Size, count: Size) -> List<Ink> {
   (grid, pen) = (@catchments.grid, @layout.pen)
   legend_top = grid.height + 2 * @layout.top
   if top + count > legend_top {
-    legend.draw(edit canvas, 1 + margin * pen, legend_top, pen, @limit, grid.pixel_mm)
+    legend.draw(
+      edit canvas,
+      1 + margin * pen,
+      legend_top,
+      pen,
+      @limit,
+      grid.pixel_mm,
+      @new_taps > 0,
+    )
   }
 
   if top < legend_top { @draw_site(edit canvas, 1 + @layout.left) }
@@ -84,7 +96,7 @@ fn Picture.draw_site(self, edit canvas: Canvas, left: Size) {
   camping = union(@catchments.camps, first - 1, last)
   @shade_ground(edit canvas, left, camping)
   draw_lines(edit canvas, thin, camping, @catchments)
-  @marks.draw(edit canvas, left, @layout.top, @catchments)
+  @marks.draw(edit canvas, left, @layout.top, @catchments, @new_taps)
 }
 
 fn Picture.shade_ground(self, edit canvas: Canvas, left: Size, camping: Rows) {

@@ -3,7 +3,7 @@ import ./fixtures { plan_of, rectangle }
 import ./palette { band_ink, near_bands }
 import ./plain
 import ./plain_picture
-import ./plan { Camp, Plan }
+import ./plan { Camp, Plan, Point }
 
 type Spot = Int where 0 <= it < 12
 type SmallLimit = Int where 1 <= it <= 30
@@ -95,4 +95,31 @@ test "so do those of a map that's long enough for a wider pen" {
     [camp],
   )
   expect matches_plain(plan, length, 60, 7)
+}
+
+type NewTaps = Int where 1 <= it <= 3
+
+test "new taps change only the color of their own dots, and a free part of the legend" (
+  new_taps: NewTaps,
+  limit: Limit,
+) {
+  taps: List<Point> = [(20.5, -20.5), (60.5, -20.5), (100.5, -20.5)]
+  catchments = assign(plan_of(rectangle(0.0, -40.0, 120.0, 0.0), taps), 120)
+  layout = layout_for(catchments.grid, limit)
+
+  var expected = Picture(catchments, limit).whole(32)
+  for tap in catchments.taps.last_items(new_taps) {
+    expected.disc(layout.left + tap.x, layout.top + tap.y, 3, Color.new_tap.ink())
+  }
+
+  // The entry is between "TAP" and the scale bar, with a letter's width of paper on each side.
+  middle = 40 + 2 * margin + 48
+  for y in middle - 4..=middle + 4 {
+    expect expected.pixels.chunk(y, expected.width)[margin + 156..margin + 221]
+      .all(ink => ink == Color.paper.ink())
+  }
+
+  legend.mark_tap(edit expected, margin + 166, middle, 3, :new_tap)
+  expected.text(margin + 174, middle - 3, "NEW TAP", 1, Color.black.ink())
+  expect Picture(catchments, limit, new_taps).whole(32) == expected
 }

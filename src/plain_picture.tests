@@ -75,7 +75,7 @@ pub fn mark_taps(edit canvas: Canvas, layout: Layout, catchments: Catchments) {
 
   // The marks come last, so that no number hides one.
   for tap in catchments.taps {
-    legend.mark_tap(edit canvas, layout.left + tap.x, layout.top + tap.y, radius)
+    legend.mark_tap(edit canvas, layout.left + tap.x, layout.top + tap.y, radius, :tap)
   }
 }
 
