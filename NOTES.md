@@ -19,7 +19,7 @@ None.
    fewer than `--taps` only if no pixel is left dry.
 10. `map` on the plan that `suggest` saved, with the same options, prints exactly the report that
     `suggest` printed.
-11. The plan being read is never changed.
+11. `suggest` never changes the plan that it reads.
 
 ## Other rules
 - Distances run between the centers of pixels, in a straight line that may leave the site. The
@@ -76,3 +76,4 @@ None.
   be written, the image has been saved, and nothing is printed.
 - `suggest --save-plan` keeps every name and number that the plan had, but not its file's layout. It
   refuses standard output even if that's a terminal or /dev/null.
+- `suggest` exits with 2 if its report would be appended to the plan that it reads.

@@ -36,6 +36,7 @@ data Sample {
 
 data Suggest {
   taps: NewTaps = 1000,  // the most taps to add
+  save_plan: cli.File?,  // also write the plan with its new taps
 }
 
 type NewTaps = Int where 1 <= it <= 1000
@@ -72,8 +73,10 @@ fn save(path: Path, fill: fn(fn([u8]) fails io.Error) fails io.Error) {
 fn check_output(file: cli.File) {
   found = io.stat(file.path()) catch e { fail Failure.unwritable("{e}") }
   some(output) = found else return
-  if output.kind is :char_device { return }
+  if output.kind is not :char_device { protect_report(file) }
+}
 
+fn protect_report(file: cli.File) {
   is_stdout = io.is_same_file(file.path(), "/dev/stdout") catch e { fail Failure.unwritable("{e}") }
   if is_stdout {
     fail Failure.bad_file("{file.text()} is standard output, where the report goes")
@@ -89,6 +92,28 @@ fn protect_plan(file: cli.File, options: Options) {
   if is_same {
     fail Failure.bad_file("the map would overwrite the plan, {file.text()}")
   }
+}
+
+// Refuses to put a plan with new taps where the plan being read, the report or the image is.
+fn check_new_plan(file: cli.File, source: cli.File, options: Options) {
+  (path, image) = (file.path(), options.out.path())
+  is_source = io.is_same_file(path, source.path()) catch e { fail Failure.unwritable("{e}") }
+  if is_source {
+    fail Failure.bad_file("the saved plan would overwrite the plan being read, {source.text()}")
+  }
+
+  protect_report(file)
+  protect_plan(file, options)
+
+  is_image = is_same_new_file(path, image) catch e { fail Failure.unwritable("{e}") }
+  if is_image {
+    fail Failure.bad_file("the map would overwrite the plan, {file.text()}")
+  }
+}
+
+// Whether two paths that lead to no file yet would lead to the same one.
+fn is_same_new_file(a: Path, b: Path) -> Bool {
+  not io.exists(a) and not io.exists(b) and io.is_within(a, b) and io.is_within(b, a)
 }
 
 fn save_plan(file: cli.File, site: Plan, options: Options) {
@@ -196,11 +221,16 @@ fn map_site(site: Plan, options: Options) {
   print_report(draw_site(site, options, 0))
 }
 
-fn suggest_taps(site: Plan, request: Suggest, options: Options) {
+fn suggest_taps(source: cli.File, request: Suggest, options: Options) {
+  site = read_plan(source)
   assigned = assign_site(site, options)
+  check_output(source)  // The report mustn't be appended to it.
+  if request.save_plan is some(file) { check_new_plan(file, source, options) }
+
   choices = choosing.choose(assigned, site.camps, options.limit, request.taps)
   better = suggestions.add_taps(site, assigned.grid, choices)
   text = draw_site(better, options, choices.size)
+  if request.save_plan is some(file) { save_plan(file, better, options) }
   print_report("{suggestions.write(better, assigned.grid, choices)}\n{text}")
 }
 
@@ -244,7 +274,7 @@ fn run(options: Options) {
     }
     :suggest(file, request) => {
       protect_plan(file, options)
-      suggest_taps(read_plan(file), request, options)
+      suggest_taps(file, request, options)
     }
   }
 }

@@ -4,7 +4,8 @@ import server/scenarios {
   write_file,
 }
 import ./fixtures { plan_of, rectangle }
-import ./plan { Point }
+import ./plain
+import ./plan { Plan, Point }
 
 const fair = `
   {"name": "Fair", "boundary": [[0, 0], [100, 0], [100, 20], [0, 20]],
@@ -245,6 +246,9 @@ test "whichever file is denied, the exit code says if it was to be read or writt
     ("sample", "map.png", 3),
     ("sample --save-plan site.json", "map.png", 3),
     ("sample --save-plan site.json", "site.json", 3),
+    ("suggest fair.json --save-plan site.json", "fair.json", 2),
+    ("suggest fair.json --save-plan site.json", "map.png", 3),
+    ("suggest fair.json --save-plan site.json", "site.json", 3),
   )
   is_there = each(false, true)
   with_tool(() => {
@@ -403,7 +407,104 @@ test "suggest refuses what map refuses, in the same way" with scenarios {
     refusal = run_command("map plan.json {options}")
     expect refusal.exit_code != 0
     expect run_command("suggest plan.json {options}") == refusal
-    expect read_file_bytes("map.png") is none
+    expect run_command("suggest plan.json {options} --save-plan better.json") == refusal
+    expect read_file_bytes("map.png") is none and read_file_bytes("better.json") is none
     expect read_file("plan.json") == site
+  })
+}
+
+test "two taps are suggested for the meadow, and its saved plan has the same report"
+    with scenarios {
+  new_taps = """
+    #  New tap     East    North  Campers gained  Gained m²
+    3  New 1    250.100   39.900             330     14,718
+    4  New 2    100.100  229.900               0     15,905
+
+    """
+  expected = """
+    Meadow Fair
+    2000 x 1500 pixels of 0.2 m, which can put a distance off by 0.29 m
+
+    #  Tap            Pixels  Area m²  Campers  Farthest m  Too far m²  Campers too far
+    1  Gate          661,382   26,455      627      120.27         862                0
+    2  Stage         901,711   36,069       73      161.08       9,376                0
+    3  New 1         611,136   24,445      500      159.17       5,353                0
+    4  New 2         513,521   20,541        0      122.05         756                0
+       Whole site  2,687,750  107,510    1,200      161.08      16,347                0
+
+    15.3% of the ground is more than 100 m from a tap, with 0 of the campers.
+    Checked 100,000 of 2,687,750 pixels against an exhaustive search: none missed its nearest tap.
+
+    """
+  with_tool(() => {
+    write_file("plan.json", meadow)
+    expect run_command("suggest plan.json -o map.png --taps 2 --save-plan better.json")
+      == CommandResult { stdout: "{new_taps}\n{expected}" }
+    expect run_command("map better.json -o map.png") == CommandResult { stdout: expected }
+  })
+}
+
+test "the meadow needs no new tap at a limit of 220 m" with scenarios {
+  expected = """
+    No new tap is needed.
+
+    Meadow Fair
+    2000 x 1500 pixels of 0.2 m, which can put a distance off by 0.29 m
+
+    #  Tap            Pixels  Area m²  Campers  Farthest m  Too far m²  Campers too far
+    1  Gate        1,084,170   43,367      757      206.82           0                0
+    2  Stage       1,603,580   64,143      443      219.95           0                0
+       Whole site  2,687,750  107,510    1,200      219.95           0                0
+
+    No ground is more than 220 m from a tap.
+    Checked 100,000 of 2,687,750 pixels against an exhaustive search: none missed its nearest tap.
+
+    """
+  expect_suggestion(meadow, "--limit 220", expected)
+}
+
+type SmallLimit = Int where 30 <= it <= 150
+
+test "a saved plan has all that the plan had, and map gives it the report that was printed" (
+  seed: u32,
+  name: Text,
+  limit: SmallLimit,
+) with scenarios {
+  var site = plain.pitched_plan(seed, 2, 255)
+  (site.name, site.taps[0].name, site.taps[0].at) = (name, name, (1.0 / 3.0, 0.0004))
+  options = "-o map.png --size 40 --limit {limit} --check 9"
+  with_tool(() => {
+    write_file("plan.json", plan.to_json(site))
+    suggested = run_command("suggest plan.json {options} --taps 3 --save-plan better.json")
+    mapped = run_command("map better.json {options}")
+    expect suggested.exit_code == 0 and suggested.stdout.cut_text("\n\n").1 == mapped.stdout
+    expect read_file("plan.json") == plan.to_json(site)
+
+    saved = plan.parse(read_file("better.json") else panic("the plan was saved"))
+    expect Plan { ..saved, taps: saved.taps.first_items(site.taps.size) } == site
+  })
+}
+
+test "a plan with new taps never replaces the plan being read, or the image" with scenarios {
+  (files, message) = each(
+    (
+      "-o map.png --save-plan ./fair.json",
+      "the saved plan would overwrite the plan being read, fair.json",
+    ),
+    ("-o map.png --save-plan ./map.png", "the map would overwrite the plan, ./map.png"),
+    ("-o new --save-plan ./new", "the map would overwrite the plan, ./new"),
+  )
+  with_tool(() => {
+    write_file("map.png", "old")
+    expect run_command("suggest fair.json --size 10 {files}") == refused(2, message)
+    expect read_file("fair.json") == fair and read_file("map.png") == "old"
+    expect read_file_bytes("new") is none
+  })
+}
+
+test "a plan with new taps that can't be saved is an error, and there's no report" with scenarios {
+  with_tool(() => {
+    expect run_command("suggest fair.json -o map.png --size 10 --save-plan no/site.json")
+      == refused(3, `"no/site.json": no such file or folder`)
   })
 }
