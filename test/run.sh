@@ -1,5 +1,6 @@
 #!/bin/sh
-# Maps the sample site with the built program, $PROGRAM, at its usual size and at the largest.
+# Maps the sample site with the built program, $PROGRAM, at its usual size and at the largest, and
+# suggests taps for it.
 set -eu
 
 # Fails unless the taps' pixels, areas and campers add up to the row for the whole site.
@@ -19,4 +20,18 @@ cmp sample.txt again.txt
 cmp sample.png again.png
 
 "$PROGRAM" sample -o largest.png --size 16384 > largest.txt
+check_totals largest.txt
+
+# New taps take a few seconds at most, and the saved plan has the report that follows their table.
+for limit in 100 50 10; do
+  timeout 10 "$PROGRAM" suggest plan.json -o better.png --limit "$limit" --save-plan better.json > better.txt
+  "$PROGRAM" map better.json -o again.png --limit "$limit" > again.txt
+  sed '1,/^$/d' better.txt | cmp - again.txt
+  check_totals again.txt
+done
+
+# The last of those needed more taps than may be added.
+test "$(grep -c '"New ' better.json)" = 1000
+
+"$PROGRAM" suggest plan.json -o largest.png --size 16384 | sed '1,/^$/d' > largest.txt
 check_totals largest.txt
