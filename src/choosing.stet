@@ -1,10 +1,11 @@
 // Chooses where new taps go, one at a time.
 import parallel
 import ./catchments { Catchments }
-import ./dry { Dry }
+import ./dry { Dry, holds }
 import ./gains { Block, Camping, Gain, camping_in, side }
 import ./pixel { Pixel, Side, max_side }
 import ./plan { Camp, Limit }
+import ./runs { covers }
 
 pub data Choice { pixel: Pixel, gain: Gain }
 
@@ -12,11 +13,32 @@ pub data Choice { pixel: Pixel, gain: Gain }
 pub fn choose(catchments: Catchments, camps: [Camp], limit: Limit, most: Size) -> List<Choice> {
   require 10 * catchments.grid.pixel_mm <= 1000 * limit
 
+  // Each new tap is on a pixel of the site, and gains a pixel that was dry until then.
+  spec reach = catchments.grid.reach(limit * 1000)
+  claim every i, choice in result { is_useful(choice.pixel, catchments, result[..i], reach) }
+
+  // It only stops early if no pixel is left dry.
+  claim result.size <= most
+  claim if result.size < most {
+    every y: Int {
+      every x: Int { not is_dry(x, y, catchments, result, reach) }
+    }
+  }
+
   camping = camping_in(catchments, camps)
   spacing = min(limit * 1000 / 10 / catchments.grid.pixel_mm, max_side)
   var dry = Dry(catchments, limit), choices = List<Choice>()
   var search = Search(:spots(spacing), dry, camping)
   while choices.size < most and not dry.is_empty() {
+    invariant identical(dry.catchments, catchments) and dry.reach == min(reach, 1 << 29)
+    invariant every y: Int {
+      every x: Int { dry.has(x, y) == is_dry(x, y, catchments, choices, reach) }
+    }
+
+    invariant every i, choice in choices {
+      is_useful(choice.pixel, catchments, choices[..i], reach)
+    }
+
     var best = search.best(dry, camping)
     if best is none {
       // No spot gains a pixel, and none ever will again.
@@ -25,6 +47,7 @@ pub fn choose(catchments: Catchments, camps: [Camp], limit: Limit, most: Size) -
     }
 
     pixel = best else panic("a dry pixel can always have a tap")
+    proof helping_is_useful(pixel, dry, choices, reach)
     choices.push(Choice { pixel, gain: gains.at(pixel, dry, camping) })
     dry.add_tap(pixel)
   }
@@ -65,6 +88,8 @@ fn Search.new(among: Among, dry: Dry, camping: [Camping]) -> Search {
 }
 
 fn Search.best(edit self, dry: Dry, camping: [Camping]) -> Pixel? {
+  claim if result is some(pixel) { helps(pixel, dry) }
+
   loop {
     before = try @queue.pop(is_better)
     now = best_in(before.block, @among, dry, camping) else continue
@@ -74,6 +99,8 @@ fn Search.best(edit self, dry: Dry, camping: [Camping]) -> Pixel? {
 }
 
 fn best_in(block: Block, among: Among, dry: Dry, camping: [Camping]) -> Candidate? {
+  claim if result is some(best) { helps(best.pixel, dry) }
+
   (gain, pixels) = match among {
     :spots(_) => spots_that_gain_most(block, dry, camping)
     :dry_pixels => (Gain {}, dry_pixels_in(block, dry))
@@ -86,17 +113,25 @@ fn best_in(block: Block, among: Among, dry: Dry, camping: [Camping]) -> Candidat
 
 // There are none if no spot gains a pixel.
 fn spots_that_gain_most(block: Block, dry: Dry, camping: [Camping]) -> (Gain, List<Pixel>) {
+  claim every spot in result.1 { helps(spot, dry) }
+
   gains = block.gains(dry, camping)
-  var most = Gain { pixels: 1 }, spots = List<Pixel>()
+  var most = Gain {}, spots = List<Pixel>()
   for row in 0..side {
+    invariant every spot in spots { helps(spot, dry) }
+
     block.each_column(dry.catchments.site.row(block.y(row)), column => {
+      invariant every spot in spots { helps(spot, dry) }
+
       gain = gains[row * side + column]
       if (gain.campers, gain.pixels) > (most.campers, most.pixels) {
         most = gain
         spots.clear()
       }
 
-      if gain == most { spots.push(Pixel { x: block.x(column), y: block.y(row) }) }
+      if gain.pixels > 0 and gain == most {
+        spots.push(Pixel { x: block.x(column), y: block.y(row) })
+      }
     })
   }
 
@@ -104,6 +139,8 @@ fn spots_that_gain_most(block: Block, dry: Dry, camping: [Camping]) -> (Gain, Li
 }
 
 fn dry_pixels_in(block: Block, dry: Dry) -> List<Pixel> {
+  claim every pixel in result { dry.has(pixel.x, pixel.y) }
+
   var pixels = List<Pixel>()
   for row in 0..side {
     y = block.y(row)
@@ -117,6 +154,8 @@ fn dry_pixels_in(block: Block, dry: Dry) -> List<Pixel> {
 // Returns the first of the pixels that are farthest from their nearest taps, and its squared
 // distance.
 fn farthest(pixels: [Pixel], taps: [Pixel]) -> (Pixel, Size) {
+  claim pixels.has(result.0)
+
   // By the triangle inequality, a tap that's farther than this from the first pixel isn't the
   // nearest to any of them.
   first = pixels[0]
@@ -138,4 +177,34 @@ fn nearest(pixel: Pixel, taps: [Pixel]) -> Size {
   var least = pixel.squared_distance(taps[0])
   for tap in taps { least = min(least, pixel.squared_distance(tap)) }
   least
+}
+
+// The pixel is in the site, and beyond the reach of all the plan's taps and these new ones.
+spec fn is_dry(x: Int, y: Int, catchments: Catchments, added: [Choice], reach: Int) -> Bool {
+  covers(catchments.site.row(y), x)
+    and (every tap in catchments.taps { tap.squared_distance_to(x, y) > reach })
+    and every choice in added { choice.pixel.squared_distance_to(x, y) > reach }
+}
+
+spec fn is_useful(tap: Pixel, catchments: Catchments, earlier: [Choice], reach: Int) -> Bool {
+  covers(catchments.site.row(tap.y), tap.x) and any y: Int {
+    any x: Int {
+      is_dry(x, y, catchments, earlier, reach) and tap.squared_distance_to(x, y) <= reach
+    }
+  }
+}
+
+spec fn helps(tap: Pixel, dry: Dry) -> Bool {
+  covers(dry.catchments.site.row(tap.y), tap.x) and dry.is_reached_from(tap.x, tap.y)
+}
+
+proof fn helping_is_useful(tap: Pixel, dry: Dry, earlier: [Choice], reach: Int) {
+  require helps(tap, dry), dry.reach <= reach
+  require every y: Int {
+    every x: Int {
+      dry.has(x, y) == is_dry(x, y, dry.catchments, earlier, reach)
+    }
+  }
+
+  claim is_useful(tap, dry.catchments, earlier, reach)
 }

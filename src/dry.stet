@@ -2,7 +2,7 @@
 import ./catchments { Catchments }
 import ./pixel { Pixel }
 import ./plan { Limit }
-import ./runs { Run }
+import ./runs { Run, covers }
 
 pub type Dry {
   pub readonly catchments: read Catchments,
@@ -10,11 +10,42 @@ pub type Dry {
   pub readonly reach: Size,        // The largest squared distance that's within the limit.
   pub readonly rows: List<List<Run>>,
 }
+  claim @rows.size == @catchments.grid.height
+  claim every row in @rows { has_no_empty_run(row) }
+  claim every y, row in @rows {
+    every x: Int { holds(row, x) == @has(x, y) }
+  }
+
+// Whether a pixel is dry.
+pub spec fn Dry.has(self, x: Int, y: Int) -> Bool {
+  covers(@catchments.site.row(y), x)
+    and every tap in @taps { tap.squared_distance_to(x, y) > @reach }
+}
+
+// Whether a tap at this place would gain a pixel.
+pub spec fn Dry.is_reached_from(self, tap_x: Int, tap_y: Int) -> Bool {
+  any y: Int {
+    any x: Int {
+      @has(x, y) and (x - tap_x) * (x - tap_x) + (y - tap_y) * (y - tap_y) <= @reach
+    }
+  }
+}
+
+pub spec fn holds(runs: [Run], x: Int) -> Bool {
+  any run in runs { run.from <= x < run.to }
+}
+
+spec fn has_no_empty_run(runs: [Run]) -> Bool {
+  every run in runs { run.from < run.to }
+}
 
 // No two pixels are this far apart, as a squared distance.
 const beyond_any_grid = 1 << 29
 
 pub fn Dry.new(catchments: Catchments, limit: Limit) -> Dry {
+  claim identical(result.catchments, catchments) and result.taps == catchments.taps
+  claim result.reach == min(catchments.grid.reach(limit * 1000), beyond_any_grid)
+
   var dry = Dry {
     catchments,
     taps: [],
@@ -26,28 +57,80 @@ pub fn Dry.new(catchments: Catchments, limit: Limit) -> Dry {
   dry
 }
 
-pub fn Dry.is_empty(self) -> Bool { @rows.all(row => row.is_empty()) }
+pub fn Dry.is_empty(self) -> Bool {
+  claim if result {
+    every y: Int {
+      every x: Int { not @has(x, y) }
+    }
+  }
+
+  @rows.all(row => row.is_empty())
+}
 
 // How many rows or columns a tap reaches on each side of its own.
-pub fn Dry.radius(self) -> Size { @reach.isqrt() }
+pub fn Dry.radius(self) -> Size {
+  claim every down: Int { (down * down <= @reach) == (-result <= down <= result) }
+
+  @reach.isqrt()
+}
 
 // How many columns a tap reaches on each side of its own, in a row that's `down` from it.
-pub fn Dry.half_width(self, down: Int) -> Size { (@reach - down * down).isqrt() }
+pub fn half_width(reach: Size, down: Int) -> Size {
+  claim every across: Int {
+    (across * across + down * down <= reach) == (-result <= across <= result)
+  }
+
+  (reach - down * down).isqrt()
+}
 
 pub fn Dry.add_tap(edit self, tap: Pixel) {
+  claim @taps == old @taps + [tap]
+  claim identical(@catchments, old @catchments) and @reach == old @reach
+
   radius = @radius()
+  prove every y: Int {
+    every x: Int {
+      tap.y - radius <= y <= tap.y + radius or tap.squared_distance_to(x, y) > @reach
+    }
+  }
+
   for y in max(tap.y - radius, 0)..min(tap.y + radius + 1, @rows.size) {
-    half = @half_width(y - tap.y)
-    @rows[y] = without(@rows[y], tap.x - half, tap.x + half + 1)
+    invariant @rows.size == old @rows.size and every row in @rows { has_no_empty_run(row) }
+    invariant every i, row in @rows {
+      every x: Int {
+        holds(row, x)
+          == (holds(old @rows[i], x) and (i >= y or tap.squared_distance_to(x, i) > @reach))
+      }
+    }
+
+    @rows[y] = beyond(@rows[y], y, tap, @reach)
+  }
+
+  prove every y, row in @rows {
+    every x: Int {
+      holds(row, x) == (holds(old @rows[y], x) and tap.squared_distance_to(x, y) > @reach)
+    }
   }
 
   @taps.push(tap)
 }
 
-// Returns the parts of the runs that are outside the columns `from..to`.
-fn without(runs: [Run], from: Int, to: Int) -> List<Run> {
+// Returns the parts of row `y`'s runs that are beyond the tap's reach.
+fn beyond(runs: [Run], y: Int, tap: Pixel, reach: Size) -> List<Run> {
+  proved require has_no_empty_run(runs)
+  claim has_no_empty_run(result)
+  claim every x: Int {
+    holds(result, x) == (holds(runs, x) and tap.squared_distance_to(x, y) > reach)
+  }
+
+  half = half_width(reach, y - tap.y)
+  (from, to) = (tap.x - half, tap.x + half + 1)
   var kept = List<Run>()
-  for run in runs {
+  for i, run in runs {
+    invariant every x: Int {
+      holds(kept, x) == (holds(runs[..i], x) and not (from <= x < to))
+    }
+
     if run.from < from {
       kept.push(Run { from: run.from, to: u16(min(Int(run.to), from)) })
     }
