@@ -97,7 +97,7 @@ fn protect_plan(file: cli.File, options: Options) {
 // Refuses to put a plan with new taps where the plan being read, the report or the image is.
 fn check_new_plan(file: cli.File, source: cli.File, options: Options) {
   (path, image) = (file.path(), options.out.path())
-  is_source = io.is_same_file(path, source.path()) catch e { fail Failure.unwritable("{e}") }
+  is_source = io.is_same_file(source.path(), path) catch e { fail Failure.unwritable("{e}") }
   if is_source {
     fail Failure.bad_file("the saved plan would overwrite the plan being read, {source.text()}")
   }
@@ -222,6 +222,39 @@ fn map_site(site: Plan, options: Options) {
 }
 
 fn suggest_taps(source: cli.File, request: Suggest, options: Options) {
+  // The taps are chosen for the plan that was read, with the limit and the number that were asked
+  // for.
+  claim before choosing.choose(mapped, _, limit, most) {
+    limit == options.limit and most == request.taps and any read_plan(_) returned site {
+      any catchments.assign(from, size) returned made {
+        identical(from, site) and size == options.size and identical(made, mapped)
+      }
+    }
+  }
+
+  claim before suggestions.add_taps(plan, _, choices) {
+    (any read_plan(_) returned site { identical(plan, site) })
+      and any choosing.choose(_, _, _, _) returned chosen { chosen == choices }
+  }
+
+  // One plan with those taps is mapped, reported and saved.
+  claim suggestions.add_taps.calls.size <= 1
+  claim before draw_site(plan, given, _) {
+    identical(given, options)
+      and any suggestions.add_taps(_, _, _) returned made { identical(made, plan) }
+  }
+
+  claim before save_plan(_, plan, _) {
+    any draw_site(drawn, _, _) returned _ { identical(drawn, plan) }
+  }
+
+  claim before print_report(text) {
+    (request.save_plan is none or save_plan returned _)
+      and any draw_site(_, _, _) returned written { text.ends_with(written) }
+  }
+
+  claim if succeeds { print_report returned _ }
+
   site = read_plan(source)
   assigned = assign_site(site, options)
   check_output(source)  // The report mustn't be appended to it.
@@ -258,6 +291,13 @@ fn run(options: Options) {
       :sample(request) => if request.save_plan is some(file) {
         io.is_same_file(file.path(), options.out.path()) returned false
       }
+    }
+  }
+
+  // `suggest` saves nothing until it has found that the path isn't that of the plan being read.
+  claim before io.save_or_print(out, _) {
+    if options.command is :suggest(file, _) {
+      out is some(path) and io.is_same_file(file.path(), path) returned false
     }
   }
 

@@ -6,6 +6,10 @@ import ./plan { Plan, Tap }
 
 // Returns the plan with a new tap for each choice, after its own.
 pub fn add_taps(plan: Plan, grid: Grid, choices: [Choice]) -> Plan {
+  claim identical(result, Plan { ..plan, taps: result.taps })
+  claim result.taps.size == plan.taps.size + choices.size
+  claim identical(result.taps[..plan.taps.size], plan.taps[..])
+
   names = Set.of(plan.taps.map(tap => tap.name))
   var taps: List<Tap> = plan.taps, number = 0
   for choice in choices {
