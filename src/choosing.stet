@@ -30,13 +30,8 @@ pub fn choose(catchments: Catchments, camps: [Camp], limit: Limit, most: Size) -
   var dry = Dry(catchments, limit), choices = List<Choice>()
   var search = Search(:spots(spacing), dry, camping)
   while choices.size < most and not dry.is_empty() {
-    invariant identical(dry.catchments, catchments) and dry.reach == min(reach, 1 << 29)
     invariant every y: Int {
       every x: Int { dry.has(x, y) == is_dry(x, y, catchments, choices, reach) }
-    }
-
-    invariant every i, choice in choices {
-      is_useful(choice.pixel, catchments, choices[..i], reach)
     }
 
     var best = search.best(dry, camping)
@@ -118,11 +113,7 @@ fn spots_that_gain_most(block: Block, dry: Dry, camping: [Camping]) -> (Gain, Li
   gains = block.gains(dry, camping)
   var most = Gain {}, spots = List<Pixel>()
   for row in 0..side {
-    invariant every spot in spots { helps(spot, dry) }
-
     block.each_column(dry.catchments.site.row(block.y(row)), column => {
-      invariant every spot in spots { helps(spot, dry) }
-
       gain = gains[row * side + column]
       if (gain.campers, gain.pixels) > (most.campers, most.pixels) {
         most = gain

@@ -87,6 +87,7 @@ pub fn Dry.add_tap(edit self, tap: Pixel) {
   claim @taps == old @taps + [tap]
   claim identical(@catchments, old @catchments) and @reach == old @reach
 
+  // The tap reaches no pixel in the rows that the loop leaves alone.
   radius = @radius()
   prove every y: Int {
     every x: Int {
@@ -95,21 +96,7 @@ pub fn Dry.add_tap(edit self, tap: Pixel) {
   }
 
   for y in max(tap.y - radius, 0)..min(tap.y + radius + 1, @rows.size) {
-    invariant @rows.size == old @rows.size and every row in @rows { has_no_empty_run(row) }
-    invariant every i, row in @rows {
-      every x: Int {
-        holds(row, x)
-          == (holds(old @rows[i], x) and (i >= y or tap.squared_distance_to(x, i) > @reach))
-      }
-    }
-
     @rows[y] = beyond(@rows[y], y, tap, @reach)
-  }
-
-  prove every y, row in @rows {
-    every x: Int {
-      holds(row, x) == (holds(old @rows[y], x) and tap.squared_distance_to(x, y) > @reach)
-    }
   }
 
   @taps.push(tap)

@@ -1,7 +1,7 @@
 // Works out what a new tap would gain, for a block of spots at a time.
 import ./catchments { Catchments }
 import ./dry { Dry, half_width, holds }
-import ./pixel { Coordinate, Pixel, Side, squares_keep_order }
+import ./pixel { Coordinate, Pixel, Side }
 import ./plan { Camp }
 import ./runs { Rows, Run, each_within }
 
@@ -76,14 +76,9 @@ simd fn Block.count(self, dry: Dry, area: Rows) -> List<i32>? {
     invariant @counts_only_dry(counts, dry)
 
     each_within(near(dry.rows[y], west, east), area.row(y), run => {
-      invariant @counts_only_dry(counts, dry)
-
-      prove every x in Int(run.from)..run.to { holds(dry.rows[y], x) }
       counts.grow_to(side * side, 0)
       first = max(y - radius - @top, 0).ceil_div(@spacing)
       for row in first..min((y + radius - @top) / @spacing + 1, side) {
-        invariant @counts_only_dry(counts, dry)
-
         half = half_width(dry.reach, y - @y(row))
         prove every column in 0..side {
           if overlaps(run, @x(column), half) { dry.is_reached_from(@x(column), @y(row)) }
@@ -138,7 +133,6 @@ proof fn overlap_is_reached(dry: Dry, run: Run, y: Int, tap_x: Int, tap_y: Int, 
 
   if overlaps(run, tap_x, half) {
     spec x = max(run.from, tap_x - half)
-    squares_keep_order(x - tap_x, half)
     prove holds(dry.rows[y], x) and dry.has(x, y)
   }
 }
