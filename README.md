@@ -2,11 +2,13 @@
 
 Where on a festival site is water too far away? `tapmap` takes a plan with a boundary, camping areas
 and taps. It draws a PNG that's shaded by straight-line distance to the nearest tap, with catchments
-outlined, and prints the area and expected crowd that each tap serves.
+outlined, and prints the area and expected crowd that each tap serves. It can also suggest where to
+put more taps.
 
     stet build -o tmp/tapmap
     tmp/tapmap sample -o sample.png --save-plan tmp/sample.json    # invent a site, and map it
     tmp/tapmap map tmp/sample.json -o map.png --limit 75           # map a plan
+    tmp/tapmap suggest tmp/sample.json -o better.png --taps 3      # say where to put three more taps
 
 | Option | Default | |
 |-|-|-|
@@ -15,7 +17,8 @@ outlined, and prints the area and expected crowd that each tap serves.
 | `--size PIXELS` | 2000 | The most pixels along the longer side, up to 16,384 |
 | `--check PIXELS` | 100,000 | How many pixels to compare with an exhaustive search |
 | `--seed N` | 1 | Which site `sample` invents |
-| `--save-plan FILE` | | Where `sample` also writes its plan |
+| `--taps N` | 1,000 | The most taps that `suggest` adds, from 1 to 1,000 |
+| `--save-plan FILE` | | Where `sample` or `suggest` also writes its plan |
 
 It exits with 1 for a plan that can't be mapped, 2 for a wrong option or a plan that can't be read,
 and 3 if its output can't be written.
@@ -73,6 +76,46 @@ picture, off the legend and every dot, and a digit's width clear of the numbers 
 crowded there may be no such place. The number is then left off, but the dot is still drawn.
 Lines and marks are drawn on top of the ground, even where it's too far.
 
+## Where to put more taps
+`suggest` adds taps one at a time, until no pixel is dry or it has added `--taps` of them. A pixel is
+dry if every tap so far is beyond the limit, and a new tap gains the dry pixels within the limit of it.
+`tmp/tapmap suggest fair.json -o better.png --taps 2 --save-plan better.json` prints:
+
+```text
+#  New tap     East    North  Campers gained  Gained m²
+3  New 1    250.100   39.900             330     14,718
+4  New 2    100.100  229.900               0     15,905
+
+Meadow Fair
+2000 x 1500 pixels of 0.2 m, which can put a distance off by 0.29 m
+
+#  Tap            Pixels  Area m²  Campers  Farthest m  Too far m²  Campers too far
+1  Gate          661,382   26,455      627      120.27         862                0
+2  Stage         901,711   36,069       73      161.08       9,376                0
+3  New 1         611,136   24,445      500      159.17       5,353                0
+4  New 2         513,521   20,541        0      122.05         756                0
+   Whole site  2,687,750  107,510    1,200      161.08      16,347                0
+
+15.3% of the ground is more than 100 m from a tap, with 0 of the campers.
+Checked 100,000 of 2,687,750 pixels against an exhaustive search: none missed its nearest tap.
+```
+
+If no pixel was dry, "No new tap is needed." replaces the first table. The rest is what `map` prints
+for better.json. On the map, the new taps' dots are magenta. `--save-plan` can't name the plan being
+read, the image or standard output.
+
+It tries spots of the site that are about a tenth of the limit apart. It takes the one that gains the
+most campers, then the most ground, then the one that's farthest from its nearest tap, then north, then
+west. If no spot gains a pixel, as in a narrow lane, it takes the dry pixel that's farthest from its
+nearest tap.
+
+The suggestions have limits:
+- These may not be the fewest taps that would do, since each is chosen without a thought for the next.
+- The last taps may gain very little, even a single pixel, so look at what each one gains.
+- Nothing is known of pipes or obstacles. A new tap may be in a pond, or right on the boundary.
+- The choice uses true distances and the report uses the flood's, so a miss of the flood can still
+  count a pixel as too far when none is dry.
+
 ## How it works
 The jump flood's steps halve down to 1, and two correction passes follow, with steps of 2 and 1.
 There are two versions of it, which give the same answer:
@@ -96,6 +139,12 @@ On four cores with AVX-512, a site like the sample (about 300 taps) takes:
 | 16384 | 80 ms | 18 MB |
 
 `bench/load.sh tmp/tapmap` times twenty sites at the default size, and one at 8000.
+
+`suggest` keeps the dry pixels as runs too, and scores the spots in blocks of 32 by 32. A new tap never
+makes a spot better, so only the block that seems best has to be scored again. The sample takes 30 ms,
+or half a second at `--limit 50`. It's slowest when the limit is under 20 pixels, since every pixel is
+then a spot: about a second at the default size, and up to a minute at 16384. Many camping areas that
+overlap slow it down too.
 
 ## What's proved, and what's tested
 The numbers are those of the rules in NOTES.md. The proofs are about runs that finish: that a good
@@ -131,6 +180,16 @@ by as much as the report's second line says.
    dot, and at least a digit's width from every other number's. That it's the first free place, that
    it's in the picture and off the legend, and that the numbers and dots are drawn just in their
    places are only tested.
+9. **New taps.** It's proved that each pixel chosen for a new tap is in the site and gains a pixel that
+   was dry until then, that there are never more than `--taps`, and that there are fewer only if no
+   pixel is left dry. That each is the best choice, the gains in the table, the taps' names, that a tap's
+   position in meters is on its pixel, and the new dots and their legend are only tested.
+10. **The saved plan.** It's proved that the plan that `suggest` saves is the one that it reports on,
+    with the same code and options as `map`, and that it has all that the old plan had. That the file
+    reads back as that plan, and so gets the same report from `map`, is only tested.
+11. **The plan being read.** It's proved that `suggest` saves nothing to a path until the system has
+    said that it and the plan's are different files. Keeping the report out of the plan, and the saved
+    plan apart from the image and standard output, is only tested.
 
 The proofs of the counts go on to the report that's printed. A run that succeeds has printed it, and
 saved a map of the same catchments. Each tap's line of the table has its own name, pixels and campers,
@@ -142,12 +201,14 @@ that are mostly off the site, and lining up the table's cells are only tested.
 
 A few facts are checked on every run and not proved, so a slip there would end in a panic and not in
 a wrong map: that the flood of pixels reaches every pixel, that a row's runs still leave no gap once
-they've been put in order, and that indexes and sums stay in range.
+they've been put in order, that a place for a new tap is found while a pixel is dry, and that
+indexes and sums stay in range.
 
-The tests also compare the floods, the counts and the picture with plain versions, on generated
-inputs. The scripts in test/ run on real vector instructions. floods.stet compares the two floods on
+The tests also compare the floods, the counts, the picture and the new taps with plain versions, on
+generated inputs. The scripts in test/ run on real vector instructions. floods.stet compares the two floods on
 about a thousand layouts, some of them at full size, that are chosen to make the flood miss.
-reference.py compares the built program's report and colors with a separate flood in Python.
+reference.py compares the built program's report and colors with a separate flood in Python, and
+choices.py compares its new taps with a search of every spot.
 
     stet prove --thorough
     stet test --thorough --scripts
