@@ -1,7 +1,10 @@
 # Notes
 
 ## Open questions
-None.
+- Where should a new tap go if its nearest whole meter would break rule 9? That point can be off the
+  site, or out of reach of the dry ground that the tap was chosen for. For now rule 9 wins: the tap
+  takes a neighboring whole meter, and keeps its millimeters if none will do, as in a lane that's under
+  a meter wide. README.md has the details.
 
 ## Rules that must always hold
 1. Every pixel inside the boundary belongs to exactly one catchment, so the catchments add up to
@@ -20,6 +23,8 @@ None.
 10. `map` on the plan that `suggest` saved, with the same options, prints exactly the report that
     `suggest` printed.
 11. `suggest` never changes the plan that it reads.
+12. The table of new taps, the saved plan and the map all have each new tap in the same place.
+13. The taps that the plan already had stay exactly where they were.
 
 ## Other rules
 - Distances run between the centers of pixels, in a straight line that may leave the site. The
@@ -67,8 +72,16 @@ None.
 - A new tap's campers gained are each camping area's campers, times the share of that area's pixels in
   the site that it gains, rounded to the nearest, halves up, and then added together. So they needn't
   add up to the change in the report's campers too far. Its area gained is rounded in the same way.
-- A new tap stands at its pixel's center, with half a millimeter rounded west and north. It goes after
-  the other taps, and takes the first of the names "New 1", "New 2" and so on that no tap has.
+- A new tap's position starts as the center of the pixel that was chosen, with half a millimeter rounded
+  west and north. That's rounded to whole meters in the plan's coordinates, with half a meter going west
+  and north. Its gains, and the next choice, are counted from the pixel that holds the rounded position.
+- If that would break rule 9, the tap takes whichever of the eight whole-meter points around that one
+  keeps the rule and is nearest to the center, with ties going north and then west. If none does, it
+  stands at the center. A point beyond the grid is never taken, since the pixels would move to hold it.
+- The table of new taps writes a whole number of meters with no decimal point, no commas and never as
+  -0, and any other number with three decimals.
+- A new tap goes after the other taps, and takes the first of the names "New 1", "New 2" and so on that
+  no tap has.
 - Only a new tap's dot has the new color, and not its number. If no tap was added, the image is just
   the one that `map` writes.
 - `suggest` refuses whatever `map` refuses, in the same way, and writes nothing then. It saves the
