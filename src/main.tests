@@ -283,12 +283,12 @@ test "new taps skip a name that's in use, and ties go north and then west" with 
     "taps": [{"name": "New 2", "at": [105, 105]}]}
     `
   expected = """
-    #  New tap     East    North  Campers gained  Gained m²
-    2  New 1     95.000  165.000               0      4,600
-    3  New 3     95.000   45.000               0      4,600
-    4  New 4    205.000  105.000               0      2,800
-    5  New 5      5.000  115.000               0        200
-    6  New 6    195.000  105.000               0        200
+    #  New tap  East  North  Campers gained  Gained m²
+    2  New 1      95    165               0      4,600
+    3  New 3      95     45               0      4,600
+    4  New 4     205    105               0      2,800
+    5  New 5       5    115               0        200
+    6  New 6     195    105               0        200
 
     Square
     21 x 21 pixels of 10 m, which can put a distance off by 14.15 m

@@ -1,8 +1,8 @@
 // Turns the pixels that were chosen into a plan's new taps, and lists them.
 import unicode
 import ./choosing { Choice }
-import ./grid { Grid }
-import ./plan { Plan, Tap }
+import ./grid { Grid, millimeters }
+import ./plan { Meters, Plan, Tap }
 
 // Returns the plan with a new tap for each choice, after its own.
 pub fn add_taps(plan: Plan, grid: Grid, choices: [Choice]) -> Plan {
@@ -34,12 +34,17 @@ pub fn write(plan: Plan, grid: Grid, choices: [Choice]) -> Text {
     lines.push([
       "{index + 1}",
       tap.name,
-      tap.at.0.to_fixed(3),
-      tap.at.1.to_fixed(3),
+      coordinate(tap.at.0),
+      coordinate(tap.at.1),
       choice.gain.campers.with_commas(),
       grid.square_meters(choice.gain.pixels).text().with_commas(),
     ])
   }
 
   unicode.format_table(lines, [:right, :left, :right, :right, :right, :right])
+}
+
+fn coordinate(meters: Meters) -> Text {
+  mm = millimeters(meters)
+  if mm % 1000 == 0 { "{mm / 1000}" } else { meters.to_fixed(3) }
 }

@@ -21,10 +21,15 @@ test "positions have no commas, and areas are rounded halves up" {
   choices = [choice_at(0, 0, 1200, 4002), choice_at(8001, 1, 0, 1)]
   expect write(add_taps(strip(), half_meters, choices), half_meters, choices) == """
     #  New tap      East   North  Campers gained  Gained m²
-    3  New 1       0.000   0.000           1,200      1,001
+    3  New 1           0       0           1,200      1,001
     4  New 2    4000.500  -0.500               0          0
 
     """
 }
 
 expect write(strip(), half_meters, []) == "No new tap is needed.\n"
+
+test "whole meters have no decimal point or commas, and zero has no sign" {
+  expect [358_089.0, -93.0, 0.0, -0.0].map(coordinate) == ["358089", "-93", "0", "0"]
+  expect [1000.001, -0.25].map(coordinate) == ["1000.001", "-0.250"]
+}
