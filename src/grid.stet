@@ -63,8 +63,14 @@ fn Grid.offset(self, point: Point) -> (Int, Int) {
   (millimeters(point.0) - @west_mm, @north_mm - millimeters(point.1))
 }
 
-// Returns the pixel of a point that the grid was fitted to. The grid's east and south edges belong
-// to its last pixels.
+// Whether a point is on the grid or its edge, so that a tap there would leave the grid as it is.
+pub fn Grid.contains(self, point: Point) -> Bool {
+  (x, y) = @offset(point)
+  0 <= x <= @width * @pixel_mm and 0 <= y <= @height * @pixel_mm
+}
+
+// Returns the pixel of a point that the grid contains. The grid's east and south edges belong to
+// its last pixels.
 pub fn Grid.pixel_at(self, point: Point) -> Pixel {
   (x, y) = @offset(point)
   Pixel { x: min(x / @pixel_mm, @width - 1), y: min(y / @pixel_mm, @height - 1) }
@@ -75,6 +81,17 @@ pub fn Grid.center(self, pixel: Pixel) -> Point {
   east_mm = @west_mm + pixel.x * @pixel_mm + @pixel_mm / 2
   north_mm = @north_mm - pixel.y * @pixel_mm - @pixel_mm / 2
   (F64(east_mm) / 1000.0, F64(north_mm) / 1000.0)
+}
+
+// Returns the nearest point at whole meters, and then those around it, nearer ones first. A tie
+// goes north and then west.
+pub fn whole_meters_near(point: Point) -> List<Point> {
+  (x, y) = (millimeters(point.0), millimeters(point.1))
+  (east, north) = ((x - 500).ceil_div(1000), (y + 500).floor_div(1000))
+  List
+    .filled_by(9, i => (east + i % 3 - 1, north + i / 3 - 1))
+    .sorted_by(((e, n)) => ((1000 * e - x).pow(2) + (1000 * n - y).pow(2), -n, e))
+    .filter_map(((e, n)) => (try Meters.of(F64(e)), try Meters.of(F64(n))))
 }
 
 // Rounds to the nearest, halves up.
