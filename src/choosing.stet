@@ -3,11 +3,13 @@ import parallel
 import ./catchments { Catchments }
 import ./dry { Dry, holds }
 import ./gains { Block, Camping, Gain, camping_in, side }
+import ./grid { whole_meters_near }
 import ./pixel { Pixel, Side, max_side }
-import ./plan { Camp, Limit }
+import ./plan { Camp, Limit, Point }
 import ./runs { covers }
 
-pub data Choice { pixel: Pixel, gain: Gain }
+// Where a new tap stands, the pixel that holds that point, and what it gains from there.
+pub data Choice { at: Point, pixel: Pixel, gain: Gain }
 
 // Adds taps until no pixel is dry, or there are `most` new ones.
 pub fn choose(catchments: Catchments, camps: [Camp], limit: Limit, most: Size) -> List<Choice> {
@@ -41,13 +43,32 @@ pub fn choose(catchments: Catchments, camps: [Camp], limit: Limit, most: Size) -
       best = search.best(dry, camping)
     }
 
-    pixel = best else panic("a dry pixel can always have a tap")
-    proof helping_is_useful(pixel, dry, choices, reach)
-    choices.push(Choice { pixel, gain: gains.at(pixel, dry, camping) })
-    dry.add_tap(pixel)
+    chosen = best else panic("a dry pixel can always have a tap")
+    choice = place_near(chosen, dry, camping)
+    proof helping_is_useful(choice.pixel, dry, choices, reach)
+    choices.push(choice)
+    dry.add_tap(choice.pixel)
   }
 
   choices
+}
+
+// Rounds the chosen pixel's center to whole meters. The nearest may be off the site or gain
+// nothing, so those around it are tried too, and the center itself is the last resort.
+fn place_near(chosen: Pixel, dry: Dry, camping: [Camping]) -> Choice {
+  claim if helps(chosen, dry) { helps(result.pixel, dry) }
+
+  grid = dry.catchments.grid
+  center = grid.center(chosen)
+  for at in whole_meters_near(center) {
+    if not grid.contains(at) { continue }
+    pixel = grid.pixel_at(at)
+    if not dry.catchments.site.row(pixel.y).any(run => run.from <= pixel.x < run.to) { continue }
+    gain = gains.at(pixel, dry, camping)
+    if gain.pixels > 0 { return Choice { at, pixel, gain } }
+  }
+
+  Choice { at: center, pixel: chosen, gain: gains.at(chosen, dry, camping) }
 }
 
 // The pixels that a search chooses among.

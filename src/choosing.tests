@@ -34,6 +34,36 @@ test "if the site has no spot, the farthest dry pixel gets the tap" {
   expect pixels_for(plan, 100, 20) == [(99, 1), (49, 1), (74, 1), (24, 1)]
 }
 
+// The first new tap at a limit of 2 m, on pixels of 0.2 m, where the boundary is 20 m long.
+fn first_tap(boundary: Outline, tap: Point, camps: [Camp] = []) -> Choice {
+  choose(assign(plan_of(boundary, [tap], camps), 100), camps, 2, 1)[0]
+}
+
+test "a tap's gain is counted from the pixel of its rounded position" {
+  // The pixel that's chosen is 89, at 17.9 m, from where it would gain 21.
+  expect first_tap(rectangle(0.0, -0.2, 20.0, 0.0), (0.0, 0.0))
+    == Choice { at: (18.0, 0.0), pixel: Pixel { x: 90, y: 0 }, gain: Gain { pixels: 20 } }
+}
+
+test "a tap whose nearest whole meter would gain nothing takes the next" {
+  // The lane has no spot, so the field's last is chosen, at 4.25 m. There's a tap at 4 m already.
+  boundary: Outline = [(0.0, 0.1), (4.4, 0.1), (4.4, 0.0), (10.0, 0.0), (10.0, -0.1), (0.0, -0.1)]
+  expect choose(assign(plan_of(boundary, [(1.0, 0.0), (4.0, 0.0)]), 100), [], 2, 1)
+    == [Choice { at: (5.0, 0.0), pixel: Pixel { x: 50, y: 1 }, gain: Gain { pixels: 10 } }]
+}
+
+test "a tap whose nearest whole meter is beyond the grid takes the next" {
+  // The pixel that's chosen is in the tent's row, at 0.7 m north, and the grid ends at 0.8 m.
+  tent = Camp { name: "Tent", campers: 1, outline: rectangle(19.8, 0.6, 20.0, 0.8) }
+  expect first_tap(rectangle(0.0, -0.2, 20.0, 0.8), (0.0, 0.0), [tent]).at == (18.0, 0.0)
+}
+
+test "a lane that has no whole meter keeps its taps at the centers of pixels" {
+  // With the second tap, the grid contains the whole meters to the south, but the site doesn't.
+  tap = each((0.0, 0.6), (0.0, -1.0))
+  expect first_tap(rectangle(0.0, 0.4, 20.0, 0.6), tap).at == (17.9, 0.5)
+}
+
 // Invents a long site that has a field at each end, and a lane between them that may miss the
 // spots. At size 90, it's several blocks long.
 fn dumbbell(seed: Int) -> Plan {
@@ -66,14 +96,16 @@ fn dumbbell(seed: Int) -> Plan {
   plan_of(boundary, taps, camps)
 }
 
-// The same plan, running from south to north.
-fn turned(plan: Plan) -> Plan {
+fn moved(plan: Plan, move: fn(Point) -> Point) -> Plan {
   plan_of(
-    plan.boundary.map(((x, y)) => (y, x)),
-    plan.taps.map(tap => (tap.at.1, tap.at.0)),
-    plan.camps.map(camp => Camp { ..camp, outline: camp.outline.map(((x, y)) => (y, x)) }),
+    plan.boundary.map(point => move(point)),
+    plan.taps.map(tap => move(tap.at)),
+    plan.camps.map(camp => Camp { ..camp, outline: camp.outline.map(point => move(point)) }),
   )
 }
+
+// The same plan, running from south to north.
+fn turned(plan: Plan) -> Plan { moved(plan, ((x, y)) => (y, x)) }
 
 type SmallLimit = Int where 10 <= it <= 32
 type FewTaps = Int where 1 <= it <= 12
@@ -88,4 +120,23 @@ test "the choices are those of a search of every spot" (
   catchments = assign(plan, 90)
   expect choose(catchments, plan.camps, limit, most)
     == plain_choice.choose(catchments, plan.camps, limit, most)
+}
+
+type Shift = Int where -999 <= it <= 999
+type ShortLimit = Int where 3 <= it <= 9
+
+test "on pixels of 0.3 m from any origin, the taps are those of the plain way" (
+  seed: u32,
+  is_turned: Bool,
+  east_mm: Shift,
+  north_mm: Shift,
+  limit: ShortLimit,
+  most: FewTaps,
+) {
+  plan = if is_turned { turned(dumbbell(seed)) } else { dumbbell(seed) }
+  small =
+    moved(plan, ((x, y)) => (0.3 * x + F64(east_mm) / 1000.0, 0.3 * y + F64(north_mm) / 1000.0))
+  catchments = assign(small, 90)
+  expect choose(catchments, small.camps, limit, most)
+    == plain_choice.choose(catchments, small.camps, limit, most)
 }

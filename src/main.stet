@@ -232,7 +232,7 @@ fn suggest_taps(source: cli.File, request: Suggest, options: Options) {
     }
   }
 
-  claim before suggestions.add_taps(plan, _, choices) {
+  claim before suggestions.add_taps(plan, choices) {
     (any read_plan(_) returned site { identical(plan, site) })
       and any choosing.choose(_, _, _, _) returned chosen { chosen == choices }
   }
@@ -241,7 +241,7 @@ fn suggest_taps(source: cli.File, request: Suggest, options: Options) {
   claim suggestions.add_taps.calls.size <= 1
   claim before draw_site(plan, given, _) {
     identical(given, options)
-      and any suggestions.add_taps(_, _, _) returned made { identical(made, plan) }
+      and any suggestions.add_taps(_, _) returned made { identical(made, plan) }
   }
 
   claim before save_plan(_, plan, _) {
@@ -261,7 +261,7 @@ fn suggest_taps(source: cli.File, request: Suggest, options: Options) {
   if request.save_plan is some(file) { check_new_plan(file, source, options) }
 
   choices = choosing.choose(assigned, site.camps, options.limit, request.taps)
-  better = suggestions.add_taps(site, assigned.grid, choices)
+  better = suggestions.add_taps(site, choices)
   text = draw_site(better, options, choices.size)
   if request.save_plan is some(file) { save_plan(file, better, options) }
   print_report("{suggestions.write(better, assigned.grid, choices)}\n{text}")

@@ -318,10 +318,10 @@ test "campers come before ground, in areas that overlap or cross the boundary" w
     "taps": [{"name": "Well", "at": [-150, 70]}]}
     `
   expected = """
-    #  New tap      East    North  Campers gained  Gained m²
-    2  New 1    -219.893  -39.237           2,261     17,537
-    3  New 2     110.247   -0.397               3     26,423
-    4  New 3     -35.403  -39.237               0     18,621
+    #  New tap  East  North  Campers gained  Gained m²
+    2  New 1    -220    -39           2,261     17,537
+    3  New 2     110      0               3     26,423
+    4  New 3     -35    -39               0     18,621
 
     Hill
     103 x 36 pixels of 4.855 m, which can put a distance off by 6.87 m
@@ -349,10 +349,10 @@ test "a lane that has no spot still gets its taps" with scenarios {
     "taps": [{"name": "Yard", "at": [358050, 139050]}]}
     `
   expected = """
-    #  New tap        East       North  Campers gained  Gained m²
-    2  New 1    358092.500  139077.500               0        200
-    3  New 2    358497.500  139052.500               0        525
-    4  New 3    358292.500  139052.500               0      1,025
+    #  New tap    East   North  Campers gained  Gained m²
+    2  New 1    358092  139078               0        200
+    3  New 2    358497  139053               0        525
+    4  New 3    358292  139053               0      1,025
 
     Lane
     100 x 20 pixels of 5 m, which can put a distance off by 7.08 m
@@ -416,9 +416,9 @@ test "suggest refuses what map refuses, in the same way" with scenarios {
 test "two taps are suggested for the meadow, and its saved plan has the same report"
     with scenarios {
   new_taps = """
-    #  New tap     East    North  Campers gained  Gained m²
-    3  New 1    250.100   39.900             330     14,718
-    4  New 2    100.100  229.900               0     15,905
+    #  New tap  East  North  Campers gained  Gained m²
+    3  New 1     250     40             330     14,718
+    4  New 2     100    230               0     15,905
 
     """
   expected = """

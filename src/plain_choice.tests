@@ -4,7 +4,7 @@ import ./choosing { Choice }
 import ./gains { Gain }
 import ./pixel { Pixel }
 import ./plain
-import ./plan { Camp, Limit }
+import ./plan { Camp, Limit, Point }
 import ./runs { Rows }
 
 // From north to south, and then from west to east.
@@ -45,6 +45,8 @@ pub fn gain_at(
   Gain { campers, pixels: gained.size }
 }
 
+type Spot { pixel: Pixel, gain: Gain }
+
 pub fn choose(catchments: Catchments, camps: [Camp], limit: Limit, most: Int) -> List<Choice> {
   spacing = 100 * limit / catchments.grid.pixel_mm
   spots = pixels_of(catchments, catchments.site)
@@ -54,17 +56,58 @@ pub fn choose(catchments: Catchments, camps: [Camp], limit: Limit, most: Int) ->
     dry = dry_pixels(catchments, limit, taps)
     loneliest = dry.max_by(pixel => remoteness(pixel, taps)) else break
     useful = spots
-      .map(pixel => Choice { pixel, gain: gain_at(pixel, dry, catchments, camps, limit) })
+      .map(pixel => Spot { pixel, gain: gain_at(pixel, dry, catchments, camps, limit) })
       .filter(spot => spot.gain.pixels > 0)
     best_spot =
       useful.max_by(spot => (spot.gain.campers, spot.gain.pixels, remoteness(spot.pixel, taps)))
-    choice = best_spot
-      else Choice { pixel: loneliest, gain: gain_at(loneliest, dry, catchments, camps, limit) }
+    choice = positions(catchments, best_spot?.pixel else loneliest)
+      .filter_map(((east_mm, north_mm)) => {
+        pixel = try site_pixel_at(catchments, east_mm, north_mm)
+        at: Point = (F64(east_mm) / 1000.0, F64(north_mm) / 1000.0)
+        Choice { at, pixel, gain: gain_at(pixel, dry, catchments, camps, limit) }
+      })
+      .filter(tap => tap.gain.pixels > 0)[0]
     choices.push(choice)
     taps.push(choice.pixel)
   }
 
   choices
+}
+
+// Where a tap that was chosen for this pixel may stand, in millimeters, in order of preference.
+fn positions(catchments: Catchments, pixel: Pixel) -> List<(Int, Int)> {
+  grid = catchments.grid
+  x = grid.west_mm + (2 * pixel.x + 1) * grid.pixel_mm / 2
+  y = grid.north_mm - (2 * pixel.y + 1) * grid.pixel_mm / 2
+  east = x - x.floor_mod(1000) + if x.floor_mod(1000) > 500 { 1000 } else { 0 }
+  north = y - y.floor_mod(1000) + if y.floor_mod(1000) >= 500 { 1000 } else { 0 }
+  var around = List<(Int, Int)>()
+  for n in [north + 1000, north, north - 1000] {
+    for e in [east - 1000, east, east + 1000] {
+      if (e, n) != (east, north) { around.push((e, n)) }
+    }
+  }
+
+  around.sort_by(((e, n)) => (e - x) * (e - x) + (n - y) * (n - y))
+  around.insert(0, (east, north))
+  around.push((x, y))
+  around
+}
+
+fn site_pixel_at(catchments: Catchments, east_mm: Int, north_mm: Int) -> Pixel? {
+  grid = catchments.grid
+  x = try cell(east_mm - grid.west_mm, grid.pixel_mm, grid.width)
+  y = try cell(grid.north_mm - north_mm, grid.pixel_mm, grid.height)
+  if plain.holds(catchments.site, x, y) { Pixel { x, y } } else { none }
+}
+
+// A line between two cells belongs to the later, and the last line to the last cell.
+fn cell(mm: Int, side: Int, count: Int) -> Int? {
+  for i in reverse 0..count {
+    if i * side <= mm <= (i + 1) * side { return i }
+  }
+
+  none
 }
 
 // The greatest is the farthest from its nearest tap, then to the north, then to the west.

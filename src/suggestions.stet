@@ -1,11 +1,11 @@
-// Turns the pixels that were chosen into a plan's new taps, and lists them.
+// Turns the places that were chosen into a plan's new taps, and lists them.
 import unicode
 import ./choosing { Choice }
 import ./grid { Grid, millimeters }
 import ./plan { Meters, Plan, Tap }
 
 // Returns the plan with a new tap for each choice, after its own.
-pub fn add_taps(plan: Plan, grid: Grid, choices: [Choice]) -> Plan {
+pub fn add_taps(plan: Plan, choices: [Choice]) -> Plan {
   claim identical(result, Plan { ..plan, taps: result.taps })
   claim result.taps.size == plan.taps.size + choices.size
   claim identical(result.taps[..plan.taps.size], plan.taps[..])
@@ -15,7 +15,7 @@ pub fn add_taps(plan: Plan, grid: Grid, choices: [Choice]) -> Plan {
   for choice in choices {
     number += 1
     while names.has("New {number}") { number += 1 }
-    taps.push(Tap { name: "New {number}", at: grid.center(choice.pixel) })
+    taps.push(Tap { name: "New {number}", at: choice.at })
   }
 
   Plan { ..plan, taps }

@@ -77,8 +77,8 @@ def compare(width, height, limit, areas, rng):
     table = subprocess.check_output(command, encoding="utf-8").split("\n\n")[0]
 
     choices = list(plain_choices(site, camps, taps, limit))
-    expected = [
-        f"{len(taps) + i} New {i} {x + 0.5:.3f} {-y - 0.5:.3f} {campers:,} {area:,}".split()
+    expected = [  # Each center is rounded to its pixel's north-west corner.
+        f"{len(taps) + i} New {i} {x} {-y} {campers:,} {area:,}".split()
         for i, ((x, y), (campers, area), _) in enumerate(choices, 1)
     ]
     assert [line.split() for line in table.splitlines()[1:]] == expected, (plan, limit)
