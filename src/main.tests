@@ -5,7 +5,7 @@ import server/scenarios {
 }
 import ./fixtures { plan_of, rectangle }
 import ./plain
-import ./plan { Plan, Point }
+import ./plan { Plan, Point, Tap }
 
 const fair = `
   {"name": "Fair", "boundary": [[0, 0], [100, 0], [100, 20], [0, 20]],
@@ -463,6 +463,163 @@ test "the meadow needs no new tap at a limit of 220 m" with scenarios {
   expect_suggestion(meadow, "--limit 220", expected)
 }
 
+fn saved_plan() -> Plan {
+  plan.parse(read_file("better.json") else panic("the plan was saved"))
+}
+
+test "taps at whole meters are saved, mapped at another size, and added to" with scenarios {
+  suggested = """
+    #  New tap  East  North  Campers gained  Gained m²
+    3  New 1     245     45             330     14,328
+    4  New 2     108    231               0     15,877
+    5  New 3     362    153               0     10,391
+
+    Meadow Fair
+    899 x 675 pixels of 0.445 m, which can put a distance off by 0.63 m
+
+    #  Tap          Pixels  Area m²  Campers  Farthest m  Too far m²  Campers too far
+    1  Gate        133,211   26,379      614      120.11         947                0
+    2  Stage       108,508   21,488       59      118.83         963                0
+    3  New 1       102,265   20,251      527      156.01       1,594                0
+    4  New 2       104,962   20,785        0      119.43         791                0
+    5  New 3        93,924   18,599        0      157.26       2,081                0
+       Whole site  542,870  107,502    1,200      157.26       6,376                0
+
+    6.0% of the ground is more than 100 m from a tap, with 0 of the campers.
+    Checked 100,000 of 542,870 pixels against an exhaustive search: none missed its nearest tap.
+
+    """
+  mapped = """
+    Meadow Fair
+    2000 x 1500 pixels of 0.2 m, which can put a distance off by 0.29 m
+
+    #  Tap            Pixels  Area m²  Campers  Farthest m  Too far m²  Campers too far
+    1  Gate          660,199   26,408      614      120.27         952                0
+    2  Stage         536,836   21,474       58      118.96         952                0
+    3  New 1         506,549   20,262      528      156.17       1,595                0
+    4  New 2         520,031   20,801        0      119.78         797                0
+    5  New 3         464,135   18,565        0      157.41       2,069                0
+       Whole site  2,687,750  107,510    1,200      157.41       6,365                0
+
+    6.0% of the ground is more than 100 m from a tap, with 0 of the campers.
+    Checked 100,000 of 2,687,750 pixels against an exhaustive search: none missed its nearest tap.
+
+    """
+  added = """
+    #  New tap  East  North  Campers gained  Gained m²
+    6  New 4     392      6               0      3,171
+    7  New 5     294    261               0      1,649
+
+    Meadow Fair
+    899 x 675 pixels of 0.445 m, which can put a distance off by 0.63 m
+
+    #  Tap          Pixels  Area m²  Campers  Farthest m  Too far m²  Campers too far
+    1  Gate        133,211   26,379      614      120.11         947                0
+    2  Stage        78,144   15,475       59      100.17           0                0
+    3  New 1        87,600   17,347      527      110.39          97                0
+    4  New 2       102,809   20,359        0      119.43         482                0
+    5  New 3        67,054   13,278        0      104.13          20                0
+    6  New 4        30,451    6,030        0       88.44           0                0
+    7  New 5        43,601    8,634        0      103.35          11                0
+       Whole site  542,870  107,502    1,200      120.11       1,557                0
+
+    1.5% of the ground is more than 100 m from a tap, with 0 of the campers.
+    Checked 100,000 of 542,870 pixels against an exhaustive search: none missed its nearest tap.
+
+    """
+  with_tool(() => {
+    write_file("plan.json", meadow)
+    expect run_command("suggest plan.json -o map.png --size 900 --taps 3 --save-plan better.json")
+      == CommandResult { stdout: suggested }
+    expect run_command("map better.json -o map.png") == CommandResult { stdout: mapped }
+    expect run_command("suggest better.json -o map.png --size 900 --taps 2")
+      == CommandResult { stdout: added }
+  })
+}
+
+test "exactly half a meter goes west and north" with scenarios {
+  site = `
+    {"name": "Halves", "boundary": [[-300, -200], [100, -200], [100, 100], [-300, 100]],
+    "camps": [{"name": "Low", "campers": 800, "outline": [[-280, -190], [-120, -190], [-120, -90], [-280, -90]]}],
+    "taps": [{"name": "Gate", "at": [40, 60]}]}
+    `
+  expected = """
+    #  New tap  East  North  Campers gained  Gained m²
+    2  New 1    -198   -132             800     28,100
+    3  New 2      -8   -112               0     29,000
+    4  New 3    -158     18               0     26,175
+
+    Halves
+    80 x 60 pixels of 5 m, which can put a distance off by 7.08 m
+
+    #  Tap         Pixels  Area m²  Campers  Farthest m  Too far m²  Campers too far
+    1  Gate           821   20,525        0      118.54       1,400                0
+    2  New 1        1,184   29,600      800      145.00       3,600                0
+    3  New 2        1,347   33,675        0      135.10       3,900                0
+    4  New 3        1,448   36,200        0      161.25       8,025                0
+       Whole site   4,800  120,000      800      161.25      16,925                0
+
+    14.2% of the ground is more than 100 m from a tap, with 0 of the campers.
+    Checked 4,800 of 4,800 pixels against an exhaustive search: none missed its nearest tap.
+
+    """
+  expect_suggestion(site, "--size 80 --taps 3", expected)
+}
+
+test "a plan's own tap isn't rounded, even if it's named as a new one" with scenarios {
+  site = `
+    {"name": "Orchard", "boundary": [[358000.4, 139000.3], [358130.9, 139004.8], [358126.2, 139090.6], [358003.1, 139084.2]],
+    "camps": [{"name": "Pear", "campers": 950, "outline": [[358040.5, 139010.5], [358120.5, 139010.5], [358120.5, 139070.5], [358040.5, 139070.5]]}],
+    "taps": [{"name": "New 1", "at": [358020.449, 139030.551]}]}
+    `
+  suggested = """
+    #  New tap    East   North  Campers gained  Gained m²
+    2  New 2    358089  139040             559      2,826
+    3  New 3    358056  139040             206      1,097
+    4  New 4    358109  139040              87        875
+    5  New 5    358071  139070              23      1,074
+
+    Orchard
+    400 x 277 pixels of 0.327 m, which can put a distance off by 0.47 m
+
+    #  Tap          Pixels  Area m²  Campers  Farthest m  Too far m²  Campers too far
+    1  New 1        26,619    2,846        7       56.17         754                0
+    2  New 2        13,744    1,470      253       40.58         212                5
+    3  New 3        18,326    1,960      297       42.21         313                5
+    4  New 4        21,650    2,315      252       53.16         634                6
+    5  New 5        20,340    2,175      141       54.04         507                1
+       Whole site  100,679   10,766      950       56.17       2,420               17
+
+    22.5% of the ground is more than 30 m from a tap, with 17 of the campers.
+    Checked 100,000 of 100,679 pixels against an exhaustive search: none missed its nearest tap.
+
+    """
+  mapped = """
+    Orchard
+    1978 x 1369 pixels of 0.066 m, which can put a distance off by 0.10 m
+
+    #  Tap            Pixels  Area m²  Campers  Farthest m  Too far m²  Campers too far
+    1  New 1         651,670    2,839        7       56.32         751                0
+    2  New 2         335,516    1,461      252       40.63         211                5
+    3  New 3         450,449    1,962      297       42.71         314                5
+    4  New 4         532,698    2,320      254       53.39         632                5
+    5  New 5         500,854    2,182      140       54.38         508                1
+       Whole site  2,471,187   10,764      950       56.32       2,416               16
+
+    22.5% of the ground is more than 30 m from a tap, with 16 of the campers.
+    Checked 100,000 of 2,471,187 pixels against an exhaustive search: none missed its nearest tap.
+
+    """
+  with_tool(() => {
+    write_file("plan.json", site)
+    expect run_command(
+      "suggest plan.json -o map.png --size 400 --limit 30 --taps 4 --save-plan better.json"
+    ) == CommandResult { stdout: suggested }
+    expect run_command("map better.json -o map.png --limit 30") == CommandResult { stdout: mapped }
+    expect saved_plan().taps[0] == Tap { name: "New 1", at: (358_020.449, 139_030.551) }
+  })
+}
+
 type SmallLimit = Int where 30 <= it <= 150
 
 test "a saved plan has all that the plan had, and map gives it the report that was printed" (
@@ -480,7 +637,7 @@ test "a saved plan has all that the plan had, and map gives it the report that w
     expect suggested.exit_code == 0 and suggested.stdout.cut_text("\n\n").1 == mapped.stdout
     expect read_file("plan.json") == plan.to_json(site)
 
-    saved = plan.parse(read_file("better.json") else panic("the plan was saved"))
+    saved = saved_plan()
     expect Plan { ..saved, taps: saved.taps.first_items(site.taps.size) } == site
   })
 }
