@@ -5,7 +5,8 @@ import server/scenarios {
 }
 import ./fixtures { plan_of, rectangle }
 import ./plain
-import ./plan { Plan, Point, Tap }
+import ./plain_choice
+import ./plan { Outline, Plan, Point, Tap }
 
 const fair = `
   {"name": "Fair", "boundary": [[0, 0], [100, 0], [100, 20], [0, 20]],
@@ -639,6 +640,44 @@ test "a saved plan has all that the plan had, and map gives it the report that w
 
     saved = saved_plan()
     expect Plan { ..saved, taps: saved.taps.first_items(site.taps.size) } == site
+  })
+}
+
+type ShortLimit = Int where 2 <= it <= 3
+
+// These sites are a few meters across and full of thin corners, so rounding often goes wrong.
+test "however a site lies, each tap is saved where it's listed, is on the site and gains a pixel" (
+  seed: u32,
+  west: Thousandths,
+  south: Thousandths,
+  limit: ShortLimit,
+) with scenarios {
+  tangled = plain.tangled_plan(seed)
+  (left, bottom) = (F64(west) / 1000.0, F64(south) / 1000.0)
+  boundary: Outline = tangled.boundary.map(((x, y)) => (left + x / 16.0, bottom + y / 16.0))
+  site = plan_of(boundary, [boundary[0]])
+  before = catchments.assign(site, 40)
+  with_tool(() => {
+    write_file("plan.json", plan.to_json(site))
+    options = "-o map.png --size 40 --limit {limit} --save-plan better.json"
+    printed = run_command("suggest plan.json {options}").stdout.lines()
+    saved = saved_plan()
+    after = catchments.assign(saved, 40)
+    expect after.grid == before.grid and saved.taps[0] == site.taps[0]
+
+    var dry = plain_choice.dry_pixels(before, limit, before.taps).size
+    for i in 1..saved.taps.size {
+      cells = printed[i].words().list()
+      expect cells[3].to_float() == saved.taps[i].at.0 and cells[4].to_float() == saved.taps[i].at.1
+      expect plain.holds(after.site, after.taps[i].x, after.taps[i].y)
+
+      still_dry = plain_choice.dry_pixels(after, limit, after.taps[..i + 1]).size
+      expect still_dry < dry
+      expect cells[6] == "{after.grid.square_meters(dry - still_dry)}"
+      dry = still_dry
+    }
+
+    expect dry == 0
   })
 }
 
