@@ -3,7 +3,7 @@ import parallel
 import ./catchments { Catchments }
 import ./dry { Dry, holds }
 import ./gains { Block, Camping, Gain, camping_in, side }
-import ./grid { whole_meters_near }
+import ./grid { Grid, whole_meters_near }
 import ./pixel { Pixel, Side, max_side }
 import ./plan { Camp, Limit, Point }
 import ./runs { covers }
@@ -18,6 +18,9 @@ pub fn choose(catchments: Catchments, camps: [Camp], limit: Limit, most: Size) -
   // Each new tap is on a pixel of the site, and gains a pixel that was dry until then.
   spec reach = catchments.grid.reach(limit * 1000)
   claim every i, choice in result { is_useful(choice.pixel, catchments, result[..i], reach) }
+
+  // That's the pixel of its position.
+  claim every choice in result { is_on_its_pixel(choice, catchments.grid) }
 
   // It only stops early if no pixel is left dry.
   claim result.size <= most
@@ -57,6 +60,7 @@ pub fn choose(catchments: Catchments, camps: [Camp], limit: Limit, most: Size) -
 // nothing, so those around it are tried too, and the center itself is the last resort.
 fn place_near(chosen: Pixel, dry: Dry, camping: [Camping]) -> Choice {
   claim if helps(chosen, dry) { helps(result.pixel, dry) }
+  claim is_on_its_pixel(result, dry.catchments.grid)
 
   grid = dry.catchments.grid
   center = grid.center(chosen)
@@ -204,6 +208,11 @@ spec fn is_useful(tap: Pixel, catchments: Catchments, earlier: [Choice], reach: 
       is_dry(x, y, catchments, earlier, reach) and tap.squared_distance_to(x, y) <= reach
     }
   }
+}
+
+spec fn is_on_its_pixel(choice: Choice, grid: Grid) -> Bool {
+  identical(choice.at, grid.center(choice.pixel))
+    or (grid.contains(choice.at) and grid.pixel_at(choice.at) == choice.pixel)
 }
 
 spec fn helps(tap: Pixel, dry: Dry) -> Bool {

@@ -234,14 +234,20 @@ fn suggest_taps(source: cli.File, request: Suggest, options: Options) {
 
   claim before suggestions.add_taps(plan, choices) {
     (any read_plan(_) returned site { identical(plan, site) })
-      and any choosing.choose(_, _, _, _) returned chosen { chosen == choices }
+      and any choosing.choose(_, _, _, _) returned chosen { identical(chosen[..], choices) }
   }
 
-  // One plan with those taps is mapped, reported and saved.
+  // One plan with those taps is mapped, listed, reported and saved.
   claim suggestions.add_taps.calls.size <= 1
   claim before draw_site(plan, given, _) {
     identical(given, options)
       and any suggestions.add_taps(_, _) returned made { identical(made, plan) }
+  }
+
+  claim before suggestions.write(plan, _, listed) {
+    any suggestions.add_taps(_, choices) returned made {
+      identical(made, plan) and identical(choices, listed)
+    }
   }
 
   claim before save_plan(_, plan, _) {

@@ -9,6 +9,7 @@ pub fn add_taps(plan: Plan, choices: [Choice]) -> Plan {
   claim identical(result, Plan { ..plan, taps: result.taps })
   claim result.taps.size == plan.taps.size + choices.size
   claim identical(result.taps[..plan.taps.size], plan.taps[..])
+  claim every i, choice in choices { identical(result.taps[plan.taps.size + i].at, choice.at) }
 
   names = Set.of(plan.taps.map(tap => tap.name))
   var taps: List<Tap> = plan.taps, number = 0
