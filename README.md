@@ -82,9 +82,9 @@ dry if every tap so far is beyond the limit, and a new tap gains the dry pixels 
 `tmp/tapmap suggest fair.json -o better.png --taps 2 --save-plan better.json` prints:
 
 ```text
-#  New tap     East    North  Campers gained  Gained m²
-3  New 1    250.100   39.900             330     14,718
-4  New 2    100.100  229.900               0     15,905
+#  New tap  East  North  Campers gained  Gained m²
+3  New 1     250     40             330     14,718
+4  New 2     100    230               0     15,905
 
 Meadow Fair
 2000 x 1500 pixels of 0.2 m, which can put a distance off by 0.29 m
@@ -109,10 +109,19 @@ most campers, then the most ground, then the one that's farthest from its neares
 west. If no spot gains a pixel, as in a narrow lane, it takes the dry pixel that's farthest from its
 nearest tap.
 
+That pixel's center is rounded to the nearest whole meter east and north, with half a meter going west
+and north. The tap stands there, and its gains are counted from there. The plan's own taps never move.
+
+Sometimes the rounded point isn't on a pixel of the site, or a tap there would gain nothing. The tap
+then takes the nearest of the eight whole-meter points around it that's on the site and gains a pixel.
+If there's none, as in a lane under a meter wide, it stays at the center, and the table gives that to
+the millimeter.
+
 The suggestions have limits:
 - These may not be the fewest taps that would do, since each is chosen without a thought for the next.
 - The last taps may gain very little, even a single pixel, so look at what each one gains.
-- Nothing is known of pipes or obstacles. A new tap may be in a pond, or right on the boundary.
+- Nothing is known of pipes or obstacles. A new tap may be in a pond, or right on the boundary. Since
+  the site is made of pixels, it may even be a fraction of a pixel outside.
 - The choice uses true distances and the report uses the flood's, so a miss of the flood can still
   count a pixel as too far when none is dry.
 
@@ -180,16 +189,22 @@ by as much as the report's second line says.
    dot, and at least a digit's width from every other number's. That it's the first free place, that
    it's in the picture and off the legend, and that the numbers and dots are drawn just in their
    places are only tested.
-9. **New taps.** It's proved that each pixel chosen for a new tap is in the site and gains a pixel that
-   was dry until then, that there are never more than `--taps`, and that there are fewer only if no
-   pixel is left dry. That each is the best choice, the gains in the table, the taps' names, that a tap's
-   position in meters is on its pixel, and the new dots and their legend are only tested.
+9. **New taps.** It's proved that each new tap's pixel, after rounding, is in the site and gains a pixel
+   that was dry until then, that there are never more than `--taps`, and that there are fewer only if no
+   pixel is left dry. That each is the best choice, the rounding and which whole meter it takes, the
+   gains in the table, the taps' names, and the new dots and their legend are only tested. So is that
+   the new taps leave the grid as it was, and that a tap that stays at a pixel's center is on that pixel.
 10. **The saved plan.** It's proved that the plan that `suggest` saves is the one that it reports on,
     with the same code and options as `map`, and that it has all that the old plan had. That the file
     reads back as that plan, and so gets the same report from `map`, is only tested.
 11. **The plan being read.** It's proved that `suggest` saves nothing to a path until the system has
     said that it and the plan's are different files. Keeping the report out of the plan, and the saved
     plan apart from the image and standard output, is only tested.
+12. **One place.** It's proved that the table, the map and the saved plan are made from one plan, which
+    has each new tap at the position that it was given. Writing that position in the table and the file,
+    and drawing its dot, are only tested.
+13. **The plan's own taps.** It's proved that this plan begins with the old plan's taps, unchanged.
+    That their numbers read back the same from the file is only tested.
 
 The proofs of the counts go on to the report that's printed. A run that succeeds has printed it, and
 saved a map of the same catchments. Each tap's line of the table has its own name, pixels and campers,
