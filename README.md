@@ -156,10 +156,16 @@ then a spot: about a second at the default size, and up to a minute at 16384. Ma
 overlap slow it down too.
 
 ## What's proved, and what's tested
-The numbers are those of the rules in NOTES.md. The proofs are about runs that finish: that a good
-plan is accepted, and never ends in a panic, is only tested. They're also about pixels, and not the
-ground itself. Every distance runs from a pixel's center to that of its tap's pixel, so it can be off
-by as much as the report's second line says.
+The rules are numbered as in NOTES.md. These gaps apply to all of them:
+- The proofs are about runs that finish. That a good plan is accepted, and never ends in a panic, is
+  only tested.
+- They're about pixels, and not the ground itself. Every distance runs from a pixel's center to the
+  center of its tap's pixel. The report's second line says how far that can put it off, and that
+  figure is only tested.
+- They don't cover what's in the files. It's only tested that a command reads your plan correctly and
+  maps that plan, and that the image and the saved plan are written and hold what they should.
+
+The rules:
 
 1. **Catchments.** It's proved that each of the site's pixels is in exactly one catchment and no
    other pixel is in any, that each tap's count is that of its own pixels, and that the counts add up
@@ -168,51 +174,56 @@ by as much as the report's second line says.
 2. **The flood.** It's proved that each of the site's pixels gets the tap that a plain jump flood
    gives it, ties and misses included, whichever of the two floods is used. The plain one is written
    out in src/jumping.stet, which is the file to read to see what that means.
-3. **Campers.** It's proved that the taps' crowds add up to the plan's campers, and that an area's
-   campers only go to taps that serve a pixel of it. It's also proved that the final rounding moves no
-   tap's crowd by a whole camper, and takes the total that's too far to the nearest. The shares that
-   it rounds are only tested: that they're in proportion to the pixels, and how much is too far.
+3. **Campers.** It's proved that the taps' crowds add up to the plan's campers, and that no tap gets
+   more campers than there are in the areas that it serves. It's also proved that rounding changes
+   each crowd by less than one camper, and the total that's too far by at most half of one. That an
+   area's campers are shared in proportion to its pixels, and how many are too far, is only tested.
 4. **The check.** It's proved that every report ends with the check's result, and that its sample is
    as many different pixels of the site as were asked for, or all of them. Every miss in the sample is
    counted, nothing else is, and the worst is found. That the sample is spread over the site is only
    tested, and so is turning the worst miss from pixels into meters.
-5. **Too far.** It's proved that a pixel is counted as too far just if it's more than `--limit` from
-   its tap, and that it's painted with a far band just then, unless a line or a mark covers it. Where
-   the lines and marks go is only tested, and they can hide a patch of far ground a few pixels wide.
-   The bands' colors, the legend and getting the picture into the PNG file are only tested too.
+5. **Too far.** It's proved that a pixel is counted as too far if it's more than `--limit` from its
+   tap, and never otherwise. It's shaded by the same rule, unless a line, a dot or a number covers it.
+   Where those go is only tested, and they can hide a small patch of far ground, or the whole length
+   of a narrow lane. The shades' colors and the legend are only tested too.
 6. **Plans.** It's proved that nothing is saved until the system has said that the map's path and the
-   plan's are different files. Reading a plan, refusing a bad one with the reason, and keeping the
-   map and the saved plan out of standard output are only tested.
+   plan's are different files. That can't protect a plan that's piped in, here or in rule 11. Refusing
+   a bad plan with the reason, and keeping the map and the saved plan out of standard output, are only
+   tested.
 7. **Coarse pixels.** It's proved that no report comes from pixels wider than a tenth of the limit.
    The refusal's message, the tap that it names, and recognizing a plan in degrees are only tested.
 8. **Numbers.** It's proved that the place chosen for a number's digits is off the square of every
-   dot, and at least a digit's width from every other number's. That it's the first free place, that
-   it's in the picture and off the legend, and that the numbers and dots are drawn just in their
-   places are only tested.
+   dot, and at least a digit's width from every other number's. That a number gets the first free
+   place if there is one, that it's in the picture and off the legend, and that the numbers and dots
+   are drawn in their places are only tested.
 9. **New taps.** It's proved that each new tap's pixel, after rounding, is in the site and gains a pixel
    that was dry until then, that there are never more than `--taps`, and that there are fewer only if no
    pixel is left dry. That each is the best choice, the rounding and which whole meter it takes, the
    gains in the table, the taps' names, and the new dots and their legend are only tested. So is that
    the new taps leave the grid as it was, and that a tap that stays at a pixel's center is on that pixel.
-10. **The saved plan.** It's proved that the plan that `suggest` saves is the one that it reports on,
-    with the same code and options as `map`, and that it has all that the old plan had. That the file
-    reads back as that plan, and so gets the same report from `map`, is only tested.
+10. **The saved plan.** It's proved that `suggest` saves the same plan that it reports on, and makes
+    the report with the same code and options as `map`. That `map` prints the same report from the
+    saved file is only tested.
 11. **The plan being read.** It's proved that `suggest` saves nothing to a path until the system has
     said that it and the plan's are different files. Keeping the report out of the plan, and the saved
     plan apart from the image and standard output, is only tested.
 12. **One place.** It's proved that the table, the map and the saved plan are made from one plan, which
-    has each new tap at the position that it was given. Writing that position in the table and the file,
-    and drawing its dot, are only tested.
-13. **The plan's own taps.** It's proved that this plan begins with the old plan's taps, unchanged.
-    That their numbers read back the same from the file is only tested.
+    has each new tap at the position chosen for it. Printing the table, writing the position in it and
+    in the file, and drawing the dot are only tested.
+13. **The plan's own taps.** It's proved that `suggest` only adds taps after the plan's own, and changes
+    nothing else in the plan. That their positions read back the same from the saved file is only tested.
 
-The proofs of the counts go on to the report that's printed. A run that succeeds has printed it, and
-saved a map of the same catchments. Each tap's line of the table has its own name, pixels and campers,
-and its square meters, in all and too far, are less than 1 from its pixels' share of the site's. The
-last line has the totals of the pixels, areas and campers, and of those that are too far, and its area
-is that of the site's pixels. The report says that no ground is too far just if no pixel is. The
-farthest distances, the percentage, the lines about taps that share a pixel and about camping areas
-that are mostly off the site, and lining up the table's cells are only tested.
+These things are also proved of the report that's printed:
+- It's made from the same catchments as the picture.
+- Each tap's row has its own name, pixels and campers. Its square meters, in all and too far, are less
+  than 1 from its pixels' share of the site's area.
+- The "Whole site" row has the totals of the pixels, areas and campers, and of those that are too far.
+  Its area is that of the site's pixels.
+- It says that no ground is too far if no pixel is, and never otherwise.
+
+The rest of the report is only tested: the farthest distances, the figures in the sentence on how much
+is too far, the lines about taps that share a pixel and about camping areas that are mostly off the
+site, and lining up the table.
 
 A few facts are checked on every run and not proved, so a slip there would end in a panic and not in
 a wrong map: that the flood of pixels reaches every pixel, that a row's runs still leave no gap once
