@@ -34,3 +34,49 @@ README.md or NOTES.md allows each of these, but each could hurt a user. The wors
 5. **Do plans list each pitch as a camping area?** README.md only says that areas which overlap are
    slow. But on a 2 km square with 30 taps and 19,600 separate pitches, `suggest` took 4 s, then 21 s at
    `--limit 25`, and 66 s with `--size 16384` as well. `map` took under 0.1 s.
+
+## 2027-01-07, a second look: the picture, full-size plans and the gaps that the notes name
+No bug was found.
+
+### What was tried
+- 786 random plans at `--size` from 636 to 6,809, against a separate pixel-by-pixel model in C. They had
+  taps in banks, rows, rings, lattices and clumps, and boundaries with holes or 3,000 corners. Every
+  pixel of the map agreed, leaving aside the numbers and the legend, which were only looked at in a few.
+  So did each tap's row, and the misses over the whole site. 37 plans had misses, the worst by 8.17 m.
+- 4,222 new taps on 295 such plans, against a search of every spot. All places and gains agreed.
+- `suggest` on 400 samples at two limits. A miss of the flood never left any ground counted as too far.
+- Four runs without AVX-512, under valgrind, and one on a single core. The output was the same.
+- Runs killed partway, which left the old image or the new one and no stray file. Also closed streams,
+  named pipes, odd paths and options, a byte order mark, and names with emoji or control characters.
+- Times on an idle machine. `map` took under 0.5 s with 500,000 corners, and 6 s and 2 GB with 100,000
+  taps at `--size 16384`. With a limit of under 20 pixels at that size, `suggest` took 23 to 66 s, which
+  is about what README.md says.
+
+### For the owner to decide
+The five questions above are still open. SPEC.md, README.md or NOTES.md allows each of these too, but
+each could hurt a user. The worst is first.
+
+6. **Should a camping area that's nearly half off the site get a warning?** Take the boundary
+   `[[0,0],[140,0],[140,140],[0,140]]`, a tap at `[70,70]`, and 1,000 campers on
+   `[[0,0],[270,0],[270,140],[0,140]]`. 48% of the area is left out, and the report says only "No ground
+   is more than 100 m from a tap". With the boundary drawn around the whole area, 403 campers are too
+   far. The picture cuts the area off at the boundary, so it doesn't show the slip either.
+7. **Should the report say when the way to a tap leaves the site?** Take a site around a creek,
+   `[[0,0],[400,0],[400,80],[0,80],[0,50],[380,50],[380,30],[0,30]]`, with taps at `[50,15]`, `[200,15]`
+   and `[350,15]`. `map` says "No ground is more than 100 m from a tap" and `suggest` "No new tap is
+   needed", but campers on `[[0,50],[100,50],[100,80],[0,80]]` have a walk of over 300 m.
+8. **Should a narrow lane that's too far show on the map?** Take
+   `[[0,0],[140,0],[140,69],[2000,69],[2000,72],[140,72],[140,140],[0,140]]`, with a tap at `[70,70]`.
+   The report says that 21.8% of the ground is too far, but the boundary's line covers all of it, so the
+   site has no orange or red. With 69.6 and 70.4 for 69 and 72, the lane holds no pixel, and the report
+   says "No ground is more than 100 m from a tap". At `--size 4000` it says 8.6%.
+9. **Should a mistyped tap or a repeated area be pointed out?** In README.md's plan, 2600 for Stage's 260
+   puts it 2.2 km off the site, and the table's only sign is a row of zeros. Listing "Oak" twice doubles
+   the campers to 2,400, and nothing is said.
+10. **Should campers gained be rounded once, and not for each area?** On a 400 m square with a tap at
+    `[100,100]`, put one camper on each of 20 strips, 3 m by 400 m, at east 300, 304 and so on. All 20
+    are too far, but each of the 17 new taps is said to gain none, so none was placed for their sake.
+11. **Is `suggest` quick enough on long, narrow shapes?** This adds to question 5. On a 2 km square with
+    one tap and 200 camping strips, 7 m wide and running north, it took 17 s, and 91 s at `--size 16384`.
+    A boundary like a comb with 200 teeth took 4 s, and was stopped after 100 s at that size. Sixty such
+    strips on a 600 m square took 1 s.
