@@ -704,3 +704,54 @@ test "a plan with new taps that can't be saved is an error, and there's no repor
       == refused(3, `"no/site.json": no such file or folder`)
   })
 }
+
+// Runs `map` on a plan, and expects it to print this.
+fn expect_report(site: Str, options: Str, expected: Str) {
+  with_tool(() => {
+    write_file("plan.json", site)
+    expect run_command("map plan.json -o map.png {options}") == CommandResult { stdout: expected }
+  })
+}
+
+const swapped_corners = `
+  {"name": "Field", "boundary": [[0, 0], [180, 0], [0, 200], [180, 200]], "camps": [],
+  "taps": [{"name": "South", "at": [90, 30]}, {"name": "North", "at": [90, 170]}]}
+  `
+
+test "a boundary that crosses itself is mapped, and pointed out" with scenarios {
+  expected = """
+    Field
+    1800 x 2000 pixels of 0.1 m, which can put a distance off by 0.15 m
+
+    #  Tap            Pixels  Area m²  Campers  Farthest m  Too far m²  Campers too far
+    1  South         900,000    9,000        0       94.84           0                0
+    2  North         900,000    9,000        0       94.87           0                0
+       Whole site  1,800,000   18,000        0       94.87           0                0
+
+    The boundary crosses itself where edge 2-3 meets edge 4-1: check its corners.
+    No ground is more than 100 m from a tap.
+    Checked 100,000 of 1,800,000 pixels against an exhaustive search: none missed its nearest tap.
+
+    """
+  expect_report(swapped_corners, "", expected)
+}
+
+test "suggest points out a boundary that crosses itself too" with scenarios {
+  expected = """
+    No new tap is needed.
+
+    Field
+    180 x 200 pixels of 1 m, which can put a distance off by 1.42 m
+
+    #  Tap         Pixels  Area m²  Campers  Farthest m  Too far m²  Campers too far
+    1  South        9,000    9,000        0       94.56           0                0
+    2  North        9,000    9,000        0       94.87           0                0
+       Whole site  18,000   18,000        0       94.87           0                0
+
+    The boundary crosses itself where edge 2-3 meets edge 4-1: check its corners.
+    No ground is more than 100 m from a tap.
+    Checked 18,000 of 18,000 pixels against an exhaustive search: none missed its nearest tap.
+
+    """
+  expect_suggestion(swapped_corners, "--size 200", expected)
+}
