@@ -1,6 +1,7 @@
 import ./catchments { assign }
 import ./fixtures { plan_of, rectangle, strip }
 import ./plain
+import ./plain_geometry
 import ./plan { Camp, Outline, Point }
 import ./runs { Rows }
 
@@ -221,6 +222,48 @@ test "an area is named just if it has campers and under half of it is mapped" (
 
 fn moved(origin: (Int, Int), corners: [(Int, Int)]) -> Outline {
   corners.map(((x, y)) => (F64(origin.0 + x), F64(origin.1 + y)))
+}
+
+// On so few places, edges often touch, overlap or have no length.
+type Place = Int where 0 <= it <= 4
+type Corners = List<(Place, Place)> where 3 <= it.size <= 9
+
+// The lines that would be right for an outline, of which the report has to give one.
+fn lines_for(subject: Str, outline: Outline) -> List<Text> {
+  plain_geometry.crossings(outline).map(((i, j)) => {
+    edges = "edge {i + 1}-{i + 2} meets edge {j + 1}-{(j + 1) % outline.size + 1}"
+    "{subject} crosses itself where {edges}: check its corners."
+  })
+}
+
+test "each outline that crosses itself gets one line, in order, and no other does" (
+  drawn: Corners,
+  areas: List<Corners>,
+) {
+  // The boundary goes on around a field to the south, so that the site is never empty.
+  boundary = moved((0, 0), drawn.map(((x, y)) => (x, y)) + [(9, 0), (9, -9), (0, -9)])
+  camps = List.filled_by(areas.size, i => Camp {
+    name: "F{i}",
+    campers: 0,
+    outline: moved((0, 0), areas[i].map(((x, y)) => (x, y))),
+  })
+
+  var expected: List<List<Text>> = [lines_for("The boundary", boundary)]
+  for camp in camps {
+    expected.push(lines_for("Camping area \"{camp.name}\"", camp.outline))
+  }
+
+  expected.retain(choices => not choices.is_empty())
+
+  notes = notes_in(report_of(plan_of(boundary, [boundary[0]], camps), 13, 100))
+  expect notes.size == expected.size
+  for i, note in notes { expect expected[i].has(note) }
+}
+
+// The lines between the table and the verdict.
+fn notes_in(report: Str) -> List<Text> {
+  lines = report.cut_text("Whole site").1?.lines() else panic("a report has a table")
+  lines[2..lines.size - 2].map(line => "{line}")
 }
 
 test "the smallest miss is still reported" {
