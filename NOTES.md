@@ -25,6 +25,7 @@
 11. `suggest` never changes the plan that it reads.
 12. The table of new taps, the saved plan and the map all have each new tap in the same place.
 13. The taps that the plan already had stay exactly where they were.
+14. A report never stays silent about two edges of an outline that cross.
 
 ## Other rules
 - Distances run between the centers of pixels, in a straight line that may leave the site. The
@@ -44,6 +45,8 @@
 - An area that's under half mapped is found before any rounding, and its two figures are then rounded
   to the nearest, halves up. Its line comes in the plan's order, after any about taps that share a
   pixel and before the verdict. A line break or other control character in a name prints as U+FFFD.
+- The lines about outlines that cross themselves come straight after the table's blank line: the
+  boundary's, and then the camping areas' in the plan's order, even those with no campers.
 - A plan is refused if it has no tap or an unknown field, if its boundary holds no pixel, or if an
   area with campers covers no pixel of the site. No image is written then.
 - Of several reasons to refuse a plan, degrees is given first, then pixels that are too coarse, and

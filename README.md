@@ -69,6 +69,16 @@ it, the report says so before its verdict:
 
 An outline that crosses itself, or is only a few pixels wide, may be misjudged either way.
 
+Two swapped corners make an outline cross itself, which can leave much of its ground out. It's still
+mapped, but the report names one pair of edges that cross, by their corners, counted from 1:
+
+    The boundary crosses itself where edge 2-3 meets edge 4-1: check its corners.
+    Camping area "Elm" crosses itself where edge 2-3 meets edge 4-1: check its corners.
+
+Two edges cross if they share exactly one point, and it's an end of neither, judged exactly in
+millimeters. So touching, retracing and repeating a corner don't count, and an outline that passes
+through itself just at one of its corners gets no line.
+
 On the map, ground within the limit is blue, and ground beyond it is orange to red. Camping areas are
 hatched in green, and each tap is a dot with its number from the table. In the plan's order, a number
 goes below its dot, or else above, to the right or to the left: the first place that's wholly in the

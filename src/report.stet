@@ -4,10 +4,11 @@ import printf
 import unicode
 import ./audit { Audit }
 import ./catchments { Catchments, Ground }
+import ./crossings
 import ./crowds { Crowd, campers_near }
 import ./grid { Grid }
 import ./mistakes
-import ./plan { Limit, Plan }
+import ./plan { Limit, Outline, Plan }
 import ./shares { Exact }
 
 // A line of the table. Areas are in square meters.
@@ -22,7 +23,8 @@ pub fn write(plan: Plan, catchments: Catchments, limit: Limit, sample_size: Size
   spec grid = catchments.grid
   claim result
     == "{printf.replace_control_chars(plan.name)}\n{grid_line(grid)}\n\n"
-      + "{format(lines_of(plan, grid, numbers))}\n{shared_pixel_lines(catchments)}"
+      + "{format(lines_of(plan, grid, numbers))}\n{crossing_lines(plan)}"
+      + "{shared_pixel_lines(catchments)}"
       + "{overhang_lines(plan, catchments)}{far_line(numbers.total, limit)}\n"
       + "{audit_line(audit.check(catchments, sample_size), grid, numbers.total.ground.pixels)}\n"
 
@@ -38,6 +40,7 @@ pub fn write(plan: Plan, catchments: Catchments, limit: Limit, sample_size: Size
   var text = "{printf.replace_control_chars(plan.name)}\n"
   text.add("{grid_line(catchments.grid)}\n\n")
   text.add("{table_text}\n")
+  text.add(crossing_lines(plan))
   text.add(shared_pixel_lines(catchments))
   text.add(overhang_lines(plan, catchments))
   text.add("{far_line(table.total, limit)}\n")
@@ -169,6 +172,26 @@ fn cells(number: Str, name: Str, row: Row, grid: Grid) -> List<Text> {
 // like 0.
 fn meters(pixels: F64, grid: Grid) -> Text {
   ((pixels * F64(grid.pixel_mm) / 10.0).ceil() / 100.0).to_fixed(2)
+}
+
+fn crossing_lines(plan: Plan) -> Text {
+  var lines = crossing_line("The boundary", plan.boundary)
+  for camp in plan.camps {
+    subject = "Camping area \"{printf.replace_control_chars(camp.name)}\""
+    lines.add(crossing_line(subject, camp.outline))
+  }
+
+  lines
+}
+
+fn crossing_line(subject: Str, outline: Outline) -> Text {
+  found = crossings.find(outline) else return ""
+  (a, b) = (edge_name(found.earlier, outline), edge_name(found.later, outline))
+  "{subject} crosses itself where edge {a} meets edge {b}: check its corners.\n"
+}
+
+fn edge_name(index: Size, outline: Outline) -> Text {
+  "{index + 1}-{(index + 1) % outline.size + 1}"
 }
 
 fn shared_pixel_lines(catchments: Catchments) -> Text {

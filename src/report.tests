@@ -260,6 +260,13 @@ test "each outline that crosses itself gets one line, in order, and no other doe
   for i, note in notes { expect expected[i].has(note) }
 }
 
+test "corners are numbered without commas, and an area's name never breaks that line" {
+  outline = moved((0, 0), List.filled(1200, (0, 0)) + [(2, 0), (0, 2), (2, 2)])
+  expect notes_in(report_of(strip([Camp { name: "A\nB", campers: 0, outline }]), 10, 3)) == [
+    "Camping area \"A\u{fffd}B\" crosses itself where edge 1201-1202 meets edge 1203-1: check its corners.",
+  ]
+}
+
 // The lines between the table and the verdict.
 fn notes_in(report: Str) -> List<Text> {
   lines = report.cut_text("Whole site").1?.lines() else panic("a report has a table")

@@ -1,0 +1,43 @@
+// An outline's edges, exactly, in whole millimeters.
+import ./grid { millimeters }
+import ./plan { Outline, Point }
+
+type Millimeters = Int where -100_000_000_000 <= it <= 100_000_000_000
+
+pub data Corner { east: Millimeters, north: Millimeters }
+
+pub fn corner_at(point: Point) -> Corner {
+  Corner { east: millimeters(point.0), north: millimeters(point.1) }
+}
+
+// This is more than any two corners are apart.
+pub const tilt = 1 << 38
+
+// Orders corners from south to north, and then from west to east. It's as if the plan were tilted
+// very slightly, so that no edge is level.
+pub fn Corner.height(self) -> i128 { i128(@north) * tilt + @east }
+
+// `index` is that of the edge's first corner in its outline, which may be either end.
+pub data Edge { index: Size, low: Corner, high: Corner } where low.height() < high.height()
+
+pub fn Edge.bottom(self) -> i128 { @low.height() }
+pub fn Edge.top(self) -> i128 { @high.height() }
+
+// This is above 0 for a point to the east of the edge's line, and 0 for one that's on it.
+pub fn Edge.side(self, point: Corner) -> i128 {
+  i128(point.east - @low.east) * (@high.north - @low.north)
+    - i128(point.north - @low.north) * (@high.east - @low.east)
+}
+
+// Leaves out the edges that have no length, where a corner is repeated.
+pub fn edges_of(outline: Outline) -> List<Edge> {
+  corners = outline.map(corner_at)
+  var edges = List<Edge>()
+  for index, from in corners {
+    to = corners[(index + 1) % corners.size]
+    if from.height() < to.height() { edges.push(Edge { index, low: from, high: to }) }
+    if to.height() < from.height() { edges.push(Edge { index, low: to, high: from }) }
+  }
+
+  edges
+}
