@@ -159,6 +159,10 @@ On four cores with AVX-512, a site like the sample (about 300 taps) takes:
 
 `bench/load.sh tmp/tapmap` times twenty sites at the default size, and one at 8000.
 
+A sweep from south to north finds the edges that cross. A smooth outline of 100,000 corners maps in
+25 ms. It's slower if a line from west to east meets most of the edges: a saw takes 0.3 s with 100,000
+corners, and 7 s with 500,000.
+
 `suggest` keeps the dry pixels as runs too, and scores the spots in blocks of 32 by 32. A new tap never
 makes a spot better, so only the block that seems best has to be scored again. The sample takes 30 ms,
 or half a second at `--limit 50`. It's slowest when the limit is under 20 pixels, since every pixel is
@@ -222,6 +226,9 @@ The rules:
     in the file, and drawing the dot are only tested.
 13. **The plan's own taps.** It's proved that `suggest` only adds taps after the plan's own, and changes
     nothing else in the plan. That their positions read back the same from the saved file is only tested.
+14. **Crossed outlines.** It's proved that the report has a line for the boundary, or for a camping
+    area, if two of its edges cross and never otherwise, and that the pair that's found does cross.
+    Rounding the corners to millimeters, and the line's words and numbers, are only tested.
 
 These things are also proved of the report that's printed:
 - It's made from the same catchments as the picture.
@@ -237,8 +244,8 @@ site, and lining up the table.
 
 A few facts are checked on every run and not proved, so a slip there would end in a panic and not in
 a wrong map: that the flood of pixels reaches every pixel, that a row's runs still leave no gap once
-they've been put in order, that a place for a new tap is found while a pixel is dry, and that
-indexes and sums stay in range.
+they've been put in order, that a place for a new tap is found while a pixel is dry, that the
+search for crossings finds each edge where it put it, and that indexes and sums stay in range.
 
 The tests also compare the floods, the counts, the picture and the new taps with plain versions, on
 generated inputs. The scripts in test/ run on real vector instructions. floods.stet compares the two floods on

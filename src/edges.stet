@@ -29,12 +29,34 @@ pub fn Edge.side(self, point: Corner) -> i128 {
     - i128(point.north - @low.north) * (@high.east - @low.east)
 }
 
+pub fn corners_of(outline: Outline) -> List<Corner> { outline.map(corner_at) }
+
+// The index of the corner that follows this one.
+pub spec fn next_corner(corners: [Corner], index: Int) -> Int {
+  if index + 1 == corners.size { 0 } else { index + 1 }
+}
+
+pub spec fn Edge.is_one_of(self, corners: [Corner]) -> Bool {
+  if @index >= corners.size { return false }
+  (from, to) = (corners[@index], corners[next_corner(corners, @index)])
+  (@low == from and @high == to) or (@low == to and @high == from)
+}
+
 // Leaves out the edges that have no length, where a corner is repeated.
-pub fn edges_of(outline: Outline) -> List<Edge> {
-  corners = outline.map(corner_at)
+pub fn edges_of(corners: [Corner]) -> List<Edge> {
+  claim every edge in result { edge.is_one_of(corners) }
+  claim every i in 0..corners.size {
+    corners[i] == corners[next_corner(corners, i)] or any edge in result { edge.index == i }
+  }
+
   var edges = List<Edge>()
   for index, from in corners {
-    to = corners[(index + 1) % corners.size]
+    invariant every edge in edges { edge.is_one_of(corners) }
+    invariant every i in 0..index {
+      corners[i] == corners[next_corner(corners, i)] or any edge in edges { edge.index == i }
+    }
+
+    to = corners[if index + 1 == corners.size { 0 } else { index + 1 }]
     if from.height() < to.height() { edges.push(Edge { index, low: from, high: to }) }
     if to.height() < from.height() { edges.push(Edge { index, low: to, high: from }) }
   }

@@ -4,11 +4,12 @@ import printf
 import unicode
 import ./audit { Audit }
 import ./catchments { Catchments, Ground }
-import ./crossings
+import ./crossings { crosses_itself }
 import ./crowds { Crowd, campers_near }
+import ./edges { corners_of }
 import ./grid { Grid }
 import ./mistakes
-import ./plan { Limit, Outline, Plan }
+import ./plan { Camp, Limit, Outline, Plan }
 import ./shares { Exact }
 
 // A line of the table. Areas are in square meters.
@@ -175,16 +176,24 @@ fn meters(pixels: F64, grid: Grid) -> Text {
 }
 
 fn crossing_lines(plan: Plan) -> Text {
-  var lines = crossing_line("The boundary", plan.boundary)
-  for camp in plan.camps {
-    subject = "Camping area \"{printf.replace_control_chars(camp.name)}\""
-    lines.add(crossing_line(subject, camp.outline))
-  }
+  // No outline's line is left out.
+  claim result.starts_with(crossing_line("The boundary", plan.boundary))
+  claim every camp in plan.camps { result.contains(camp_crossing_line(camp)) }
 
+  var lines = crossing_line("The boundary", plan.boundary)
+  for camp in plan.camps { lines.add(camp_crossing_line(camp)) }
   lines
 }
 
+fn camp_crossing_line(camp: Camp) -> Text {
+  claim result.is_empty() == not crosses_itself(corners_of(camp.outline))
+
+  crossing_line("Camping area \"{printf.replace_control_chars(camp.name)}\"", camp.outline)
+}
+
 fn crossing_line(subject: Str, outline: Outline) -> Text {
+  claim result.is_empty() == not crosses_itself(corners_of(outline))
+
   found = crossings.find(outline) else return ""
   (a, b) = (edge_name(found.earlier, outline), edge_name(found.later, outline))
   "{subject} crosses itself where edge {a} meets edge {b}: check its corners.\n"
