@@ -30,3 +30,13 @@ test ! -e map.png
 "$PROGRAM" sample -o map.png > report.txt
 "$PROGRAM" sample -o /dev/fd/3 3>&1 > again.txt | cmp - map.png
 cmp report.txt again.txt
+
+# The report isn't appended to the plan, and no map is written.
+"$PROGRAM" sample -o /dev/null --save-plan fair.json > /dev/null
+cp fair.json fair.before
+code=0
+"$PROGRAM" map fair.json -o fair.png >> fair.json 2> error.txt || code=$?
+cmp fair.json fair.before
+test "$code" = 2
+test ! -e fair.png
+grep -qx "tapmap: fair.json is standard output, where the report goes" error.txt
