@@ -59,6 +59,8 @@ type Failure = bad_plan(Text) | bad_file(Text) | unwritable(Text)
 // No report comes from pixels that are wider than a tenth of its limit.
 claim before report.write(_, mapped, limit, _) { 10 * mapped.grid.pixel_mm <= 1000 * limit }
 
+fn stdout_path() -> Path { "/dev/stdout" }
+
 fn read_plan(file: cli.File) -> Plan {
   contents = io.read(file.path()) catch e { fail Failure.bad_file("{e}") }
   plan.parse(contents) catch e { fail Failure.bad_plan("{file.text()}: {e}") }
@@ -77,7 +79,7 @@ fn check_output(file: cli.File) {
 }
 
 fn protect_report(file: cli.File) {
-  is_stdout = io.is_same_file(file.path(), "/dev/stdout") catch e { fail Failure.unwritable("{e}") }
+  is_stdout = io.is_same_file(file.path(), stdout_path()) catch e { fail Failure.unwritable("{e}") }
   if is_stdout {
     fail Failure.bad_file("{file.text()} is standard output, where the report goes")
   }
@@ -300,10 +302,22 @@ fn run(options: Options) {
     }
   }
 
-  // `suggest` saves nothing until it has found that the path isn't that of the plan being read.
+  // Nothing is saved until it's been found that the path isn't that of the plan being read.
   claim before io.save_or_print(out, _) {
-    if options.command is :suggest(file, _) {
+    if options.command is :map(file) | :suggest(file, _) {
       out is some(path) and io.is_same_file(file.path(), path) returned false
+    }
+  }
+
+  // Nothing is printed until it's been found that standard output isn't that plan either, or else
+  // that the plan isn't a file which could be spoiled.
+  claim never uses Stdout except [print_report, save]
+  claim before print_report(_) {
+    if options.command is :map(file) | :suggest(file, _) {
+      io.is_same_file(file.path(), stdout_path()) returned false
+        or any io.stat(path) returned found {
+          path == file.path() and if found is some(source) { source.kind is :char_device }
+        }
     }
   }
 
