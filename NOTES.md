@@ -5,6 +5,10 @@
   site, or out of reach of the dry ground that the tap was chosen for. For now rule 9 wins: the tap
   takes a neighboring whole meter, and keeps its millimeters if none will do, as in a lane that's under
   a meter wide. README.md has the details.
+- Should rule 11 cover a command line that isn't understood? With `--help >> fair.json`, or a wrong
+  option and `2>> fair.json`, the text is still appended. No plan has been named at that point, and the
+  limits in package.stet only let the program look at the files of a command line that it accepts.
+  Covering it would take letting the program read any file, so for now it isn't covered.
 
 ## Rules that must always hold
 1. Every pixel inside the boundary belongs to exactly one catchment, so the catchments add up to
@@ -22,7 +26,7 @@
    fewer than `--taps` only if no pixel is left dry.
 10. `map` on the plan that `suggest` saved, with the same options, prints exactly the report that
     `suggest` printed.
-11. `suggest` never changes the plan that it reads.
+11. Neither `map` nor `suggest` changes the plan file that it's given by name.
 12. The table of new taps, the saved plan and the map all have each new tap in the same place.
 13. The taps that the plan already had stay exactly where they were.
 14. A report never stays silent about two edges of an outline that cross.
@@ -92,4 +96,4 @@
   be written, the image has been saved, and nothing is printed.
 - `suggest --save-plan` keeps every name and number that the plan had, but not its file's layout. It
   refuses standard output even if that's a terminal or /dev/null.
-- `suggest` exits with 2 if its report would be appended to the plan that it reads.
+- A plan that can't be mapped is refused for that reason, even if standard output is the plan too.

@@ -23,6 +23,11 @@ put more taps.
 It exits with 1 for a plan that can't be mapped, 2 for a wrong option or a plan that can't be read,
 and 3 if its output can't be written.
 
+If the report would be appended to the plan, as with `>> fair.json`, `map` and `suggest` exit with 2
+and write nothing. If it's standard error that leads to the plan, an error goes to standard output
+instead, and if both do, there's only the exit code. The help and the message for a wrong option are
+printed before it's known which file is the plan, so they aren't kept out of it.
+
 A run is refused as too coarse if a pixel would be wider than a tenth of `--limit`. The map grows to
 hold every tap, so a mistyped one can cause that, and the message names the likeliest.
 
@@ -218,9 +223,11 @@ The rules:
 10. **The saved plan.** It's proved that `suggest` saves the same plan that it reports on, and makes
     the report with the same code and options as `map`. That `map` prints the same report from the
     saved file is only tested.
-11. **The plan being read.** It's proved that `suggest` saves nothing to a path until the system has
-    said that it and the plan's are different files. Keeping the report out of the plan, and the saved
-    plan apart from the image and standard output, is only tested.
+11. **The plan being read.** It's proved that `map` and `suggest` save nothing to a path until the system
+    has said that it and the plan's are different files. Nor do they print a report until it has said
+    the same of standard output, unless the plan is gone by then or is a device such as a terminal.
+    Keeping error messages out of the plan, and the saved plan apart from the image and standard
+    output, is only tested.
 12. **One place.** It's proved that the table, the map and the saved plan are made from one plan, which
     has each new tap at the position chosen for it. Printing the table, writing the position in it and
     in the file, and drawing the dot are only tested.

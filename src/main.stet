@@ -29,6 +29,11 @@ type Command =
   | sample(Sample)                    // invent a site and map it
   | suggest(plan: cli.File, Suggest)  // add taps where they'd help most, and map the result
 
+// The plan that a command reads.
+fn Command.source(self) -> cli.File? {
+  if self is :map(file) | :suggest(file, _) { file } else { none }
+}
+
 data Sample {
   seed: Int = 1,         // which site to invent
   save_plan: cli.File?,  // also write its plan
@@ -164,15 +169,18 @@ fn too_coarse_message(site: Plan, grid: Grid, limit: Limit, stray_tap: Int?) -> 
   message
 }
 
-// Refuses any plan that can't be mapped.
+// Refuses any plan that can't be mapped, or whose file the report would be appended to.
 fn assign_site(site: Plan, options: Options) -> Catchments {
   check_plan(site, options)
-  catchments.assign(site, options.size) catch e {
+  assigned = catchments.assign(site, options.size) catch e {
     fail Failure.bad_plan(match e {
       catchments.EmptySite(_) => "the boundary encloses no pixel: check the plan, or raise --size"
       catchments.StrandedCamp(camp) => "the camping area \"{camp.name}\" covers no pixel of the site: check its outline, or raise --size"
     })
   }
+
+  if options.command.source() is some(file) { check_output(file) }
+  assigned
 }
 
 // Saves the plan's map, on which the last `new_taps` of its taps are new, and returns its report.
@@ -265,7 +273,6 @@ fn suggest_taps(source: cli.File, request: Suggest, options: Options) {
 
   site = read_plan(source)
   assigned = assign_site(site, options)
-  check_output(source)  // The report mustn't be appended to it.
   if request.save_plan is some(file) { check_new_plan(file, source, options) }
 
   choices = choosing.choose(assigned, site.camps, options.limit, request.taps)
@@ -304,7 +311,7 @@ fn run(options: Options) {
 
   // Nothing is saved until it's been found that the path isn't that of the plan being read.
   claim before io.save_or_print(out, _) {
-    if options.command is :map(file) | :suggest(file, _) {
+    if options.command.source() is some(file) {
       out is some(path) and io.is_same_file(file.path(), path) returned false
     }
   }
@@ -313,7 +320,7 @@ fn run(options: Options) {
   // that the plan isn't a file which could be spoiled.
   claim never uses Stdout except [print_report, save]
   claim before print_report(_) {
-    if options.command is :map(file) | :suggest(file, _) {
+    if options.command.source() is some(file) {
       io.is_same_file(file.path(), stdout_path()) returned false
         or any io.stat(path) returned found {
           path == file.path() and if found is some(source) { source.kind is :char_device }
@@ -339,18 +346,29 @@ fn run(options: Options) {
   }
 }
 
-// Prints the message on standard error, with any control characters escaped, and returns the code.
-fn report_error(exit_code: u8, message: Str) -> u8 {
-  io.report(exit_code, "tapmap: {system.unquoted_line(message)}")
+// Whether printing to a stream would change the command's plan. One that can't be looked at is
+// taken to be elsewhere, so that the error about it is still printed.
+fn leads_to_plan(stream: Path, command: Command) -> Bool {
+  file = command.source() else return false
+  (io.is_same_file(file.path(), stream) and io.stat(file.path())?.kind == :file) catch _ { false }
+}
+
+// Prints the message, with any control characters escaped, and returns the code. It goes to
+// standard error, or to standard output if that would spoil the plan, or else nowhere.
+fn report_error(exit_code: u8, message: Str, command: Command) -> u8 {
+  line: LogLine = "tapmap: {system.unquoted_line(message)}"
+  if not leads_to_plan("/dev/stderr", command) { return io.report(exit_code, line) }
+  if not leads_to_plan(stdout_path(), command) { Console.print("{line}") }
+  exit_code
 }
 
 fn main() -> u8 {
   options = cli.read<Options>("tapmap") catch e { return cli.report(e) }
   run(options) catch failure {
     return match failure {
-      :bad_plan(message) => report_error(1, message)
-      :bad_file(message) => report_error(2, message)
-      :unwritable(message) => report_error(3, message)
+      :bad_plan(message) => report_error(1, message, options.command)
+      :bad_file(message) => report_error(2, message, options.command)
+      :unwritable(message) => report_error(3, message, options.command)
     }
   }
 

@@ -21,9 +21,6 @@ RUNS = [
     (json.dumps(SITE), "-o plan.json", 2, 2),
     (json.dumps(SITE), "-o /dev/stdout", 2, 2),
     (json.dumps(SITE), "-o no/map.png", 3, 2),
-    (json.dumps(SITE), "-o map.png --size 0", 2, 2),
-    (json.dumps(SITE), "", 2, 2),
-    (json.dumps(SITE), "--help", 0, 2),
 ]
 
 plan, image = pathlib.Path("plan.json"), pathlib.Path("map.png")
@@ -39,7 +36,7 @@ for command, name, appended, run in itertools.product(["map", "suggest"], names,
     plan.write_text(contents)
     image.unlink(missing_ok=True)
     with plan.open("a") as file:
-        targets = {"stdout": subprocess.PIPE, "stderr": subprocess.PIPE} | dict.fromkeys(appended, file)
+        targets = {s: file if s in appended else subprocess.PIPE for s in ["stdout", "stderr"]}
         result = subprocess.run([os.environ["PROGRAM"], command, name, *options.split()], **targets)
 
     assert plan.read_text() == contents, f"the plan changed: {case}"
