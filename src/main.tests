@@ -6,7 +6,7 @@ import server/scenarios {
 import ./fixtures { plan_of, rectangle }
 import ./plain
 import ./plain_choice
-import ./plan { Outline, Plan, Point, Tap }
+import ./plan { Camp, Outline, Plan, Point, Tap }
 
 const fair = `
   {"name": "Fair", "boundary": [[0, 0], [100, 0], [100, 20], [0, 20]],
@@ -754,4 +754,37 @@ test "suggest points out a boundary that crosses itself too" with scenarios {
 
     """
   expect_suggestion(swapped_corners, "--size 200", expected)
+}
+
+test "campers in small groups count toward a new tap" with scenarios {
+  var site = plan_of(rectangle(0.0, 0.0, 400.0, 400.0), [(100.0, 100.0)])
+  (site.name, site.taps[0].name) = ("Strips", "Gate")
+  site.camps = List.filled_by(20, i => {
+    west = F64(300 + 4 * i)
+    Camp { name: "Row {i + 1}", campers: 1, outline: rectangle(west, 0.0, west + 3.0, 400.0) }
+  })
+
+  expected = """
+    #  New tap  East  North  Campers gained  Gained m²
+    2  New 1     320    300              10     29,722
+    3  New 2     320    100              10     29,720
+    4  New 3     110    300               0     31,417
+    5  New 4     210    150               0     11,929
+
+    Strips
+    400 x 400 pixels of 1 m, which can put a distance off by 1.42 m
+
+    #  Tap          Pixels  Area m²  Campers  Farthest m  Too far m²  Campers too far
+    1  Gate         33,526   33,526        0      147.99       6,525                0
+    2  New 1        34,383   34,383       10      144.28       5,008                1
+    3  New 2        29,014   29,014       10      147.25       3,709                0
+    4  New 3        40,172   40,172        0      148.67       9,321                0
+    5  New 4        22,905   22,905        0      146.00       1,233                0
+       Whole site  160,000  160,000       20      148.67      25,796                1
+
+    16.2% of the ground is more than 100 m from a tap, with 1 of the campers.
+    Checked 100,000 of 160,000 pixels against an exhaustive search: none missed its nearest tap.
+
+    """
+  expect_suggestion(plan.to_json(site), "--size 400 --taps 4", expected)
 }
