@@ -22,6 +22,11 @@ test "each area's campers are rounded, halves up, before they're added together"
   expect corner_gain([u32.max_value(); 5]).campers == 5 * (1 << 30)
 }
 
+test "the gain is the same however the campers on some ground are grouped" (groups: List<u8>) {
+  together = u32(groups.sum(campers => Int(campers)))
+  expect corner_gain(groups.map(campers => u32(campers))) == corner_gain([together])
+}
+
 type Corner = Int where 0 <= it < 20
 type Spacing = Int where 1 <= it <= 4
 type SmallLimit = Int where 1 <= it <= 40

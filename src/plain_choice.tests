@@ -33,16 +33,16 @@ pub fn gain_at(
   limit: Limit,
 ) -> Gain {
   gained = dry.filter(pixel => is_within(catchments, limit, pixel, spot))
-  var campers = 0
+  var campers: i128 = 0, parts: i128 = 1  // The sum so far is `campers / parts`.
   for i, camp in camps {
     area = catchments.camps[i]
     part = gained.count(pixel => plain.holds(area, pixel.x, pixel.y))
     if part == 0 { continue }
-    (exact, whole) = (Int(camp.campers) * part, area.pixels())
-    campers += exact / whole + Int(2 * (exact % whole) >= whole)
+    campers = campers * area.pixels() + parts * camp.campers * part
+    parts *= area.pixels()
   }
 
-  Gain { campers, pixels: gained.size }
+  Gain { campers: Int(campers / parts) + Int(2 * (campers % parts) >= parts), pixels: gained.size }
 }
 
 type Spot { pixel: Pixel, gain: Gain }

@@ -8,6 +8,7 @@ import json
 import os
 import random
 import subprocess
+from fractions import Fraction
 
 
 def pixels_of(left, top, right, bottom):
@@ -41,8 +42,8 @@ def plain_choices(site, camps, taps, limit, mm):
 
     @functools.cache
     def gain(pixels):
-        shares = [(2 * n * len(pixels & area) + len(area)) // (2 * len(area)) for n, area in camps]
-        return sum(shares), len(pixels)
+        campers = sum(Fraction(n * len(pixels & area), len(area)) for n, area in camps)
+        return int(campers + Fraction(1, 2)), len(pixels)
 
     def pixel_at(x, y):
         """The grid's east and south edges belong to its last pixels."""
