@@ -77,8 +77,9 @@
 - The spots for a new tap are the site's pixels whose column and row, counted from 0 at the grid's
   north-west corner, are both multiples of the number of whole pixels in a tenth of the limit.
 - A new tap's campers gained are each camping area's campers, times the share of that area's pixels in
-  the site that it gains, rounded to the nearest, halves up, and then added together. So they needn't
-  add up to the change in the report's campers too far. Its area gained is rounded in the same way.
+  the site that it gains, added together and then rounded once, to the nearest, halves up. With several
+  areas, a sum within a hundredth of a half may go either way. The taps' gains needn't add up to the
+  change in the report's campers too far. A new tap's area gained is rounded in the same way.
 - A new tap's position starts as the center of the pixel that was chosen, with half a millimeter rounded
   west and north. That's rounded to whole meters in the plan's coordinates, with half a meter going west
   and north. Its gains, and the next choice, are counted from the pixel that holds the rounded position.

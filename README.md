@@ -122,7 +122,8 @@ read, the image or standard output.
 It tries spots of the site that are about a tenth of the limit apart. It takes the one that gains the
 most campers, then the most ground, then the one that's farthest from its nearest tap, then north, then
 west. If no spot gains a pixel, as in a narrow lane, it takes the dry pixel that's farthest from its
-nearest tap.
+nearest tap. The campers gained, here and in the table, are added up over all the camping areas and then
+rounded once.
 
 That pixel's center is rounded to the nearest whole meter east and north, with half a meter going west
 and north. The tap stands there, and its gains are counted from there. The plan's own taps never move.

@@ -7,8 +7,13 @@ import ./runs { Rows, Run, each_within }
 
 pub data Gain { campers: Int = 0, pixels: Int = 0 }
 
-// The part of a camping area that's in the site.
-pub type Camping { area: read Rows, pixels: Int, campers: u32 }
+// Shares are added up in fractions of a camper. Each pixel's is rounded up, so that an exact half
+// goes up too. That adds under 2^-36 of a camper for a whole area, which has at most 2^28 pixels,
+// and so is too little to change how one area's share is rounded.
+const one_camper: i128 = 1 << 64
+
+// The part of a camping area that's in the site, and the share of its campers on each pixel.
+pub type Camping { area: read Rows, density: i128 }
 
 // Leaves out the areas that have no campers, which may have no pixels either.
 pub fn camping_in(catchments: Catchments, camps: [Camp]) -> List<Camping> {
@@ -16,7 +21,8 @@ pub fn camping_in(catchments: Catchments, camps: [Camp]) -> List<Camping> {
   for i, camp in camps {
     area = catchments.camps[i]
     if camp.campers > 0 {
-      camping.push(Camping { area, pixels: area.pixels(), campers: camp.campers })
+      pixels = area.pixels()
+      camping.push(Camping { area, density: (one_camper * camp.campers + pixels - 1) / pixels })
     }
   }
 
@@ -53,15 +59,16 @@ pub fn Block.gains(self, dry: Dry, camping: [Camping]) -> List<Gain> {
   }
 
   ground = @count(dry, dry.catchments.site) else return List.filled(side * side, Gain {})
-  var gains = ground.map(pixels => Gain { pixels })
+  var shares = List.filled(ground.size, i128(0))
   for camp in camping {
     counts = @count(dry, camp.area) else continue
-    for i, pixels in counts {
-      gains[i].campers += (2 * Int(camp.campers) * pixels + camp.pixels) / (2 * camp.pixels)
-    }
+    for i, pixels in counts { shares[i] += camp.density * pixels }
   }
 
-  gains
+  List.filled_by(ground.size, i => Gain {
+    campers: Int((shares[i] + one_camper / 2) / one_camper),
+    pixels: ground[i],
+  })
 }
 
 // Returns how many of an area's dry pixels each spot reaches, or none if there are none nearby.

@@ -15,11 +15,13 @@ fn corner_gain(crowds: [u32]) -> Gain {
   )[0]
 }
 
-test "each area's campers are rounded, halves up, before they're added together" {
+test "the areas' shares are added together, and then rounded, halves up" {
   expect corner_gain([]) == Gain { campers: 0, pixels: 5 }
-  expect corner_gain([1, 1, 1]).campers == 0
-  expect corner_gain([2, 2, 0]).campers == 2
-  expect corner_gain([u32.max_value(); 5]).campers == 5 * (1 << 30)
+  expect corner_gain([1]).campers == 0
+  expect corner_gain([2]).campers == 1
+  expect corner_gain([1, 1, 1]).campers == 1
+  expect corner_gain([2, 2, 0]).campers == 1
+  expect corner_gain([u32.max_value(); 5]).campers == 5 * (1 << 30) - 1
 }
 
 test "the gain is the same however the campers on some ground are grouped" (groups: List<u8>) {
