@@ -788,3 +788,35 @@ test "campers in small groups count toward a new tap" with scenarios {
     """
   expect_suggestion(plan.to_json(site), "--size 400 --taps 4", expected)
 }
+
+test "a new tap isn't put beyond the boundary's line" with scenarios {
+  site = `
+    {"name": "Wedge", "boundary": [[0, 0], [480, 0], [10, 110]], "camps": [],
+    "taps": [{"name": "Gate", "at": [100, 20]}]}
+    `
+  expected = """
+    #  New tap  East  North  Campers gained  Gained m²
+    2  New 1     295     31               0      8,340
+    3  New 2      99     61               0        891
+    4  New 3     472      1               0        885
+    5  New 4     197     41               0         12
+    6  New 5      10     90               0         10
+
+    Wedge
+    2000 x 459 pixels of 0.24 m, which can put a distance off by 0.34 m
+
+    #  Tap          Pixels  Area m²  Campers  Farthest m  Too far m²  Campers too far
+    1  Gate         85,693    4,936        0       89.79           0                0
+    2  New 1        92,675    5,338        0       91.03           0                0
+    3  New 2        81,472    4,693        0       60.26           0                0
+    4  New 3        19,086    1,099        0       90.97           0                0
+    5  New 4       108,864    6,271        0       61.01           0                0
+    6  New 5        69,877    4,025        0       90.30           0                0
+       Whole site  457,667   26,362        0       91.03           0                0
+
+    No ground is more than 100 m from a tap.
+    Checked 100,000 of 457,667 pixels against an exhaustive search: none missed its nearest tap.
+
+    """
+  expect_suggestion(site, "", expected)
+}
