@@ -1,7 +1,9 @@
 import random
 import ./catchments { assign }
 import ./fixtures { plan_of, rectangle }
+import ./plain
 import ./plain_choice
+import ./plain_geometry
 import ./plan { Outline, Plan, Point }
 
 fn pixels_for(plan: Plan, size: Side, limit: Limit, most: Size = 1000) -> List<(Int, Int)> {
@@ -119,7 +121,7 @@ test "the choices are those of a search of every spot" (
   plan = if is_turned { turned(dumbbell(seed)) } else { dumbbell(seed) }
   catchments = assign(plan, 90)
   expect choose(catchments, plan.camps, limit, most)
-    == plain_choice.choose(catchments, plan.camps, limit, most)
+    == plain_choice.choose(catchments, plan, limit, most)
 }
 
 type Shift = Int where -999 <= it <= 999
@@ -138,5 +140,29 @@ test "on pixels of 0.3 m from any origin, the taps are those of the plain way" (
     moved(plan, ((x, y)) => (0.3 * x + F64(east_mm) / 1000.0, 0.3 * y + F64(north_mm) / 1000.0))
   catchments = assign(small, 90)
   expect choose(catchments, small.camps, limit, most)
-    == plain_choice.choose(catchments, small.camps, limit, most)
+    == plain_choice.choose(catchments, small, limit, most)
+}
+
+type Shrink = Int where 1 <= it <= 16
+
+// The edges slope, so they cut through pixels, which are from 3 m wide down to 0.2 m.
+test "whatever the boundary, no new tap is more than a millimeter outside it" (
+  seed: u32,
+  shrink: Shrink,
+  shift: (Shift, Shift)?,
+) {
+  (east_mm, north_mm) = shift else (0, 0)
+  tangled = plain.tangled_plan(seed)
+  plan = moved(
+    plan_of(tangled.boundary, [tangled.boundary[0]]),
+    ((x, y)) => (x / F64(shrink) + F64(east_mm) / 1000.0, y / F64(shrink) + F64(north_mm) / 1000.0),
+  )
+  catchments = assign(plan, 36)
+  limit = (10 * catchments.grid.pixel_mm).ceil_div(1000)
+  choices = choose(catchments, plan.camps, limit, 1000)
+  for choice in choices {
+    expect plain_geometry.distance_outside(plan.boundary, choice.at) <= 1.0
+  }
+
+  expect choices == plain_choice.choose(catchments, plan, limit, 1000)
 }

@@ -4,7 +4,8 @@ import ./choosing { Choice }
 import ./gains { Gain }
 import ./pixel { Pixel }
 import ./plain
-import ./plan { Camp, Limit, Point }
+import ./plain_geometry
+import ./plan { Camp, Limit, Plan, Point }
 import ./runs { Rows }
 
 // From north to south, and then from west to east.
@@ -47,7 +48,8 @@ pub fn gain_at(
 
 type Spot { pixel: Pixel, gain: Gain }
 
-pub fn choose(catchments: Catchments, camps: [Camp], limit: Limit, most: Int) -> List<Choice> {
+pub fn choose(catchments: Catchments, plan: Plan, limit: Limit, most: Int) -> List<Choice> {
+  camps = plan.camps
   spacing = 100 * limit / catchments.grid.pixel_mm
   spots = pixels_of(catchments, catchments.site)
     .filter(pixel => pixel.x % spacing == 0 and pixel.y % spacing == 0)
@@ -60,7 +62,7 @@ pub fn choose(catchments: Catchments, camps: [Camp], limit: Limit, most: Int) ->
       .filter(spot => spot.gain.pixels > 0)
     best_spot =
       useful.max_by(spot => (spot.gain.campers, spot.gain.pixels, remoteness(spot.pixel, taps)))
-    choice = positions(catchments, best_spot?.pixel else loneliest)
+    choice = positions(catchments, plan, best_spot?.pixel else loneliest)
       .filter_map(((east_mm, north_mm)) => {
         pixel = try site_pixel_at(catchments, east_mm, north_mm)
         at: Point = (F64(east_mm) / 1000.0, F64(north_mm) / 1000.0)
@@ -75,7 +77,7 @@ pub fn choose(catchments: Catchments, camps: [Camp], limit: Limit, most: Int) ->
 }
 
 // Where a tap that was chosen for this pixel may stand, in millimeters, in order of preference.
-fn positions(catchments: Catchments, pixel: Pixel) -> List<(Int, Int)> {
+fn positions(catchments: Catchments, plan: Plan, pixel: Pixel) -> List<(Int, Int)> {
   grid = catchments.grid
   x = grid.west_mm + (2 * pixel.x + 1) * grid.pixel_mm / 2
   y = grid.north_mm - (2 * pixel.y + 1) * grid.pixel_mm / 2
@@ -90,6 +92,10 @@ fn positions(catchments: Catchments, pixel: Pixel) -> List<(Int, Int)> {
 
   around.sort_by(((e, n)) => (e - x) * (e - x) + (n - y) * (n - y))
   around.insert(0, (east, north))
+  around.retain(((e, n)) => {
+    plain_geometry.is_inside_or_on(plan.boundary, (F64(e / 1000), F64(n / 1000)))
+  })
+
   around.push((x, y))
   around
 }

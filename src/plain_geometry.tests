@@ -35,3 +35,33 @@ pub fn crossings(outline: Outline) -> List<(Int, Int)> {
 
   pairs
 }
+
+// Whether a point is on an outline, or inside it by the even-odd rule for a ray to the north.
+pub fn is_inside_or_on(outline: Outline, point: Point) -> Bool {
+  (x, y) = in_millimeters(point)
+  edges = edges_of(outline)
+  above = edges.count(edge => {
+    offset = (edge.y - y) * edge.dx + (x - edge.x) * edge.dy
+    (edge.x <= x < edge.x + edge.dx and offset > 0) or (edge.x + edge.dx <= x < edge.x and offset < 0)
+  })
+
+  above % 2 == 1 or edges.any(edge => edge.distance_to(x, y) == 0.0)
+}
+
+// How many millimeters a point is outside an outline.
+pub fn distance_outside(outline: Outline, point: Point) -> F64 {
+  if is_inside_or_on(outline, point) { return 0.0 }
+  (x, y) = in_millimeters(point)
+  edges_of(outline).map(edge => edge.distance_to(x, y)).min() else panic("an outline has edges")
+}
+
+// This is exact when it's 0.
+fn Edge.distance_to(self, x: i128, y: i128) -> F64 {
+  (east, north) = (x - @x, y - @y)
+  along = east * @dx + north * @dy
+  if along <= 0 { return length(east, north) }
+  if along >= @dx * @dx + @dy * @dy { return length(east - @dx, north - @dy) }
+  F64((east * @dy - north * @dx).abs()) / length(@dx, @dy)
+}
+
+fn length(east: i128, north: i128) -> F64 { F64(east * east + north * north).sqrt() }
