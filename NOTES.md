@@ -1,10 +1,6 @@
 # Notes
 
 ## Open questions
-- Where should a new tap go if its nearest whole meter would break rule 9? That point can be off the
-  site, or out of reach of the dry ground that the tap was chosen for. For now rule 9 wins: the tap
-  takes a neighboring whole meter, and keeps its millimeters if none will do, as in a lane that's under
-  a meter wide. README.md has the details.
 - Should rule 11 cover a command line that isn't understood? With `--help >> fair.json`, or a wrong
   option and `2>> fair.json`, the text is still appended. No plan has been named at that point, and the
   limits in package.stet only let the program look at the files of a command line that it accepts.
@@ -30,6 +26,7 @@
 12. The table of new taps, the saved plan and the map all have each new tap in the same place.
 13. The taps that the plan already had stay exactly where they were.
 14. A report never stays silent about two edges of an outline that cross.
+15. No new tap is more than a millimeter outside the boundary.
 
 ## Other rules
 - Distances run between the centers of pixels, in a straight line that may leave the site. The
@@ -83,9 +80,9 @@
 - A new tap's position starts as the center of the pixel that was chosen, with half a millimeter rounded
   west and north. That's rounded to whole meters in the plan's coordinates, with half a meter going west
   and north. Its gains, and the next choice, are counted from the pixel that holds the rounded position.
-- If that would break rule 9, the tap takes whichever of the eight whole-meter points around that one
-  keeps the rule and is nearest to the center, with ties going north and then west. If none does, it
-  stands at the center. A point beyond the grid is never taken, since the pixels would move to hold it.
+- That point has to keep rule 9, and be inside the boundary, by the even-odd rule, or exactly on its line.
+  If it doesn't, the tap takes whichever of the eight whole-meter points around it does and is nearest to
+  the center, with ties going north and then west. If none does, it stands at the center.
 - The table of new taps writes a whole number of meters with no decimal point, no commas and never as
   -0, and any other number with three decimals.
 - A new tap goes after the other taps, and takes the first of the names "New 1", "New 2" and so on that

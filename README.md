@@ -128,16 +128,16 @@ rounded once.
 That pixel's center is rounded to the nearest whole meter east and north, with half a meter going west
 and north. The tap stands there, and its gains are counted from there. The plan's own taps never move.
 
-Sometimes the rounded point isn't on a pixel of the site, or a tap there would gain nothing. The tap
-then takes the nearest of the eight whole-meter points around it that's on the site and gains a pixel.
-If there's none, as in a lane under a meter wide, it stays at the center, and the table gives that to
-the millimeter.
+The rounded point has to be on a pixel of the site, be inside the boundary or exactly on its line, and
+gain a pixel. If it fails any of those, the tap takes the nearest of the eight whole-meter points around
+it that meets them all. If there's none, as in a lane under a meter wide, it stays at the center, and the
+table gives that to the millimeter.
 
 The suggestions have limits:
 - These may not be the fewest taps that would do, since each is chosen without a thought for the next.
 - The last taps may gain very little, even a single pixel, so look at what each one gains.
-- Nothing is known of pipes or obstacles. A new tap may be in a pond, or right on the boundary. Since
-  the site is made of pixels, it may even be a fraction of a pixel outside.
+- Nothing is known of pipes or obstacles. A new tap may be in a pond, or right on the boundary, though
+  never more than a millimeter outside it.
 - The choice uses true distances and the report uses the flood's, so a miss of the flood can still
   count a pixel as too far when none is dry.
 
@@ -237,6 +237,9 @@ The rules:
 14. **Crossed outlines.** It's proved that the report has a line for the boundary, or for a camping
     area, if two of its edges cross and never otherwise, and that the pair that's found does cross.
     Rounding the corners to millimeters, and the line's words and numbers, are only tested.
+15. **Inside the boundary.** It's proved that each new tap either passed the test of being inside the
+    boundary or on it, or is at the center of a pixel of the site. That this test is right, and that such
+    a center is within a millimeter of the inside, are only tested.
 
 These things are also proved of the report that's printed:
 - It's made from the same catchments as the picture.

@@ -2,17 +2,18 @@
 import parallel
 import ./catchments { Catchments }
 import ./dry { Dry, holds }
+import ./edges { Fence }
 import ./gains { Block, Camping, Gain, camping_in, side }
 import ./grid { Grid, whole_meters_near }
 import ./pixel { Pixel, Side, max_side }
-import ./plan { Camp, Limit, Point }
+import ./plan { Limit, Plan, Point }
 import ./runs { covers }
 
 // Where a new tap stands, the pixel that holds that point, and what it gains from there.
 pub data Choice { at: Point, pixel: Pixel, gain: Gain }
 
 // Adds taps until no pixel is dry, or there are `most` new ones.
-pub fn choose(catchments: Catchments, camps: [Camp], limit: Limit, most: Size) -> List<Choice> {
+pub fn choose(catchments: Catchments, plan: Plan, limit: Limit, most: Size) -> List<Choice> {
   require 10 * catchments.grid.pixel_mm <= 1000 * limit
 
   // Each new tap is on a pixel of the site, and gains a pixel that was dry until then.
@@ -22,6 +23,12 @@ pub fn choose(catchments: Catchments, camps: [Camp], limit: Limit, most: Size) -
   // That's the pixel of its position.
   claim every choice in result { is_on_its_pixel(choice, catchments.grid) }
 
+  // It's inside the boundary or on its line, unless it's at the center of that pixel.
+  claim every choice in result {
+    identical(choice.at, catchments.grid.center(choice.pixel))
+      or Fence(plan.boundary).encloses(choice.at)
+  }
+
   // It only stops early if no pixel is left dry.
   claim result.size <= most
   claim if result.size < most {
@@ -30,7 +37,8 @@ pub fn choose(catchments: Catchments, camps: [Camp], limit: Limit, most: Size) -
     }
   }
 
-  camping = camping_in(catchments, camps)
+  camping = camping_in(catchments, plan.camps)
+  boundary = Fence(plan.boundary)
   spacing = min(limit * 1000 / 10 / catchments.grid.pixel_mm, max_side)
   var dry = Dry(catchments, limit), choices = List<Choice>()
   var search = Search(:spots(spacing), dry, camping)
@@ -47,7 +55,7 @@ pub fn choose(catchments: Catchments, camps: [Camp], limit: Limit, most: Size) -
     }
 
     chosen = best else panic("a dry pixel can always have a tap")
-    choice = place_near(chosen, dry, camping)
+    choice = place_near(chosen, dry, camping, boundary)
     proof helping_is_useful(choice.pixel, dry, choices, reach)
     choices.push(choice)
     dry.add_tap(choice.pixel)
@@ -56,11 +64,13 @@ pub fn choose(catchments: Catchments, camps: [Camp], limit: Limit, most: Size) -
   choices
 }
 
-// Rounds the chosen pixel's center to whole meters. The nearest may be off the site or gain
-// nothing, so those around it are tried too, and the center itself is the last resort.
-fn place_near(chosen: Pixel, dry: Dry, camping: [Camping]) -> Choice {
+// Rounds the chosen pixel's center to whole meters. The nearest may be off the site, outside the
+// boundary or gain nothing, so those around it are tried too, and the center is the last resort.
+fn place_near(chosen: Pixel, dry: Dry, camping: [Camping], boundary: Fence) -> Choice {
   claim if helps(chosen, dry) { helps(result.pixel, dry) }
   claim is_on_its_pixel(result, dry.catchments.grid)
+  claim identical(result.at, dry.catchments.grid.center(result.pixel))
+    or boundary.encloses(result.at)
 
   grid = dry.catchments.grid
   center = grid.center(chosen)
@@ -68,6 +78,7 @@ fn place_near(chosen: Pixel, dry: Dry, camping: [Camping]) -> Choice {
     if not grid.contains(at) { continue }
     pixel = grid.pixel_at(at)
     if not dry.catchments.site.row(pixel.y).any(run => run.from <= pixel.x < run.to) { continue }
+    if not boundary.encloses(at) { continue }
     gain = gains.at(pixel, dry, camping)
     if gain.pixels > 0 { return Choice { at, pixel, gain } }
   }

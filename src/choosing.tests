@@ -4,11 +4,10 @@ import ./fixtures { plan_of, rectangle }
 import ./plain
 import ./plain_choice
 import ./plain_geometry
-import ./plan { Outline, Plan, Point }
+import ./plan { Camp, Outline }
 
 fn pixels_for(plan: Plan, size: Side, limit: Limit, most: Size = 1000) -> List<(Int, Int)> {
-  choose(assign(plan, size), plan.camps, limit, most)
-    .map(choice => (choice.pixel.x, choice.pixel.y))
+  choose(assign(plan, size), plan, limit, most).map(choice => (choice.pixel.x, choice.pixel.y))
 }
 
 // At size 100 a pixel is a meter. The tap is on the west end.
@@ -38,7 +37,8 @@ test "if the site has no spot, the farthest dry pixel gets the tap" {
 
 // The first new tap at a limit of 2 m, on pixels of 0.2 m, where the boundary is 20 m long.
 fn first_tap(boundary: Outline, tap: Point, camps: [Camp] = []) -> Choice {
-  choose(assign(plan_of(boundary, [tap], camps), 100), camps, 2, 1)[0]
+  plan = plan_of(boundary, [tap], camps)
+  choose(assign(plan, 100), plan, 2, 1)[0]
 }
 
 test "a tap's gain is counted from the pixel of its rounded position" {
@@ -50,7 +50,8 @@ test "a tap's gain is counted from the pixel of its rounded position" {
 test "a tap whose nearest whole meter would gain nothing takes the next" {
   // The lane has no spot, so the field's last is chosen, at 4.25 m. There's a tap at 4 m already.
   boundary: Outline = [(0.0, 0.1), (4.4, 0.1), (4.4, 0.0), (10.0, 0.0), (10.0, -0.1), (0.0, -0.1)]
-  expect choose(assign(plan_of(boundary, [(1.0, 0.0), (4.0, 0.0)]), 100), [], 2, 1)
+  plan = plan_of(boundary, [(1.0, 0.0), (4.0, 0.0)])
+  expect choose(assign(plan, 100), plan, 2, 1)
     == [Choice { at: (5.0, 0.0), pixel: Pixel { x: 50, y: 1 }, gain: Gain { pixels: 10 } }]
 }
 
@@ -120,8 +121,7 @@ test "the choices are those of a search of every spot" (
 ) {
   plan = if is_turned { turned(dumbbell(seed)) } else { dumbbell(seed) }
   catchments = assign(plan, 90)
-  expect choose(catchments, plan.camps, limit, most)
-    == plain_choice.choose(catchments, plan, limit, most)
+  expect choose(catchments, plan, limit, most) == plain_choice.choose(catchments, plan, limit, most)
 }
 
 type Shift = Int where -999 <= it <= 999
@@ -139,7 +139,7 @@ test "on pixels of 0.3 m from any origin, the taps are those of the plain way" (
   small =
     moved(plan, ((x, y)) => (0.3 * x + F64(east_mm) / 1000.0, 0.3 * y + F64(north_mm) / 1000.0))
   catchments = assign(small, 90)
-  expect choose(catchments, small.camps, limit, most)
+  expect choose(catchments, small, limit, most)
     == plain_choice.choose(catchments, small, limit, most)
 }
 
@@ -159,7 +159,7 @@ test "whatever the boundary, no new tap is more than a millimeter outside it" (
   )
   catchments = assign(plan, 36)
   limit = (10 * catchments.grid.pixel_mm).ceil_div(1000)
-  choices = choose(catchments, plan.camps, limit, 1000)
+  choices = choose(catchments, plan, limit, 1000)
   for choice in choices {
     expect plain_geometry.distance_outside(plan.boundary, choice.at) <= 1.0
   }

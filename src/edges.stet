@@ -63,3 +63,39 @@ pub fn edges_of(corners: [Corner]) -> List<Edge> {
 
   edges
 }
+
+// An outline in stretches, so that most of a long one can be skipped for any one point.
+pub type Fence { stretches: List<Stretch> }
+
+type Stretch { edges: List<Edge>, bottom: i128, top: i128 }
+
+const stretch_edges = 256
+
+pub fn Fence.new(outline: Outline) -> Fence {
+  var stretches = List<Stretch>()
+  for edges in edges_of(corners_of(outline)).chunks(stretch_edges) {
+    bottom = edges.map(edge => edge.bottom()).min() else panic("a chunk isn't empty")
+    top = edges.map(edge => edge.top()).max() else panic("a chunk isn't empty")
+    stretches.push(Stretch { edges, bottom, top })
+  }
+
+  Fence { stretches }
+}
+
+// Whether a point is on the outline, or inside it by the even-odd rule.
+pub fn Fence.encloses(self, point: Point) -> Bool {
+  corner = corner_at(point)
+  var is_inside = false
+  for stretch in @stretches {
+    if not (stretch.bottom <= corner.height() <= stretch.top) { continue }
+    for edge in stretch.edges {
+      // Only the end itself has an end's height, so no end is counted twice.
+      if not (edge.bottom() <= corner.height() <= edge.top()) { continue }
+      side = edge.side(corner)
+      if side == 0 { return true }
+      if side > 0 { is_inside = not is_inside }
+    }
+  }
+
+  is_inside
+}

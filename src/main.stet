@@ -234,9 +234,9 @@ fn map_site(site: Plan, options: Options) {
 fn suggest_taps(source: cli.File, request: Suggest, options: Options) {
   // The taps are chosen for the plan that was read, with the limit and the number that were asked
   // for.
-  claim before choosing.choose(mapped, _, limit, most) {
+  claim before choosing.choose(mapped, plan, limit, most) {
     limit == options.limit and most == request.taps and any read_plan(_) returned site {
-      any catchments.assign(from, size) returned made {
+      identical(plan, site) and any catchments.assign(from, size) returned made {
         identical(from, site) and size == options.size and identical(made, mapped)
       }
     }
@@ -275,7 +275,7 @@ fn suggest_taps(source: cli.File, request: Suggest, options: Options) {
   assigned = assign_site(site, options)
   if request.save_plan is some(file) { check_new_plan(file, source, options) }
 
-  choices = choosing.choose(assigned, site.camps, options.limit, request.taps)
+  choices = choosing.choose(assigned, site, options.limit, request.taps)
   better = suggestions.add_taps(site, choices)
   text = draw_site(better, options, choices.size)
   if request.save_plan is some(file) { save_plan(file, better, options) }

@@ -42,7 +42,8 @@ pub fn is_inside_or_on(outline: Outline, point: Point) -> Bool {
   edges = edges_of(outline)
   above = edges.count(edge => {
     offset = (edge.y - y) * edge.dx + (x - edge.x) * edge.dy
-    (edge.x <= x < edge.x + edge.dx and offset > 0) or (edge.x + edge.dx <= x < edge.x and offset < 0)
+    (edge.x <= x < edge.x + edge.dx and offset > 0)
+      or (edge.x + edge.dx <= x < edge.x and offset < 0)
   })
 
   above % 2 == 1 or edges.any(edge => edge.distance_to(x, y) == 0.0)
