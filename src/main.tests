@@ -820,3 +820,77 @@ test "a new tap isn't put beyond the boundary's line" with scenarios {
     """
   expect_suggestion(site, "", expected)
 }
+
+test "a tap that's mistyped beyond the limit from the site is pointed out" with scenarios {
+  expected = """
+    Meadow Fair
+    2000 x 231 pixels of 1.3 m, which can put a distance off by 1.84 m
+
+    #  Tap         Pixels  Area m²  Campers  Farthest m  Too far m²  Campers too far
+    1  Gate        63,776  107,781    1,200      357.55      78,576              543
+    2  Stage            0        0        0           -           0                0
+       Whole site  63,776  107,781    1,200      357.55      78,576              543
+
+    Tap 2, "Stage", is more than 100 m from the site: check its position.
+    73.0% of the ground is more than 100 m from a tap, with 543 of the campers.
+    Checked 63,776 of 63,776 pixels against an exhaustive search: none missed its nearest tap.
+
+    """
+  expect_report(meadow.replace("260", "2600"), "", expected)
+}
+
+test "a tap whose pixel is exactly the limit from the site isn't pointed out" with scenarios {
+  site = `
+    {"name": "Reach", "boundary": [[0, 0], [200, 0], [200, 100], [0, 100]], "camps": [],
+    "taps": [{"name": "Edge", "at": [297, 52]}, {"name": "Past", "at": [302, 32]}, {"name": "Corner", "at": [257, 182]},
+    {"name": "Beyond", "at": [-62, 182]}, {"name": "Far", "at": [-98, 12]}]}
+    `
+  expected = """
+    Reach
+    80 x 37 pixels of 5 m, which can put a distance off by 7.08 m
+
+    #  Tap         Pixels  Area m²  Campers  Farthest m  Too far m²  Campers too far
+    1  Edge           154    3,850        0      200.07       3,825                0
+    2  Past           140    3,500        0      196.60       3,475                0
+    3  Corner         107    2,675        0      193.01       2,650                0
+    4  Beyond         138    3,450        0      200.00       3,450                0
+    5  Far            261    6,525        0      199.07       6,500                0
+       Whole site     800   20,000        0      200.07      19,900                0
+
+    Tap 4, "Beyond", is more than 100 m from the site: check its position.
+    99.5% of the ground is more than 100 m from a tap, with 0 of the campers.
+    Checked 800 of 800 pixels against an exhaustive search: none missed its nearest tap.
+
+    """
+  expect_report(site, "--size 80", expected)
+}
+
+test "crossed outlines and then stray taps come before the other lines" with scenarios {
+  site = `
+    {"name": "Pond", "boundary": [[0, 0], [200, 0], [200, 100], [0, 100], [0, 50], [80, 50], [80, 70], [120, 70],
+    [120, 30], [80, 30], [80, 50], [0, 50], [0, 0]],
+    "camps": [{"name": "Touch", "campers": 40, "outline": [[130, 10], [190, 10], [190, 60], [160, 10], [130, 60]]},
+    {"name": "Over", "campers": 100, "outline": [[180, 60], [300, 60], [300, 100], [180, 100]]},
+    {"name": "Elm", "campers": 300, "outline": [[10, 60], [10, 90], [70, 60], [70, 92]]}],
+    "taps": [{"name": "Gate", "at": [31, 21]}, {"name": "Twin", "at": [31.5, 21]}, {"name": "Lost", "at": [400, 50]}]}
+    `
+  expected = """
+    Pond
+    100 x 25 pixels of 4 m, which can put a distance off by 5.66 m
+
+    #  Tap         Pixels  Area m²  Campers  Farthest m  Too far m²  Campers too far
+    1  Gate         1,150   18,400      440      184.40       7,904              140
+    2  Twin             0        0        0           -           0                0
+    3  Lost             0        0        0           -           0                0
+       Whole site   1,150   18,400      440      184.40       7,904              140
+
+    Camping area "Elm" crosses itself where edge 2-3 meets edge 4-1: check its corners.
+    Tap 3, "Lost", is more than 100 m from the site: check its position.
+    Tap 2 is on the same pixel as tap 1, whose row counts for both.
+    Only 800 of the 4,800 m² of camping area "Over" are mapped, and all its campers are counted there.
+    43.0% of the ground is more than 100 m from a tap, with 140 of the campers.
+    Checked 1,150 of 1,150 pixels against an exhaustive search: none missed its nearest tap.
+
+    """
+  expect_report(site, "--size 100", expected)
+}
