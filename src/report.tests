@@ -1,6 +1,7 @@
 import ./catchments { assign }
 import ./fixtures { plan_of, rectangle, strip }
 import ./plain
+import ./plain_choice
 import ./plain_geometry
 import ./plan { Camp, Outline, Point }
 import ./runs { Rows }
@@ -265,6 +266,33 @@ test "corners are numbered without commas, and an area's name never breaks that 
   expect notes_in(report_of(strip([Camp { name: "A\nB", campers: 0, outline }]), 10, 3)) == [
     "Camping area \"A\u{fffd}B\" crosses itself where edge 1201-1202 meets edge 1203-1: check its corners.",
   ]
+}
+
+test "a tap is named just if it's beyond the limit from every pixel of the site" (
+  seed: u32,
+  limit: ShortLimit,
+) {
+  plan = plain.tangled_plan(seed)
+  catchments = assign(plan, 22)
+  site_pixels = plain_choice.pixels_of(catchments, catchments.site).size
+  var expected = List<Text>()
+  for i, tap in catchments.taps {
+    if plain_choice.dry_pixels(catchments, limit, [tap]).size == site_pixels {
+      expected.push(
+        "Tap {i + 1}, \"T{i + 1}\", is more than {limit} m from the site: check its position."
+      )
+    }
+  }
+
+  notes = notes_in(write(plan, catchments, limit, 1))
+  expect notes.filter(note => note.ends_with("check its position.")) == expected
+}
+
+test "a stray tap's name never breaks its line, and the limit has commas" {
+  var plan = plan_of(rectangle(0.0, 0.0, 500.0, 500.0), [(3000.0, 0.0)])
+  plan.taps[0].name = "A\nB"
+  expect notes_in(report_of(plan, 30, 2000))
+    == ["Tap 1, \"A\u{fffd}B\", is more than 2,000 m from the site: check its position."]
 }
 
 // The lines between the table and the verdict.
