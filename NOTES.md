@@ -47,7 +47,8 @@
   to the nearest, halves up. Its line comes in the plan's order, after any about taps that share a
   pixel and before the verdict. A line break or other control character in a name prints as U+FFFD.
 - The lines about outlines that cross themselves come straight after the table's blank line: the
-  boundary's, and then the camping areas' in the plan's order, even those with no campers.
+  boundary's, and then the camping areas' in the plan's order, even those with no campers. Next come
+  those about taps that are far from the site, in the plan's order, even for taps that share a pixel.
 - A plan is refused if it has no tap or an unknown field, if its boundary holds no pixel, or if an
   area with campers covers no pixel of the site. No image is written then.
 - Of several reasons to refuse a plan, degrees is given first, then pixels that are too coarse, and

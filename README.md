@@ -84,6 +84,10 @@ Two edges cross if they share exactly one point, and it's an end of neither, jud
 millimeters. So touching, retracing and repeating a corner don't count, and an outline that passes
 through itself just at one of its corners gets no line.
 
+A tap whose pixel is beyond the limit from every pixel of the site may be mistyped, so it's named too:
+
+    Tap 2, "Stage", is more than 100 m from the site: check its position.
+
 On the map, ground within the limit is blue, and ground beyond it is orange to red. Camping areas are
 hatched in green, and each tap is a dot with its number from the table. In the plan's order, a number
 goes below its dot, or else above, to the right or to the left: the first place that's wholly in the
@@ -248,6 +252,9 @@ These things are also proved of the report that's printed:
 - The "Whole site" row has the totals of the pixels, areas and campers, and of those that are too far.
   Its area is that of the site's pixels.
 - It says that no ground is too far if no pixel is, and never otherwise.
+
+It's proved that a tap is judged to be far from the site just if its pixel is beyond the limit from all
+of the site's. Writing a line for each such tap is only tested.
 
 The rest of the report is only tested: the farthest distances, the figures in the sentence on how much
 is too far, the lines about taps that share a pixel and about camping areas that are mostly off the

@@ -1,5 +1,6 @@
 // The pixels of the site that are beyond the limit of every tap. The flood plays no part in this.
 import ./catchments { Catchments }
+import ./grid { Grid }
 import ./pixel { Pixel }
 import ./plan { Limit }
 import ./runs { Run, covers }
@@ -42,6 +43,11 @@ spec fn has_no_empty_run(runs: [Run]) -> Bool {
 // No two pixels are this far apart, as a squared distance.
 const beyond_any_grid = 1 << 29
 
+// The largest squared distance between pixels that's within the limit.
+pub fn reach_of(grid: Grid, limit: Limit) -> Size {
+  Int(min(grid.reach(limit * 1000), beyond_any_grid))
+}
+
 pub fn Dry.new(catchments: Catchments, limit: Limit) -> Dry {
   claim identical(result.catchments, catchments) and result.taps == catchments.taps
   claim result.reach == min(catchments.grid.reach(limit * 1000), beyond_any_grid)
@@ -49,7 +55,7 @@ pub fn Dry.new(catchments: Catchments, limit: Limit) -> Dry {
   var dry = Dry {
     catchments,
     taps: [],
-    reach: Int(min(catchments.grid.reach(limit * 1000), beyond_any_grid)),
+    reach: reach_of(catchments.grid, limit),
     rows: List.filled_by(catchments.grid.height, y => copy catchments.site.row(y)),
   }
 

@@ -25,7 +25,7 @@ pub fn write(plan: Plan, catchments: Catchments, limit: Limit, sample_size: Size
   claim result
     == "{printf.replace_control_chars(plan.name)}\n{grid_line(grid)}\n\n"
       + "{format(lines_of(plan, grid, numbers))}\n{crossing_lines(plan)}"
-      + "{shared_pixel_lines(catchments)}"
+      + "{far_tap_lines(plan, catchments, limit)}{shared_pixel_lines(catchments)}"
       + "{overhang_lines(plan, catchments)}{far_line(numbers.total, limit)}\n"
       + "{audit_line(audit.check(catchments, sample_size), grid, numbers.total.ground.pixels)}\n"
 
@@ -42,6 +42,7 @@ pub fn write(plan: Plan, catchments: Catchments, limit: Limit, sample_size: Size
   text.add("{grid_line(catchments.grid)}\n\n")
   text.add("{table_text}\n")
   text.add(crossing_lines(plan))
+  text.add(far_tap_lines(plan, catchments, limit))
   text.add(shared_pixel_lines(catchments))
   text.add(overhang_lines(plan, catchments))
   text.add("{far_line(table.total, limit)}\n")
@@ -201,6 +202,17 @@ fn crossing_line(subject: Str, outline: Outline) -> Text {
 
 fn edge_name(index: Size, outline: Outline) -> Text {
   "{index + 1}-{(index + 1) % outline.size + 1}"
+}
+
+fn far_tap_lines(plan: Plan, catchments: Catchments, limit: Limit) -> Text {
+  var lines = ""
+  for i, pixel in catchments.taps {
+    if not mistakes.is_far_from_site(pixel, catchments, limit) { continue }
+    tap = "Tap {i + 1}, \"{printf.replace_control_chars(plan.taps[i].name)}\""
+    lines.add("{tap}, is more than {limit.with_commas()} m from the site: check its position.\n")
+  }
+
+  lines
 }
 
 fn shared_pixel_lines(catchments: Catchments) -> Text {
