@@ -88,6 +88,9 @@ A tap whose pixel is beyond the limit from every pixel of the site may be mistyp
 
     Tap 2, "Stage", is more than 100 m from the site: check its position.
 
+Distances are straight lines, which may cross ground that's outside the site, such as a creek. A lane
+that's narrower than a pixel can drop out of the map and the report, so raise `--size` if you have one.
+
 On the map, ground within the limit is blue, and ground beyond it is orange to red. Camping areas are
 hatched in green, and each tap is a dot with its number from the table. In the plan's order, a number
 goes below its dot, or else above, to the right or to the left: the first place that's wholly in the
@@ -176,8 +179,10 @@ corners, and 7 s with 500,000.
 `suggest` keeps the dry pixels as runs too, and scores the spots in blocks of 32 by 32. A new tap never
 makes a spot better, so only the block that seems best has to be scored again. The sample takes 30 ms,
 or half a second at `--limit 50`. It's slowest when the limit is under 20 pixels, since every pixel is
-then a spot: about a second at the default size, and up to a minute at 16384. Many camping areas that
-overlap slow it down too.
+then a spot: about a second at the default size, and up to a minute at 16384. Thousands of camping areas,
+or many that overlap, slow it down too, and so do many long, narrow shapes, whether they're camping
+areas or parts of the boundary. On a 2 km square, 19,600 pitches take a few seconds, and 200 strips
+about ten.
 
 ## What's proved, and what's tested
 The rules are numbered as in NOTES.md. These gaps apply to all of them:
@@ -269,7 +274,8 @@ The tests also compare the floods, the counts, the picture and the new taps with
 generated inputs. The scripts in test/ run on real vector instructions. floods.stet compares the two floods on
 about a thousand layouts, some of them at full size, that are chosen to make the flood miss.
 reference.py compares the built program's report and colors with a separate flood in Python, and
-choices.py compares its new taps with a search of every spot.
+choices.py compares its new taps with a search of every spot. outlines.py maps outlines of 100,000
+corners, and keeping.py appends a run's streams to its plan.
 
     stet prove --thorough
     stet test --thorough --scripts

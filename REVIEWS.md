@@ -1,4 +1,6 @@
 # Reviews
+The owner has answered the eleven questions below. Questions 1, 2, 3 and 10, and the mistyped tap in 9,
+led to changes. The rest were settled as built, including the piped plan in 2.
 
 ## 2027-01-07, after "Put new taps at whole meters"
 No bug was found.
