@@ -49,10 +49,6 @@ pub fn find(outline: Outline) -> Crossing? {
   corners = corners_of(outline)
   var edges = edges_of(corners)
   edges.sort_by(edge => edge.bottom())
-  prove every edge in edges { edge.is_one_of(corners) }
-  prove every i in 0..corners.size {
-    corners[i] == corners[next_corner(corners, i)] or any edge in edges { edge.index == i }
-  }
 
   (a, b) = sweep(edges) else {
     prove every i in 0..corners.size {
@@ -80,25 +76,15 @@ fn sweep(edges: [Edge]) -> (Edge, Edge)? {
 
   prove every i in 0..edges.size { by_top.has(u32(i)) }
   prove every i in by_top { i < edges.size }
-  prove every j in 0..by_top.size {
-    every i in 0..j { edges[by_top[i]].top() <= edges[by_top[j]].top() }
-  }
 
   var met = List<u32>(), next = 0
   for done, ending in by_top {
+    // Each edge that has begun is either still met, in order, or has ended without crossing any.
     invariant 0 <= next <= edges.size and is_in_order(met, edges)
     invariant every i in met { i < next and by_top[done..].has(i) }
     invariant every i in 0..next { met.has(u32(i)) or is_clear(i, edges) }
-    invariant every i in by_top[..done] {
-      i < next and (next == edges.size or edges[i].top() <= edges[next].bottom())
-    }
-
-    invariant every i in met {
-      every j in by_top[done..] { edges[i].bottom() < edges[j].top() }
-    }
 
     while next < edges.size and edges[next].bottom() < edges[ending].top() {
-      invariant 0 <= next <= edges.size and is_in_order(met, edges)
       invariant every i in met { i < next and by_top[done..].has(i) }
       invariant every i in 0..next { met.has(u32(i)) or is_clear(i, edges) }
       invariant every i in by_top[..done] {
@@ -139,7 +125,6 @@ fn begin(index: u32, edit met: List<u32>, edges: [Edge]) -> (Edge, Edge)? {
   at = place_of(index, met, edges)
   proof beginning_in_order(index, at, met, edges)
   met.insert(at, index)
-  prove met == (old met)[..at] + [index] + (old met)[at..]
   crossing_at(at, met, edges) else crossing_at(at + 1, met, edges)
 }
 
@@ -158,7 +143,6 @@ fn end(index: u32, edit met: List<u32>, edges: [Edge]) -> (Edge, Edge)? {
   if met[at] != index { panic("the edges that the line meets are in order") }
   proof ending_in_order(at, met, edges)
   met.remove(at)
-  prove met == (old met)[..at] + (old met)[at + 1..]
   crossing_at(at, met, edges)
 }
 

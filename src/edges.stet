@@ -51,11 +51,6 @@ pub fn edges_of(corners: [Corner]) -> List<Edge> {
 
   var edges = List<Edge>()
   for index, from in corners {
-    invariant every edge in edges { edge.is_one_of(corners) }
-    invariant every i in 0..index {
-      corners[i] == corners[next_corner(corners, i)] or any edge in edges { edge.index == i }
-    }
-
     to = corners[if index + 1 == corners.size { 0 } else { index + 1 }]
     if from.height() < to.height() { edges.push(Edge { index, low: from, high: to }) }
     if to.height() < from.height() { edges.push(Edge { index, low: to, high: from }) }

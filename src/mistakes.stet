@@ -56,6 +56,8 @@ pub fn is_far_from_site(tap: Pixel, catchments: Catchments, limit: Limit) -> Boo
 
   radius = reach.isqrt()
   (top, bottom) = (max(tap.y - radius, Int(site.top)), min(tap.y + radius + 1, site.bottom()))
+
+  // Capping the reach changes nothing on a grid, and the rows that the loop skips are too far.
   prove every y: Int {
     every x: Int {
       if covers(site.row(y), x) {
@@ -64,6 +66,7 @@ pub fn is_far_from_site(tap: Pixel, catchments: Catchments, limit: Limit) -> Boo
       }
     }
   } by {
+    // Without these steps, the proof takes a long search.
     prove if covers(site.row(y), x) { 0 <= x < max_side and 0 <= y < max_side }
     distance_bounds(tap, x, y, reach, radius)
   }

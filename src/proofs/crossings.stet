@@ -3,6 +3,7 @@ part of crossings
 
 spec fn crosses(a: Edge, b: Edge) -> Bool { cross(a.low, a.high, b.low, b.high) }
 
+// This edge crosses none of them.
 spec fn is_clear(index: Int, edges: [Edge]) -> Bool {
   0 <= index < edges.size and every other in edges { not crosses(edges[index], other) }
 }
@@ -66,10 +67,6 @@ spec fn is_in_order(met: [u32], edges: [Edge]) -> Bool {
     and every i in 1..met.size { lead_at_top(edges[met[i - 1]], edges[met[i]]) >= 0 }
 }
 
-proof fn lead_is_mutual(a: Edge, b: Edge, height: Int) {
-  claim lead(b, a, height) == -lead(a, b, height)
-}
-
 proof fn lead_is_straight(a: Edge, b: Edge, from: Int, to: Int) {
   claim if from < to {
     have_one_sign(lead(a, b, to) - lead(a, b, from), spread(a, b))
@@ -80,13 +77,6 @@ proof fn lead_is_straight(a: Edge, b: Edge, from: Int, to: Int) {
   }
 
   prove lead(a, b, to) - lead(a, b, from) == spread(a, b) * (to - from)
-
-  scaling_keeps_sign(spread(a, b), to - from)
-  scaling_keeps_sign(spread(a, b), from - to)
-}
-
-proof fn scaling_keeps_sign(x: Int, factor: Int) {
-  claim if factor > 0 { have_one_sign(x, x * factor) }
 }
 
 proof fn lead_carries_over(a: Edge, b: Edge, c: Edge, height: Int) {
@@ -94,22 +84,15 @@ proof fn lead_carries_over(a: Edge, b: Edge, c: Edge, height: Int) {
   claim lead(a, c, height) >= 0
 
   prove lead(a, c, height) * rise(b) == lead(a, b, height) * rise(c) + lead(b, c, height) * rise(a)
-
-  scaling_keeps_sign(lead(a, c, height), rise(b))
-  scaling_keeps_sign(lead(a, b, height), rise(c))
-  scaling_keeps_sign(lead(b, c, height), rise(a))
 }
 
 proof fn lead_at_corner(a: Edge, b: Edge, corner: Corner) {
   require corner == b.low or corner == b.high
   claim have_one_sign(a.side(corner), lead(a, b, corner.height()))
 
-  prove east_at(b, corner.height()) == corner.east * rise(b)
   prove corner.east * rise(a) - east_at(a, corner.height()) == tilt * a.side(corner)
   prove lead(a, b, corner.height())
     == (corner.east * rise(a) - east_at(a, corner.height())) * rise(b)
-
-  scaling_keeps_sign(corner.east * rise(a) - east_at(a, corner.height()), rise(b))
 }
 
 proof fn leads_at_ends(a: Edge, b: Edge) {
@@ -122,19 +105,10 @@ proof fn leads_at_ends(a: Edge, b: Edge) {
   claim have_one_sign(-b.side(a.low), lead(a, b, a.bottom()))
     and have_one_sign(-b.side(a.high), lead(a, b, a.top()))
 
-  lead_is_mutual(a, b, a.bottom())
-  lead_is_mutual(a, b, a.top())
-  lead_is_mutual(a, b, b.bottom())
-  lead_is_mutual(a, b, b.top())
   lead_at_corner(a, b, b.low)
   lead_at_corner(a, b, b.high)
   lead_at_corner(b, a, a.low)
   lead_at_corner(b, a, a.high)
-}
-
-proof fn crossing_is_parting(a: Edge, b: Edge) {
-  claim crosses(a, b)
-    == (are_opposite(a.side(b.low), a.side(b.high)) and are_opposite(b.side(a.low), b.side(a.high)))
 }
 
 // Two edges cross just if they change places within the heights that they share.
@@ -143,10 +117,7 @@ proof fn crossing_is_swapping(a: Edge, b: Edge) {
     == (shared_bottom(a, b) < shared_top(a, b)
       and are_opposite(lead_at_bottom(a, b), lead_at_top(a, b)))
 
-  crossing_is_parting(a, b)
   leads_at_ends(a, b)
-  lead_is_straight(a, b, a.bottom(), a.top())
-  lead_is_straight(a, b, b.bottom(), b.top())
   lead_is_straight(a, b, a.bottom(), b.bottom())
   lead_is_straight(a, b, a.top(), b.top())
   lead_is_straight(a, b, a.bottom(), b.top())
@@ -190,6 +161,7 @@ proof fn beginning_in_order(index: u32, at: Int, met: [u32], edges: [Edge]) {
   }
 
   prove every i in at..met.size { lead_at_bottom(edge, edges[met[i]]) >= 0 } by {
+    // Likewise, it's west of its new neighbor to the east, which is west of the rest.
     if i > at {
       in_order_at(height, met, edges, at, i)
       lead_carries_over(edge, edges[met[at]], edges[met[i]], height)
@@ -213,6 +185,8 @@ proof fn ending_in_order(at: Int, met: [u32], edges: [Edge]) {
 
   if 0 < at < met.size - 1 {
     (a, b) = (edges[met[at - 1]], edges[met[at + 1]])
+
+    // The new neighbors are in order here, so they can't have set off the other way.
     in_order_at(height, met, edges, at - 1, at + 1)
     lead_is_straight(a, b, shared_bottom(a, b), height)
     lead_is_straight(a, b, height, shared_top(a, b))
@@ -230,7 +204,6 @@ proof fn crossing_by_index(corners: [Corner], a: Edge, b: Edge) {
   claim crosses(a, b) == edges_cross(corners, min(a.index, b.index), max(a.index, b.index))
 
   direction_is_ignored(a.low, a.high, b.low, b.high)
-  direction_is_ignored(b.low, b.high, a.low, a.high)
 }
 
 proof fn none_is_missed(corners: [Corner], edges: [Edge], i: Int, j: Int) {
@@ -249,12 +222,5 @@ proof fn none_is_missed(corners: [Corner], edges: [Edge], i: Int, j: Int) {
       corners[j],
       corners[next_corner(corners, j)],
     )
-    prove every a in edges {
-      every b in edges {
-        not edges_cross(corners, min(a.index, b.index), max(a.index, b.index))
-      }
-    } by {
-      crossing_by_index(corners, a, b)
-    }
   }
 }
