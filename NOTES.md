@@ -4,7 +4,7 @@
 - Should rule 11 cover a command line that isn't understood? With `--help >> fair.json`, or a wrong
   option and `2>> fair.json`, the text is still appended. No plan has been named at that point, and the
   limits in package.stet only let the program look at the files of a command line that it accepts.
-  Covering it would take letting the program read any file, so for now it isn't covered.
+  Covering it would take wider limits, so for now it isn't covered.
 
 ## Rules that must always hold
 1. Every pixel inside the boundary belongs to exactly one catchment, so the catchments add up to

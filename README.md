@@ -243,9 +243,9 @@ The rules:
     in the file, and drawing the dot are only tested.
 13. **The plan's own taps.** It's proved that `suggest` only adds taps after the plan's own, and changes
     nothing else in the plan. That their positions read back the same from the saved file is only tested.
-14. **Crossed outlines.** It's proved that the report has a line for the boundary, or for a camping
-    area, if two of its edges cross and never otherwise, and that the pair that's found does cross.
-    Rounding the corners to millimeters, and the line's words and numbers, are only tested.
+14. **Crossed outlines.** It's proved that the report has a line for the boundary, and then for each
+    camping area in order, if two of its edges cross and never otherwise, and that the pair that's found
+    does cross. Rounding the corners to millimeters, and the lines' words and numbers, are only tested.
 15. **Inside the boundary.** It's proved that each new tap either passed the test of being inside the
     boundary or on it, or is at the center of a pixel of the site. That this test is right, and that such
     a center is within a millimeter of the inside, are only tested.

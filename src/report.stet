@@ -177,9 +177,10 @@ fn meters(pixels: F64, grid: Grid) -> Text {
 }
 
 fn crossing_lines(plan: Plan) -> Text {
-  // No outline's line is left out.
-  claim result.starts_with(crossing_line("The boundary", plan.boundary))
-  claim every camp in plan.camps { result.contains(camp_crossing_line(camp)) }
+  // Each outline has its place, in the plan's order, and there's nothing else.
+  claim result.bytes
+    == crossing_line("The boundary", plan.boundary).bytes
+      + plan.camps.flat_map(camp => camp_crossing_line(camp).bytes)
 
   var lines = crossing_line("The boundary", plan.boundary)
   for camp in plan.camps { lines.add(camp_crossing_line(camp)) }
