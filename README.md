@@ -215,40 +215,36 @@ The rules:
    tap, and never otherwise. It's shaded by the same rule, unless a line, a dot or a number covers it.
    Where those go is only tested, and they can hide a small patch of far ground, or the whole length
    of a narrow lane. The shades' colors and the legend are only tested too.
-6. **Plans.** It's proved that nothing is saved until the system has said that the map's path and the
-   plan's are different files. That can't protect a plan that's piped in, here or in rule 11. Refusing
-   a bad plan with the reason, and keeping the map and the saved plan out of standard output, are only
+6. **Refusals.** It's proved that no report comes from pixels wider than a tenth of the limit. Refusing
+   any other bad plan, the messages, the tap that one names, and recognizing a plan in degrees are only
    tested.
-7. **Coarse pixels.** It's proved that no report comes from pixels wider than a tenth of the limit.
-   The refusal's message, the tap that it names, and recognizing a plan in degrees are only tested.
+7. **The plan's file.** It's proved that nothing is saved until the system has said that the map's path
+   and the plan's are different files, and that `map` and `suggest` save nothing to a path until it has
+   said the same of that path. Nor do they print a report until it has said the same of standard output,
+   unless the plan is gone by then or is a device such as a terminal. None of that can protect a plan
+   that's piped in. Keeping error messages out of the plan, `suggest`'s saved plan apart from the image,
+   and both of those out of standard output, is only tested.
 8. **Numbers.** It's proved that the place chosen for a number's digits is off the square of every
    dot, and at least a digit's width from every other number's. That a number gets the first free
    place if there is one, that it's in the picture and off the legend, and that the numbers and dots
    are drawn in their places are only tested.
 9. **New taps.** It's proved that each new tap's pixel, after rounding, is in the site and gains a pixel
    that was dry until then, that there are never more than `--taps`, and that there are fewer only if no
-   pixel is left dry. That each is the best choice, the rounding and which whole meter it takes, the
-   gains in the table, the taps' names, and the new dots and their legend are only tested. So is that
-   the new taps leave the grid as it was, and that a tap that stays at a pixel's center is on that pixel.
+   pixel is left dry. It's also proved that each either passed the test of being inside the boundary or
+   on it, or is at the center of a pixel of the site. That this test is right, and that such a center is
+   on that pixel and within a millimeter of the inside, are only tested. So are that each tap is the best
+   choice, which whole meter it takes, the gains in the table, the taps' names, the new dots and their
+   legend, and that the new taps leave the grid as it was.
 10. **The saved plan.** It's proved that `suggest` saves the same plan that it reports on, and makes
     the report with the same code and options as `map`. That `map` prints the same report from the
     saved file is only tested.
-11. **The plan being read.** It's proved that `map` and `suggest` save nothing to a path until the system
-    has said that it and the plan's are different files. Nor do they print a report until it has said
-    the same of standard output, unless the plan is gone by then or is a device such as a terminal.
-    Keeping error messages out of the plan, and the saved plan apart from the image and standard
-    output, is only tested.
-12. **One place.** It's proved that the table, the map and the saved plan are made from one plan, which
-    has each new tap at the position chosen for it. Printing the table, writing the position in it and
-    in the file, and drawing the dot are only tested.
-13. **The plan's own taps.** It's proved that `suggest` only adds taps after the plan's own, and changes
-    nothing else in the plan. That their positions read back the same from the saved file is only tested.
-14. **Crossed outlines.** It's proved that the report has a line for the boundary, and then for each
+11. **Adding taps.** It's proved that `suggest` only adds taps after the plan's own, and changes nothing
+    else in the plan. The table, the map and the saved plan are made from that one plan, which has each
+    new tap at the position chosen for it. Printing the table, drawing the dot, and writing positions so
+    that they read back the same are only tested.
+12. **Crossed outlines.** It's proved that the report has a line for the boundary, and then for each
     camping area in order, if two of its edges cross and never otherwise, and that the pair that's found
     does cross. Rounding the corners to millimeters, and the lines' words and numbers, are only tested.
-15. **Inside the boundary.** It's proved that each new tap either passed the test of being inside the
-    boundary or on it, or is at the center of a pixel of the site. That this test is right, and that such
-    a center is within a millimeter of the inside, are only tested.
 
 These things are also proved of the report that's printed:
 - It's made from the same catchments as the picture.
