@@ -208,10 +208,12 @@ test "the sample's saved plan gives the same report as the sample" with scenario
 }
 
 test "the map never overwrites its plan" with scenarios {
+  site = each(fair, meadow)
   with_tool(() => {
-    expect run_command("map fair.json -o ./fair.json")
-      == refused(2, "the map would overwrite the plan, fair.json")
-    expect read_file("fair.json") == fair
+    write_file("plan.json", site)
+    expect run_command("map plan.json -o ./plan.json")
+      == refused(2, "the map would overwrite the plan, plan.json")
+    expect read_file("plan.json") == site
     expect run_command("sample --save-plan new -o ./new")
       == refused(2, "the map would overwrite the plan, new")
   })
@@ -698,10 +700,14 @@ test "a plan with new taps never replaces the plan being read, or the image" wit
   })
 }
 
-test "a plan with new taps that can't be saved is an error, and there's no report" with scenarios {
+test "a plan with new taps that can't be saved is an error, with an image but no report"
+    with scenarios {
+  (site, size) = each((fair, 10), (meadow, 40))
   with_tool(() => {
-    expect run_command("suggest fair.json -o map.png --size 10 --save-plan no/site.json")
-      == refused(3, `"no/site.json": no such file or folder`)
+    write_file("plan.json", site)
+    expect run_command("suggest plan.json -o map.png --size {size} --save-plan missing/better.json")
+      == refused(3, `"missing/better.json": no such file or folder`)
+    expect read_file_bytes("map.png") is some(image) and image[1..].starts_with("PNG")
   })
 }
 
@@ -893,4 +899,113 @@ test "crossed outlines and then stray taps come before the other lines" with sce
 
     """
   expect_report(site, "--size 100", expected)
+}
+
+test "a miss of the flood is reported" with scenarios {
+  site = `
+    {"name": "Paddock", "boundary": [[0, 0], [160, 0], [160, 80], [0, 80]],
+    "camps": [{"name": "Oak", "campers": 640, "outline": [[0, 0], [80, 0], [80, 40], [0, 40]]}],
+    "taps": [{"name": "Gate", "at": [102, 33]}, {"name": "Bar", "at": [132, 78]}, {"name": "Barn", "at": [62, 73]},
+    {"name": "Stage", "at": [102, 68]}]}
+    `
+  expected = """
+    Paddock
+    32 x 16 pixels of 5 m, which can put a distance off by 7.08 m
+
+    #  Tap         Pixels  Area m²  Campers  Farthest m  Too far m²  Campers too far
+    1  Gate           183    4,575      190       62.65         500               30
+    2  Bar             65    1,625        0       51.48          25                0
+    3  Barn           219    5,475      450       92.20       2,375              350
+    4  Stage           45    1,125        0       25.00           0                0
+       Whole site     512   12,800      640       92.20       2,900              380
+
+    22.7% of the ground is more than 50 m from a tap, with 380 of the campers.
+    Checked 512 of 512 pixels against an exhaustive search: 6 missed the nearest tap, by at most 8.94 m.
+
+    """
+  expect_report(site, "--size 32 --limit 50", expected)
+}
+
+test "ties go north and then west, and areas may overlap or be empty and off the site"
+    with scenarios {
+  site = `
+    {"name": "Ties", "boundary": [[0, 0], [210, 0], [210, 210], [0, 210]],
+    "camps": [{"name": "Oak", "campers": 441, "outline": [[0, 0], [210, 0], [210, 210], [0, 210]]},
+    {"name": "Oak", "campers": 100, "outline": [[0, 110], [100, 110], [100, 210], [0, 210]]},
+    {"name": "Spare", "campers": 0, "outline": [[500, 0], [600, 0], [600, 100], [500, 100]]}],
+    "taps": [{"name": "South-east", "at": [155, 55]}, {"name": "South-west", "at": [55, 55]},
+    {"name": "North-east", "at": [155, 155]}, {"name": "North-west", "at": [55, 155]}]}
+    `
+  expected = """
+    Ties
+    21 x 21 pixels of 10 m, which can put a distance off by 14.15 m
+
+    #  Tap         Pixels  Area m²  Campers  Farthest m  Too far m²  Campers too far
+    1  South-east     100   10,000      100       70.72           0                0
+    2  South-west     110   11,000      110       70.72           0                0
+    3  North-east     110   11,000      110       70.72           0                0
+    4  North-west     121   12,100      221       70.72           0                0
+       Whole site     441   44,100      541       70.72           0                0
+
+    No ground is more than 100 m from a tap.
+    Checked 7 of 441 pixels against an exhaustive search: none missed its nearest tap.
+
+    """
+  expect_report(site, "--size 21 --check 7", expected)
+}
+
+test "taps in a lane that has no whole meter are listed to the millimeter" with scenarios {
+  site = `
+    {"name": "Towpath", "boundary": [[0, 0], [20, 0], [20, 10.2], [80, 10.2], [80, 10.8], [20, 10.8], [20, 20], [0, 20]],
+    "camps": [], "taps": [{"name": "Yard", "at": [10, 10]}]}
+    `
+  expected = """
+    #  New tap    East   North  Campers gained  Gained m²
+    2  New 1        18      14               0          3
+    3  New 2    79.800  10.600               0          8
+    4  New 3        49  10.600               0          9
+
+    Towpath
+    200 x 50 pixels of 0.4 m, which can put a distance off by 0.57 m
+
+    #  Tap         Pixels  Area m²  Campers  Farthest m  Too far m²  Campers too far
+    1  Yard         1,875      300        0       14.15           0                0
+    2  New 1          659      106        0       15.54           0                0
+    3  New 2           39        6        0       15.20           0                0
+    4  New 3           77       12        0       15.20           0                0
+       Whole site   2,650      424        0       15.54           0                0
+
+    No ground is more than 20 m from a tap.
+    Checked 2,650 of 2,650 pixels against an exhaustive search: none missed its nearest tap.
+
+    """
+  expect_suggestion(site, "--size 200 --limit 20", expected)
+}
+
+test "an area that's off the site is refused even for one camper" with scenarios {
+  var site = plan.parse(meadow)
+  site.camps.push(Camp {
+    name: "Overflow",
+    campers: 1,
+    outline: rectangle(500.0, 0.0, 600.0, 100.0),
+  })
+
+  with_tool(() => {
+    write_file("plan.json", plan.to_json(site))
+    expect run_command("map plan.json -o map.png") == refused(
+      1,
+      `the camping area "Overflow" covers no pixel of the site: check its outline, or raise --size`,
+    )
+    expect read_file_bytes("map.png") is none
+  })
+}
+
+test "a sample's plan is saved even if its pixels are then refused" with scenarios {
+  with_tool(() => {
+    refusal = run_command("sample -o map.png --size 40 --save-plan sample.json")
+    expect refusal.exit_code == 1 and refusal.stdout == "" and refusal.stderr.contains("coarse")
+    expect read_file("sample.json") == plan.to_json(sample.invent(1))
+    expect run_command("map sample.json -o map.png --size 40") == refusal
+    expect read_file_bytes("map.png") is none
+  })
 }
