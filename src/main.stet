@@ -7,12 +7,11 @@ import ./catchments { Catchments }
 import ./choosing
 import ./failure { Failure }
 import ./file_guards { stdout_path, would_spoil_source }
-import ./grid { Grid, fit }
-import ./mistakes
 import ./picture { Picture }
 import ./pixel { Side, max_side }
 import ./plan { Limit, Plan, parse, to_json }
 import ./png
+import ./refusals
 import ./report
 import ./sample
 import ./suggestions
@@ -97,38 +96,8 @@ fn save_map(path: Path, picture: Picture) {
   })
 }
 
-fn check_plan(plan: Plan, options: Options) {
-  grid = fit(plan, options.size)
-  mistakes.check(plan, grid, options.limit) catch e {
-    fail Failure.bad_plan(match e {
-      :in_degrees => "the boundary is under 1 m across: points are meters, not degrees"
-      :too_coarse(stray_tap) => too_coarse_message(plan, grid, options.limit, stray_tap)
-    })
-  }
-}
-
-fn too_coarse_message(plan: Plan, grid: Grid, limit: Limit, stray_tap: Int?) -> Text {
-  var message =
-    "pixels of {grid.pixel_meters()} m are too coarse for a limit of {limit.with_commas()} m"
-  message.add(": raise --size until they're at most a tenth of it")
-  if stray_tap is some(i) {
-    message.add(", or check tap {i + 1}, \"{plan.taps[i].name}\", which is outside the boundary")
-  }
-
-  message
-}
-
-// Refuses any plan that can't be mapped.
 fn assign(plan: Plan, options: Options) -> Catchments {
-  claim catchments.assign.calls.size == if check_plan returned _ { 1 } else { 0 }
-
-  check_plan(plan, options)
-  catchments.assign(plan, options.size) catch e {
-    fail Failure.bad_plan(match e {
-      catchments.EmptySite(_) => "the boundary encloses no pixel: check the plan, or raise --size"
-      catchments.StrandedCamp(camp) => "the camping area \"{camp.name}\" covers no pixel of the site: check its outline, or raise --size"
-    })
-  }
+  refusals.assign_or_refuse(plan, options.size, options.limit)
 }
 
 // These catchments are the plan's own, at the size that was asked for.

@@ -161,13 +161,13 @@ type Thousandths = Int where -180_000 <= it <= 180_000
 test "degrees are the reason just if both spans are under a meter, whatever else is wrong" (
   west: Thousandths,
   south: Thousandths,
-  stray: Point?,
+  tap: Point?,
 ) with scenarios {
   with_tool(() => {
     for (across, up) in [(0, 0), (30, 20), (999, 999), (1000, 999), (999, 1000), (0, 1000)] {
       edges = [west, south, west + across, south + up].map(edge => F64(edge) / 1000.0)
       boundary = rectangle(edges[0], edges[1], edges[2], edges[3])
-      write_file("plan.json", plan.to_json(plan_of(boundary, [stray else boundary[0]])))
+      write_file("plan.json", plan.to_json(plan_of(boundary, [tap else boundary[0]])))
       result = run_command("map plan.json -o map.png --size 10")
       expect (result == refused(1, not_degrees)) == (across < 1000 and up < 1000)
     }
@@ -871,7 +871,7 @@ test "a tap whose pixel is exactly the limit from the site isn't pointed out" wi
   expect_report(site, "--size 80", expected)
 }
 
-test "crossed outlines and then stray taps come before the other lines" with scenarios {
+test "crossed outlines and then distant taps come before the other lines" with scenarios {
   site = `
     {"name": "Pond", "boundary": [[0, 0], [200, 0], [200, 100], [0, 100], [0, 50], [80, 50], [80, 70], [120, 70],
     [120, 30], [80, 30], [80, 50], [0, 50], [0, 0]],

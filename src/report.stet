@@ -4,13 +4,11 @@ import printf
 import unicode
 import ./audit { Audit }
 import ./catchments { Catchments, Ground }
-import ./crossings { crosses_itself }
 import ./crowds { Crowd, campers_near }
-import ./edges { corners_of }
 import ./grid { Grid }
-import ./mistakes
-import ./plan { Camp, Limit, Outline, Plan }
+import ./plan { Limit, Plan }
 import ./shares { Exact }
+import ./warnings
 
 // A line of the table. Areas are in square meters.
 type Row { ground: Ground = Ground {}, crowd: Crowd = Crowd {}, area: Int = 0, far_area: Int = 0 }
@@ -24,9 +22,8 @@ pub fn write(plan: Plan, catchments: Catchments, limit: Limit, sample_size: Size
   spec grid = catchments.grid
   claim result
     == "{printf.replace_control_chars(plan.name)}\n{grid_line(grid)}\n\n"
-      + "{format(lines_of(plan, grid, numbers))}\n{crossing_lines(plan)}"
-      + "{far_tap_lines(plan, catchments, limit)}{shared_pixel_lines(catchments)}"
-      + "{overhang_lines(plan, catchments)}{far_line(numbers.total, limit)}\n"
+      + "{format(lines_of(plan, grid, numbers))}\n{warnings.write(plan, catchments, limit)}"
+      + "{verdict_line(numbers.total, limit)}\n"
       + "{audit_line(audit.check(catchments, sample_size), grid, numbers.total.ground.pixels)}\n"
 
   (found, (table, table_text)) = parallel.both_complete(
@@ -41,11 +38,8 @@ pub fn write(plan: Plan, catchments: Catchments, limit: Limit, sample_size: Size
   var text = "{printf.replace_control_chars(plan.name)}\n"
   text.add("{grid_line(catchments.grid)}\n\n")
   text.add("{table_text}\n")
-  text.add(crossing_lines(plan))
-  text.add(far_tap_lines(plan, catchments, limit))
-  text.add(shared_pixel_lines(catchments))
-  text.add(overhang_lines(plan, catchments))
-  text.add("{far_line(table.total, limit)}\n")
+  text.add(warnings.write(plan, catchments, limit))
+  text.add("{verdict_line(table.total, limit)}\n")
   text.add("{audit_line(found, catchments.grid, table.total.ground.pixels)}\n")
   text
 }
@@ -176,70 +170,7 @@ fn meters(pixels: F64, grid: Grid) -> Text {
   ((pixels * F64(grid.pixel_mm) / 10.0).ceil() / 100.0).to_fixed(2)
 }
 
-fn crossing_lines(plan: Plan) -> Text {
-  // Each outline has its place, in the plan's order, and there's nothing else.
-  claim result.bytes
-    == crossing_line("The boundary", plan.boundary).bytes
-      + plan.camps.flat_map(camp => camp_crossing_line(camp).bytes)
-
-  var lines = crossing_line("The boundary", plan.boundary)
-  for camp in plan.camps { lines.add(camp_crossing_line(camp)) }
-  lines
-}
-
-fn camp_crossing_line(camp: Camp) -> Text {
-  claim result.is_empty() == not crosses_itself(corners_of(camp.outline))
-
-  crossing_line("Camping area \"{printf.replace_control_chars(camp.name)}\"", camp.outline)
-}
-
-fn crossing_line(subject: Str, outline: Outline) -> Text {
-  claim result.is_empty() == not crosses_itself(corners_of(outline))
-
-  found = crossings.find(outline) else return ""
-  (a, b) = (edge_name(found.earlier, outline), edge_name(found.later, outline))
-  "{subject} crosses itself where edge {a} meets edge {b}: check its corners.\n"
-}
-
-fn edge_name(index: Size, outline: Outline) -> Text {
-  "{index + 1}-{(index + 1) % outline.size + 1}"
-}
-
-fn far_tap_lines(plan: Plan, catchments: Catchments, limit: Limit) -> Text {
-  var lines = ""
-  for i, pixel in catchments.taps {
-    if not mistakes.is_far_from_site(pixel, catchments, limit) { continue }
-    tap = "Tap {i + 1}, \"{printf.replace_control_chars(plan.taps[i].name)}\""
-    lines.add("{tap}, is more than {limit.with_commas()} m from the site: check its position.\n")
-  }
-
-  lines
-}
-
-fn shared_pixel_lines(catchments: Catchments) -> Text {
-  var lines = ""
-  for i, owner in catchments.owners {
-    if owner != i {
-      lines.add("Tap {i + 1} is on the same pixel as tap {owner + 1}, whose row counts for both.\n")
-    }
-  }
-
-  lines
-}
-
-fn overhang_lines(plan: Plan, catchments: Catchments) -> Text {
-  var lines = ""
-  for i, camp in plan.camps {
-    overhang = mistakes.overhang(camp, catchments.camps[i].pixels(), catchments.grid) else continue
-    part = "{overhang.mapped.text().with_commas()} of the {overhang.whole.text().with_commas()} m²"
-    area = "camping area \"{printf.replace_control_chars(camp.name)}\""
-    lines.add("Only {part} of {area} are mapped, and all its campers are counted there.\n")
-  }
-
-  lines
-}
-
-fn far_line(total: Row, limit: Limit) -> Text {
+fn verdict_line(total: Row, limit: Limit) -> Text {
   // It only says that no ground is too far if none is.
   claim result.starts_with("No ground") == (total.ground.far_pixels == 0)
 

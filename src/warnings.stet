@@ -1,0 +1,164 @@
+// The report's lines about likely mistakes in a plan that can still be mapped.
+// Each kind of warning has a function that returns its lines, in the plan's order.
+import printf
+import ./catchments { Catchments }
+import ./crossings { crosses_itself }
+import ./dry { half_width, reach_of }
+import ./edges { corners_of }
+import ./grid { Grid, doubled_area }
+import ./pixel { Pixel, max_side }
+import ./plan { Camp, Limit, Outline, Plan }
+import ./runs { Run, covers, is_ordered }
+
+pub fn write(plan: Plan, catchments: Catchments, limit: Limit) -> Text {
+  // The kinds come in this order, and there's nothing else.
+  claim result
+    == crossed_outlines(plan)
+      + distant_taps(plan, catchments, limit)
+      + shared_pixels(catchments)
+      + overhanging_camps(plan, catchments)
+
+  var lines = crossed_outlines(plan)
+  lines.add(distant_taps(plan, catchments, limit))
+  lines.add(shared_pixels(catchments))
+  lines.add(overhanging_camps(plan, catchments))
+  lines
+}
+
+// Outlines that cross themselves.
+fn crossed_outlines(plan: Plan) -> Text {
+  // Each outline has its place, in the plan's order, and there's nothing else.
+  claim result.bytes
+    == crossing_line("The boundary", plan.boundary).bytes
+      + plan.camps.flat_map(camp => camp_crossing_line(camp).bytes)
+
+  var lines = crossing_line("The boundary", plan.boundary)
+  for camp in plan.camps { lines.add(camp_crossing_line(camp)) }
+  lines
+}
+
+fn camp_crossing_line(camp: Camp) -> Text {
+  claim result.is_empty() == not crosses_itself(corners_of(camp.outline))
+
+  crossing_line("Camping area {quoted(camp.name)}", camp.outline)
+}
+
+fn crossing_line(subject: Str, outline: Outline) -> Text {
+  claim result.is_empty() == not crosses_itself(corners_of(outline))
+
+  found = crossings.find(outline) else return ""
+  (a, b) = (edge_name(found.earlier, outline), edge_name(found.later, outline))
+  "{subject} crosses itself where edge {a} meets edge {b}: check its corners.\n"
+}
+
+fn edge_name(index: Size, outline: Outline) -> Text {
+  "{index + 1}-{(index + 1) % outline.size + 1}"
+}
+
+// Taps that are beyond the limit from the whole site.
+fn distant_taps(plan: Plan, catchments: Catchments, limit: Limit) -> Text {
+  var lines = ""
+  for i, pixel in catchments.taps {
+    if not is_far_from_site(pixel, catchments, limit) { continue }
+    tap = "Tap {i + 1}, {quoted(plan.taps[i].name)}"
+    lines.add("{tap}, is more than {limit.with_commas()} m from the site: check its position.\n")
+  }
+
+  lines
+}
+
+// Taps that are on an earlier one's pixel, and so have no catchment.
+fn shared_pixels(catchments: Catchments) -> Text {
+  var lines = ""
+  for i, owner in catchments.owners {
+    if owner == i { continue }
+    lines.add("Tap {i + 1} is on the same pixel as tap {owner + 1}, whose row counts for both.\n")
+  }
+
+  lines
+}
+
+// Camping areas that have campers, and are less than half in the site.
+fn overhanging_camps(plan: Plan, catchments: Catchments) -> Text {
+  var lines = ""
+  for i, camp in plan.camps {
+    (mapped, whole) = overhang(camp, catchments.camps[i].pixels(), catchments.grid) else continue
+    part = "{mapped.text().with_commas()} of the {whole.text().with_commas()} m²"
+    area = "camping area {quoted(camp.name)}"
+    lines.add("Only {part} of {area} are mapped, and all its campers are counted there.\n")
+  }
+
+  lines
+}
+
+// If an area overhangs, returns the square meters of its `pixels` in the site, and of its outline.
+fn overhang(camp: Camp, pixels: Int, grid: Grid) -> (i128, i128)? {
+  doubled = doubled_area(camp.outline)
+  is_half_mapped = 4 * i128(pixels) * grid.pixel_mm * grid.pixel_mm >= doubled
+  if camp.campers == 0 or is_half_mapped { return none }
+  (grid.square_meters(pixels), (doubled + 1_000_000) / 2_000_000)
+}
+
+// A name can't break its line, or send escape codes to the terminal.
+fn quoted(name: Str) -> Text { "\"{printf.replace_control_chars(name)}\"" }
+
+fn is_far_from_site(tap: Pixel, catchments: Catchments, limit: Limit) -> Bool {
+  // It's beyond the limit from every pixel of the site.
+  claim result == every y: Int {
+    every x: Int {
+      if covers(catchments.site.row(y), x) {
+        tap.squared_distance_to(x, y) > catchments.grid.reach(limit * 1000)
+      }
+    }
+  }
+
+  // Most taps are on the site, so their own row settles it.
+  (site, reach) = (catchments.site, reach_of(catchments.grid, limit))
+  if reaches_row(tap, reach, site.row(tap.y), tap.y) { return false }
+
+  radius = reach.isqrt()
+  (top, bottom) = (max(tap.y - radius, Int(site.top)), min(tap.y + radius + 1, site.bottom()))
+
+  // Capping the reach changes nothing on a grid, and the rows that the loop skips are too far.
+  prove every y: Int {
+    every x: Int {
+      if covers(site.row(y), x) {
+        tap.squared_distance_to(x, y) < 1 << 29
+          and (top <= y < bottom or tap.squared_distance_to(x, y) > reach)
+      }
+    }
+  } by {
+    // Without these steps, the proof takes a long search.
+    prove if covers(site.row(y), x) { 0 <= x < max_side and 0 <= y < max_side }
+    distance_bounds(tap, x, y, reach, radius)
+  }
+
+  for y in top..bottom {
+    invariant every above in top..y {
+      every x: Int {
+        if covers(site.row(above), x) { tap.squared_distance_to(x, above) > reach }
+      }
+    }
+
+    if reaches_row(tap, reach, site.row(y), y) { return false }
+  }
+
+  true
+}
+
+fn reaches_row(tap: Pixel, reach: Size, runs: [Run], y: Int) -> Bool {
+  proved require is_ordered(runs)
+  claim result == any x: Int { covers(runs, x) and tap.squared_distance_to(x, y) <= reach }
+
+  half = half_width(reach, y - tap.y)
+  first = runs.get(runs.partition_point(run => run.to <= tap.x - half)) else return false
+  spec x = max(first.from, tap.x - half)
+  prove if first.from <= tap.x + half { covers(runs, x) and tap.squared_distance_to(x, y) <= reach }
+  first.from <= tap.x + half
+}
+
+proof fn distance_bounds(tap: Pixel, x: Int, y: Int, reach: Size, radius: Size) {
+  require reach < (radius + 1) * (radius + 1)
+  claim if 0 <= x < max_side and 0 <= y < max_side { tap.squared_distance_to(x, y) < 1 << 29 }
+  claim tap.y - radius <= y <= tap.y + radius or tap.squared_distance_to(x, y) > reach
+}
