@@ -2,9 +2,9 @@
 import parallel
 import ./catchments { Catchments }
 import ./dry { Dry, holds }
-import ./edges { Fence }
 import ./gains { Block, Camping, Gain, camping_in, side }
-import ./grid { Grid, whole_meters_near }
+import ./geometry { Fence, whole_meters_near }
+import ./grid { Grid }
 import ./pixel { Pixel, Side, max_side }
 import ./plan { Limit, Plan, Point }
 import ./runs { covers }

@@ -5,7 +5,7 @@
 // neighbors have to be compared.
 part proofs/crossings
 
-import ./edges { Corner, Edge, corners_of, edges_of, next_corner, tilt }
+import ./geometry { Edge, Position, corners_of, edges_of, next_corner, tilt }
 import ./plan { Outline }
 
 // Two edges, each by the index of its first corner.
@@ -13,7 +13,7 @@ pub data Crossing { earlier: Size, later: Size }
 
 // The lines from `a` to `b` and from `c` to `d` share exactly one point, which is an end of
 // neither.
-pub spec fn cross(a: Corner, b: Corner, c: Corner, d: Corner) -> Bool {
+pub spec fn cross(a: Position, b: Position, c: Position, d: Position) -> Bool {
   opaque
 
   // If they went on forever, they'd meet these fractions of `whole` along. It's 0 for parallels.
@@ -23,7 +23,7 @@ pub spec fn cross(a: Corner, b: Corner, c: Corner, d: Corner) -> Bool {
   (0 < first < whole and 0 < second < whole) or (whole < first < 0 and whole < second < 0)
 }
 
-pub spec fn edges_cross(corners: [Corner], i: Int, j: Int) -> Bool {
+pub spec fn edges_cross(corners: [Position], i: Int, j: Int) -> Bool {
   0 <= i < j < corners.size
     and cross(
       corners[i],
@@ -33,7 +33,7 @@ pub spec fn edges_cross(corners: [Corner], i: Int, j: Int) -> Bool {
     )
 }
 
-pub spec fn crosses_itself(corners: [Corner]) -> Bool {
+pub spec fn crosses_itself(corners: [Position]) -> Bool {
   any i in 0..corners.size {
     any j in 0..corners.size { edges_cross(corners, i, j) }
   }

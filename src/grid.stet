@@ -1,42 +1,12 @@
 // Lays square pixels over a plan, and finds those that a polygon covers. The geometry is exact, in
 // whole millimeters, so two polygons that share an edge never share a pixel or leave a gap.
+import ./geometry { bounds_of, extremes, position_of }
 import ./pixel { Pixel, Side }
-import ./plan { Meters, Outline, Plan, Point }
+import ./plan { Outline, Plan, Point }
 import ./runs { Rows, covers }
 
 pub data Grid { width: Side, height: Side, pixel_mm: Int, west_mm: Int, north_mm: Int }
   where pixel_mm >= 1
-
-pub fn millimeters(meters: Meters) -> Int {
-  (meters * 1000.0).round().to_int() else panic("Meters is a narrow range")
-}
-
-// The smallest rectangle that holds some points, in millimeters.
-pub data Bounds { west: Int, east: Int, south: Int, north: Int }
-
-pub fn bounds_of(points: [Point]) -> Bounds {
-  (west, east) = extremes(points.map(point => millimeters(point.0)))
-  (south, north) = extremes(points.map(point => millimeters(point.1)))
-  Bounds { west, east, south, north }
-}
-
-// This is 0 for a point that's in the rectangle or on its edge.
-pub fn Bounds.squared_distance(self, point: Point) -> i128 {
-  (x, y) = (millimeters(point.0), millimeters(point.1))
-  (dx, dy) = (i128(x - x.clamp(@west, @east)), i128(y - y.clamp(@south, @north)))
-  dx * dx + dy * dy
-}
-
-// Returns twice an outline's area in square millimeters, which is whole, by the shoelace formula.
-pub fn doubled_area(outline: Outline) -> i128 {
-  var sum: i128 = 0
-  for i, a in outline {
-    b = outline[(i + 1) % outline.size]
-    sum += i128(millimeters(a.0)) * millimeters(b.1) - i128(millimeters(b.0)) * millimeters(a.1)
-  }
-
-  sum.abs()
-}
 
 // Returns the finest grid of at most `size` pixels a side that holds the boundary and every tap.
 pub fn fit(plan: Plan, size: Side) -> Grid {
@@ -54,13 +24,10 @@ pub fn fit(plan: Plan, size: Side) -> Grid {
 
 pub fn Grid.pixel_meters(self) -> F64 { F64(@pixel_mm) / 1000.0 }
 
-fn extremes(numbers: [Int]) -> (Int, Int) {
-  (numbers.min() else panic("a plan has points"), numbers.max() else panic("a plan has points"))
-}
-
 // Returns how many millimeters a point is to the east and the south of the grid's corner.
 fn Grid.offset(self, point: Point) -> (Int, Int) {
-  (millimeters(point.0) - @west_mm, @north_mm - millimeters(point.1))
+  position = position_of(point)
+  (position.east - @west_mm, @north_mm - position.north)
 }
 
 // Whether a point is on the grid or its edge, so that a tap there would leave the grid as it is.
@@ -81,17 +48,6 @@ pub fn Grid.center(self, pixel: Pixel) -> Point {
   east_mm = @west_mm + pixel.x * @pixel_mm + @pixel_mm / 2
   north_mm = @north_mm - pixel.y * @pixel_mm - @pixel_mm / 2
   (F64(east_mm) / 1000.0, F64(north_mm) / 1000.0)
-}
-
-// Returns the nearest point at whole meters, and then those around it, nearer ones first. A tie
-// goes north and then west.
-pub fn whole_meters_near(point: Point) -> List<Point> {
-  (x, y) = (millimeters(point.0), millimeters(point.1))
-  (east, north) = ((x - 500).ceil_div(1000), (y + 500).floor_div(1000))
-  List
-    .filled_by(9, i => (east + i % 3 - 1, north + i / 3 - 1))
-    .sorted_by(((e, n)) => ((1000 * e - x).pow(2) + (1000 * n - y).pow(2), -n, e))
-    .filter_map(((e, n)) => (try Meters.of(F64(e)), try Meters.of(F64(n))))
 }
 
 // Rounds to the nearest, halves up.

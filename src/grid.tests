@@ -59,43 +59,9 @@ test "a tap at the center of a pixel of the site is on that pixel, and leaves th
   }
 }
 
-test "exactly half a meter is rounded west and north" {
-  (point, nearest) = each(
-    ((92.5, 77.5), (92.0, 78.0)),
-    ((-92.5, -77.5), (-93.0, -77.0)),
-    ((92.501, 77.499), (93.0, 77.0)),
-    ((-92.499, -77.501), (-92.0, -78.0)),
-    ((244.972, 45.238), (245.0, 45.0)),
-  )
-  expect whole_meters_near(point)[0] == nearest
-}
+type Span = Int where 1 <= it <= 40
 
-test "the whole meters around a point come nearest first, then north, then west" {
-  expect whole_meters_near((0.0, 0.25)) == [
-    (0.0, 0.0),
-    (0.0, 1.0),
-    (-1.0, 0.0),
-    (1.0, 0.0),
-    (-1.0, 1.0),
-    (1.0, 1.0),
-    (0.0, -1.0),
-    (-1.0, -1.0),
-    (1.0, -1.0),
-  ]
-}
-
-test "no whole meter is beyond a plan's range, or is -0" {
-  expect whole_meters_near((100_000_000.0, -100_000_000.0)).size == 4
-  (east, north) = whole_meters_near((-0.2, -0.2))[0]
-  expect east.bits() == 0 and north.bits() == 0
-}
-
-type Millimeters = Int where 1 <= it <= 40
-
-test "a tap leaves the grid as it was just if the grid contains it" (
-  across: Millimeters,
-  down: Millimeters,
-) {
+test "a tap leaves the grid as it was just if the grid contains it" (across: Span, down: Span) {
   boundary = rectangle(0.0, F64(-down) / 1000.0, F64(across) / 1000.0, 0.0)
   grid = fit(plan_of(boundary, [boundary[0]]), 9)
   for x in -1..50 {

@@ -1,7 +1,8 @@
 // Refuses a plan that can't be mapped, or whose map would mislead, and words the reason.
 import ./catchments { Catchments }
 import ./failure { Failure }
-import ./grid { Grid, bounds_of, fit }
+import ./geometry { bounds_of }
+import ./grid { Grid, fit }
 import ./pixel { Side }
 import ./plan { Limit, Outline, Plan }
 

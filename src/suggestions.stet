@@ -1,7 +1,8 @@
 // Turns the places that were chosen into a plan's new taps, and lists them.
 import unicode
 import ./choosing { Choice }
-import ./grid { Grid, millimeters }
+import ./geometry { millimeters }
+import ./grid { Grid }
 import ./plan { Meters, Plan, Tap }
 
 // Returns the plan with a new tap for each choice, after its own.

@@ -4,8 +4,8 @@ import printf
 import ./catchments { Catchments }
 import ./crossings { crosses_itself }
 import ./dry { half_width, reach_of }
-import ./edges { corners_of }
-import ./grid { Grid, doubled_area }
+import ./geometry { corners_of, doubled_area }
+import ./grid { Grid }
 import ./pixel { Pixel, max_side }
 import ./plan { Camp, Limit, Outline, Plan }
 import ./runs { Run, covers, is_ordered }

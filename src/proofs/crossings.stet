@@ -86,7 +86,7 @@ proof fn lead_carries_over(a: Edge, b: Edge, c: Edge, height: Int) {
   prove lead(a, c, height) * rise(b) == lead(a, b, height) * rise(c) + lead(b, c, height) * rise(a)
 }
 
-proof fn lead_at_corner(a: Edge, b: Edge, corner: Corner) {
+proof fn lead_at_corner(a: Edge, b: Edge, corner: Position) {
   require corner == b.low or corner == b.high
   claim have_one_sign(a.side(corner), lead(a, b, corner.height()))
 
@@ -193,20 +193,20 @@ proof fn ending_in_order(at: Int, met: [u32], edges: [Edge]) {
   }
 }
 
-proof fn direction_is_ignored(a: Corner, b: Corner, c: Corner, d: Corner) {
+proof fn direction_is_ignored(a: Position, b: Position, c: Position, d: Position) {
   claim cross(a, b, c, d) == cross(b, a, c, d) and cross(a, b, c, d) == cross(a, b, d, c)
   claim cross(a, b, c, d) == cross(b, a, d, c) and cross(a, b, c, d) == cross(c, d, a, b)
   claim if cross(a, b, c, d) { a != b and c != d and (a, b) != (c, d) }
 }
 
-proof fn crossing_by_index(corners: [Corner], a: Edge, b: Edge) {
+proof fn crossing_by_index(corners: [Position], a: Edge, b: Edge) {
   require a.is_one_of(corners), b.is_one_of(corners)
   claim crosses(a, b) == edges_cross(corners, min(a.index, b.index), max(a.index, b.index))
 
   direction_is_ignored(a.low, a.high, b.low, b.high)
 }
 
-proof fn none_is_missed(corners: [Corner], edges: [Edge], i: Int, j: Int) {
+proof fn none_is_missed(corners: [Position], edges: [Edge], i: Int, j: Int) {
   require every edge in edges { edge.is_one_of(corners) }
   require every k in 0..corners.size {
     corners[k] == corners[next_corner(corners, k)] or any edge in edges { edge.index == k }
