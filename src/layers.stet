@@ -15,8 +15,9 @@ import masks
 import parallel
 import ./flood { Cell, cell_of, no_tap }
 import ./jumping { Pass, is_cell, is_first, last_pass, one_pass, rank }
-import ./patch { Bounds, Patch, Territory, padding }
+import ./patch { Patch, Territory, padding }
 import ./pixel { Pixel, Side, max_side }
+import ./rects { Rect }
 import ./runs { Rows, Run }
 import ./shortcuts {
   are_halved, doubled, has_same_taps, is_neighbor, is_quarter, is_settled, lone_tap_settles,
@@ -29,8 +30,8 @@ pub type Layer {
   pub readonly height: Size,
   taps: List<Pixel>,  // From west to east, and then from north to south.
   patches: List<Patch> = [],
-  bounds: List<Bounds> = [],  // These hold each tap's strays too.
-  strays: List<Stray> = [],   // In reading order.
+  bounds: List<Rect> = [],   // These hold each tap's strays too.
+  strays: List<Stray> = [],  // In reading order.
 }
 
 // The run's region is an index into the layer's taps.
@@ -213,8 +214,8 @@ fn Layer.all_patches(self, quarters: [Layer], allowed: Int) -> List<Patch> {
 // lists of bounds are padded with empty ones to a whole number of masks.
 type Reaches {
   indexes: List<Int>,
-  wests: List<i16>,
-  easts: List<i16>,
+  lefts: List<i16>,
+  rights: List<i16>,
   tops: List<i16>,
   bottoms: List<i16>,
 }
@@ -226,8 +227,8 @@ fn Layer.reaches(self, quarters: [Layer]) -> Reaches {
   nowhere = List.filled(@taps.size.round_up(32), i16(-correction_reach))
   var reaches = Reaches {
     indexes: List.filled(@taps.size, 0),
-    wests: nowhere,
-    easts: nowhere,
+    lefts: nowhere,
+    rights: nowhere,
     tops: nowhere,
     bottoms: nowhere,
   }
@@ -242,8 +243,8 @@ fn Layer.reaches(self, quarters: [Layer]) -> Reaches {
     reaches.indexes[i] = counts[quarter]
     before = quarters[quarter].bounds[counts[quarter]]
     counts[quarter] += 1
-    reaches.wests[i] = i16(max(2 * before.west + tap.x % 2 - 1, 0))
-    reaches.easts[i] = i16(min(2 * before.east + tap.x % 2, @width))
+    reaches.lefts[i] = i16(max(2 * before.left + tap.x % 2 - 1, 0))
+    reaches.rights[i] = i16(min(2 * before.right + tap.x % 2, @width))
     reaches.tops[i] = i16(max(2 * before.top + tap.y % 2 - 1, 0))
     reaches.bottoms[i] = i16(min(2 * before.bottom + tap.y % 2, @height))
     proof reach_is_right(self, quarters, tap, reaches.indexes[i], before, reaches.box(i))
@@ -297,7 +298,7 @@ inline fn Layer.jump_patch(
 
   top = max(2 * before.bounds.top + tap.y % 2 - 1, 0)
   bottom = min(2 * before.bounds.bottom + tap.y % 2, @height)
-  territory.reset(tap, Bounds { west: 0, east: @width, top, bottom })
+  territory.reset(tap, Rect { left: 0, top, right: @width, bottom })
   @add_rivals(edit territory, reaches, i)
   if territory.cost() * @taps.size > allowed { fail TooTangled {} }
 
@@ -314,17 +315,17 @@ inline fn Layer.jump_patch(
 
 // A tap's rivals are those that can come near it.
 inline fn Layer.add_rivals(self, edit territory: Territory, reaches: Reaches, i: Int) {
-  proved require reaches.wests.size >= @taps.size
+  proved require reaches.lefts.size >= @taps.size
   claim territory.is_part_of(old territory) and @beats_rivals(territory, reaches, i, @taps.size)
 
   margin = i16(correction_reach)
-  (west, east) = (reaches.wests[i] - margin, reaches.easts[i] + margin)
-  (north, south) = (reaches.tops[i] - margin, reaches.bottoms[i] + margin)
-  for at in 0..reaches.wests.size by 32 {
-    (wests, easts) = (reaches.wests[at..at + 32], reaches.easts[at..at + 32])
+  (left, right) = (reaches.lefts[i] - margin, reaches.rights[i] + margin)
+  (top, bottom) = (reaches.tops[i] - margin, reaches.bottoms[i] + margin)
+  for at in 0..reaches.lefts.size by 32 {
+    (lefts, rights) = (reaches.lefts[at..at + 32], reaches.rights[at..at + 32])
     (tops, bottoms) = (reaches.tops[at..at + 32], reaches.bottoms[at..at + 32])
     var rivals = u64(masks.bitmask_x32(k => {
-      (wests[k] < east) & (easts[k] > west) & (tops[k] < south) & (bottoms[k] > north)
+      (lefts[k] < right) & (rights[k] > left) & (tops[k] < bottom) & (bottoms[k] > top)
     }))
 
     while rivals != 0 {
@@ -451,13 +452,13 @@ fn Layer.jump_strays(
 }
 
 // Makes each tap's bounds hold its strays.
-fn widen(edit bounds: [Bounds], strays: [Stray]) {
+fn widen(edit bounds: [Rect], strays: [Stray]) {
   claim bounds_strays(bounds, strays)
-    and every i in 0..bounds.size { contains(bounds[i], (old bounds)[i]) }
+    and every i in 0..bounds.size { (old bounds)[i].is_within(bounds[i]) }
 
   for stray in strays {
     edit box = bounds[stray.run.region]
-    (box.west, box.east) = (min(box.west, stray.run.from), max(box.east, stray.run.to))
+    (box.left, box.right) = (min(box.left, stray.run.from), max(box.right, stray.run.to))
     (box.top, box.bottom) = (min(box.top, stray.y), max(box.bottom, stray.y + 1))
   }
 }
@@ -485,7 +486,7 @@ inline fn Layer.find_runs(
     invariant every run in runs { from <= run.from < run.to <= to and is_run_of(run, y, pass) }
     invariant every x in from..to { is_listed(runs, x) == in_patches(@patches[..i], x, y) }
 
-    if (bounds.top <= y) & (y < bounds.bottom) & (bounds.west < to) & (from < bounds.east) {
+    if (bounds.top <= y) & (y < bounds.bottom) & (bounds.left < to) & (from < bounds.right) {
       (west, east) = @patches[i].run(y)
       (first, last) = (max(from, west), min(to, east))
       prove every x in first..last { pass.at(x, y) == @taps[i].cell() } by {

@@ -2,21 +2,19 @@
 // them.
 import ./jumping { distance, rank }
 import ./pixel { Coordinate, Pixel, max_side }
-
-// A rectangle of pixels. `east` and `bottom` are just beyond it.
-pub data Bounds { west: Int, east: Int, top: Int, bottom: Int }
+import ./rects { Rect }
 
 // The first half of `ends` has where each row's run begins, and the second where it ends. In each
 // half, `padding` empty rows come before the row `top`, and at least as many after the last.
-pub type Patch { pub readonly bounds: Bounds, ends: List<i16> }
+pub type Patch { pub readonly bounds: Rect, ends: List<i16> }
   claim @ends.size % (4 * lanes) == 0 and 0 <= @bounds.top <= @bounds.bottom
   claim @bounds.bottom - @bounds.top + 2 * padding <= @ends.size / 2
   claim every at in 0..@ends.size / 2 {
     is_empty(@ends[at], @ends[@ends.size / 2 + at])
       or (@bounds.top <= @bounds.top + at - padding < @bounds.bottom
         and 0 <= @ends[at] < @ends[@ends.size / 2 + at]
-        and @bounds.west <= @ends[at]
-        and @ends[@ends.size / 2 + at] <= @bounds.east)
+        and @bounds.left <= @ends[at]
+        and @ends[@ends.size / 2 + at] <= @bounds.right)
   }
 
 // A pass works on this many rows at once, one in each lane. They come from half as many.
@@ -29,13 +27,13 @@ const empty_to: i16 = 0
 
 pub fn Patch.whole(width: Size, height: Size) -> Patch {
   proved require width > 0
-  claim result.bounds == Bounds { west: 0, east: width, top: 0, bottom: height }
+  claim result.bounds == Rect { left: 0, top: 0, right: width, bottom: height }
   claim every y in 0..height { result.from(y) == 0 and result.to(y) == width }
 
   var ends = empty_rows(height)
   ends[padding..][..height].fill(0)
   ends[ends.size / 2 + padding..][..height].fill(i16(width))
-  Patch { bounds: Bounds { west: 0, east: width, top: 0, bottom: height }, ends }
+  Patch { bounds: Rect { left: 0, top: 0, right: width, bottom: height }, ends }
 }
 
 inline fn patch_of(top: Int, froms: [i16], tos: [i16]) -> Patch {
@@ -67,7 +65,7 @@ inline fn patch_of(top: Int, froms: [i16], tos: [i16]) -> Patch {
   for k in 0..lanes { west = min(west, wests[k]) }
   for k in 0..lanes { east = max(east, easts[k]) }
 
-  Patch { bounds: Bounds { west, east, top, bottom: top + froms.size }, ends }
+  Patch { bounds: Rect { left: west, top, right: east, bottom: top + froms.size }, ends }
 }
 
 // Each half is a whole number of vectors.
@@ -126,7 +124,7 @@ type Border { column: F64, slope: F64 }
 // The ground where a tap is nearer than all of its rivals.
 pub type Territory {
   pub readonly tap: Pixel = Pixel { x: 0, y: 0 },
-  limits: Bounds = Bounds { west: 0, east: 0, top: 0, bottom: 0 },
+  limits: Rect = Rect { left: 0, top: 0, right: 0, bottom: 0 },
   west: List<Border> = [],
   east: List<Border> = [],
 
@@ -134,8 +132,8 @@ pub type Territory {
   froms: List<i16>,
   tos: List<i16>,
 }
-  claim @limits.west == 0
-    and 0 <= @limits.east <= max_side
+  claim @limits.left == 0
+    and 0 <= @limits.right <= max_side
     and 0 <= @limits.top
     and @limits.bottom <= max_side
 
@@ -147,9 +145,9 @@ pub fn Territory.new(height: Size) -> Territory {
 }
 
 // Starts again with another tap, and no rivals.
-pub inline fn Territory.reset(edit self, tap: Pixel, limits: Bounds) {
-  proved require limits.west == 0,
-    0 <= limits.east <= max_side,
+pub inline fn Territory.reset(edit self, tap: Pixel, limits: Rect) {
+  proved require limits.left == 0,
+    0 <= limits.right <= max_side,
     0 <= limits.top,
     limits.bottom <= max_side
   claim @tap == tap
@@ -309,7 +307,7 @@ inline fn Territory.columns(self, top: Int) -> ([F64; lanes], [F64; lanes]) {
 
   claim every k in 0..lanes { is_finite(result.0[k]) and is_finite(result.1[k]) }
 
-  var downs = [0.0; lanes], wests = [F64(@limits.west); lanes], easts = [F64(@limits.east); lanes]
+  var downs = [0.0; lanes], wests = [F64(@limits.left); lanes], easts = [F64(@limits.right); lanes]
   for k in 0..lanes { downs[k] = F64(top - @tap.y) + F64(k) }
   prove every k in 0..lanes {
     identical(downs[k], F64(top + k - @tap.y)) and -40_000.0 <= downs[k] <= 40_000.0
@@ -338,7 +336,7 @@ inline fn Territory.columns(self, top: Int) -> ([F64; lanes], [F64; lanes]) {
   for i, border in @east {
     invariant every k in 0..lanes {
       is_finite(easts[k])
-        and easts[k] <= F64(@limits.east)
+        and easts[k] <= F64(@limits.right)
         and every j in 0..i { easts[k] <= @east[j].at(downs[k]) }
     }
 
@@ -425,10 +423,6 @@ inline fn interleave(evens: [i16; padding], odds: [i16; padding]) -> [i16; lanes
   both
 }
 
-pub spec fn Bounds.holds(self, x: Int, y: Int) -> Bool {
-  @west <= x < @east and @top <= y < @bottom
-}
-
 // Where the run of row `y` begins and ends.
 pub spec fn Patch.from(self, y: Int) -> Int {
   if @bounds.top <= y < @bounds.bottom { @ends[y - @bounds.top + padding] } else { empty_from }
@@ -439,7 +433,7 @@ pub spec fn Patch.to(self, y: Int) -> Int {
 
   claim is_run(@from(y), result) and result < 1 << 15
   claim @from(y) >= result
-    or (@bounds.top <= y < @bounds.bottom and @bounds.west <= @from(y) and result <= @bounds.east)
+    or (@bounds.top <= y < @bounds.bottom and @bounds.left <= @from(y) and result <= @bounds.right)
 
   if @bounds.top <= y < @bounds.bottom {
     @ends[@ends.size / 2 + y - @bounds.top + padding]
@@ -526,7 +520,7 @@ pub spec fn Territory.beats(self, rival: Pixel) -> Bool {
 
 // The same as `holds`, but for the limits to the north and south.
 spec fn Territory.spans(self, x: Int, y: Int) -> Bool {
-  0 <= x < @limits.east
+  0 <= x < @limits.right
     and (every border in @west { not border.is_east_of(x, y - @tap.y) })
     and every border in @east { border.is_east_of(x, y - @tap.y) }
 }

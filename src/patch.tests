@@ -10,7 +10,7 @@ fn wins(tap: Pixel, rivals: [Pixel], x: Int, y: Int) -> Bool {
 // Makes a pass for a tap that has already reached the whole of its coarser grid.
 fn won(side: Int, tap: Pixel, rivals: [Pixel]) -> Patch {
   var territory = Territory(side)
-  territory.reset(tap, Bounds { west: 0, east: side, top: 0, bottom: side })
+  territory.reset(tap, Rect { left: 0, top: 0, right: side, bottom: side })
   for rival in rivals { territory.add_rival(rival) }
   territory.jump(Patch.whole(side / 2, side / 2))
 }
@@ -44,9 +44,9 @@ test "a border is exact in every row of the largest grid" (tap: Pixel, rival: Pi
 
 test "a patch spreads by one step, and a row that's reached twice keeps the longer run" {
   var territory = Territory(20)
-  territory.reset(Pixel { x: 5, y: 4 }, Bounds { west: 0, east: 20, top: 3, bottom: 10 })
+  territory.reset(Pixel { x: 5, y: 4 }, Rect { left: 0, top: 3, right: 20, bottom: 10 })
   patch = territory.jump(patch_of(2, [2, 3, 6], [3, 4, 9]))
   expect List.filled_by(7, i => patch.run(3 + i))
     == [(4, 7), (4, 7), (4, 9), (6, 9), (12, 19), (12, 19), (12, 19)]
-  expect patch.bounds == Bounds { west: 4, east: 19, top: 3, bottom: 10 }
+  expect patch.bounds == Rect { left: 4, top: 3, right: 19, bottom: 10 }
 }

@@ -90,6 +90,8 @@ pub spec fn RectSet.has(self, rect: Rect) -> Bool {
     and rect.bottom - rect.top <= @tallest
 }
 
+pub spec fn Rect.holds(self, x: Int, y: Int) -> Bool { @left <= x < @right and @top <= y < @bottom }
+
 pub spec fn Rect.is_within(self, outer: Rect) -> Bool {
   outer.left <= @left and @right <= outer.right and outer.top <= @top and @bottom <= outer.bottom
 }

@@ -98,21 +98,14 @@ spec fn Layer.is_filled_by(self, strays: [Stray]) -> Bool {
 
 spec fn Layer.bounds_patches(self) -> Bool {
   @bounds.size == @patches.size
-    and every i in 0..@patches.size { contains(@bounds[i], @patches[i].bounds) }
+    and every i in 0..@patches.size { @patches[i].bounds.is_within(@bounds[i]) }
 }
 
-spec fn contains(outer: Bounds, inner: Bounds) -> Bool {
-  outer.west <= inner.west
-    and inner.east <= outer.east
-    and outer.top <= inner.top
-    and inner.bottom <= outer.bottom
-}
-
-spec fn bounds_strays(bounds: [Bounds], strays: [Stray]) -> Bool {
+spec fn bounds_strays(bounds: [Rect], strays: [Stray]) -> Bool {
   every stray in strays {
     bounds.get(stray.run.region) is some(box)
-      and box.west <= stray.run.from
-      and stray.run.to <= box.east
+      and box.left <= stray.run.from
+      and stray.run.to <= box.right
       and box.top <= stray.y < box.bottom
   }
 }
@@ -204,13 +197,13 @@ spec fn is_tap_in(quarters: [Layer], tap: Pixel, index: Int) -> Bool {
 // The reaches
 
 // The box holds each pixel of the grid that's next to one of the tap's.
-spec fn is_reach_of(box: Bounds, tap: Pixel, before: Pass) -> Bool {
+spec fn is_reach_of(box: Rect, tap: Pixel, before: Pass) -> Bool {
   opaque
   every y in 0..before.height {
     every x in 0..before.width {
       if before.at(x, y) == tap.cell() {
-        box.west <= max(x - 1, 0)
-          and min(x + 2, before.width) <= box.east
+        box.left <= max(x - 1, 0)
+          and min(x + 2, before.width) <= box.right
           and box.top <= max(y - 1, 0)
           and min(y + 2, before.height) <= box.bottom
       }
@@ -218,11 +211,11 @@ spec fn is_reach_of(box: Bounds, tap: Pixel, before: Pass) -> Bool {
   }
 }
 
-spec fn Reaches.box(self, i: Int) -> Bounds {
-  Bounds {
-    west: @wests.get(i) else 0,
-    east: @easts.get(i) else 0,
+spec fn Reaches.box(self, i: Int) -> Rect {
+  Rect {
+    left: @lefts.get(i) else 0,
     top: @tops.get(i) else 0,
+    right: @rights.get(i) else 0,
     bottom: @bottoms.get(i) else 0,
   }
 }
@@ -230,7 +223,7 @@ spec fn Reaches.box(self, i: Int) -> Bounds {
 spec fn Layer.has_reaches(self, quarters: [Layer], reaches: Reaches, count: Int) -> Bool {
   count <= @taps.size
     and reaches.indexes.size == @taps.size
-    and reaches.wests.size >= @taps.size
+    and reaches.lefts.size >= @taps.size
     and every i in 0..count {
       is_tap_in(quarters, @taps[i], reaches.indexes[i])
         and is_reach_of(reaches.box(i), @taps[i], @halved().previous())
@@ -242,16 +235,16 @@ proof fn reach_is_right(
   quarters: [Layer],
   tap: Pixel,
   index: Int,
-  old_box: Bounds,
-  box: Bounds,
+  old_box: Rect,
+  box: Rect,
 ) {
   spec number = tap.x % 2 + 2 * (tap.y % 2)
 
   require layer.has_quarters(quarters),
     is_tap_in(quarters, tap, index),
     quarters[number].bounds.get(index) == old_box
-  require box.west <= max(2 * old_box.west + tap.x % 2 - 1, 0),
-    box.east >= min(2 * old_box.east + tap.x % 2, layer.width)
+  require box.left <= max(2 * old_box.left + tap.x % 2 - 1, 0),
+    box.right >= min(2 * old_box.right + tap.x % 2, layer.width)
   require box.top <= max(2 * old_box.top + tap.y % 2 - 1, 0),
     box.bottom >= min(2 * old_box.bottom + tap.y % 2, layer.height)
 
@@ -282,8 +275,8 @@ proof fn doubles_to(cell: Int, left: Int, top: Int, tap: Pixel) {
 // The rivals
 
 // Whether two taps can come within the correction passes' reach of each other.
-spec fn are_near(a: Bounds, b: Bounds) -> Bool {
-  b.west < a.east + 3 and b.east > a.west - 3 and b.top < a.bottom + 3 and b.bottom > a.top - 3
+spec fn are_near(a: Rect, b: Rect) -> Bool {
+  b.left < a.right + 3 and b.right > a.left - 3 and b.top < a.bottom + 3 and b.bottom > a.top - 3
 }
 
 spec fn Layer.beats_rivals(
