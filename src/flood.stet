@@ -112,7 +112,7 @@ fn jump(cells: [Cell], width: Side, step: Side, edit next: [Cell], pass: ProofOn
 
     above = if y >= step { y - step } else { y }
     below = if y + step < height { y + step } else { y }
-    rows = Rows {
+    rows = CandidateRows {
       above: cells.chunk(above, width),
       own: cells.chunk(y, width),
       below: cells.chunk(below, width),
@@ -123,11 +123,17 @@ fn jump(cells: [Cell], width: Side, step: Side, edit next: [Cell], pass: ProofOn
 }
 
 // The three rows that one row's candidates come from.
-type Rows { above: [Cell], own: [Cell], below: [Cell] }
+type CandidateRows { above: [Cell], own: [Cell], below: [Cell] }
 
 // Cuts the row where its neighbors to the west begin and where those to the east end, so that the
 // vector loop has no edges to test for.
-fn jump_row(rows: Rows, y: Coordinate, step: Side, edit out: [Cell], pass: ProofOnly<Pass>) {
+fn jump_row(
+  rows: CandidateRows,
+  y: Coordinate,
+  step: Side,
+  edit out: [Cell],
+  pass: ProofOnly<Pass>,
+) {
   proved require out.size == pass.width, pass.step == step, y < pass.height, pass.width <= max_side
   proved require is_row_of(rows.own, pass.previous(), y)
   proved require is_row_of(rows.above, pass.previous(), if y >= step { y - step } else { y })
@@ -191,7 +197,7 @@ pub fn jump_window(window: [Cell], first: Pixel, step: Side) -> List<Cell> {
   }
 
   size = window.size / 3
-  rows = Rows {
+  rows = CandidateRows {
     above: window.chunk(0, size),
     own: window.chunk(1, size),
     below: window.chunk(2, size),
@@ -205,7 +211,7 @@ pub fn jump_window(window: [Cell], first: Pixel, step: Side) -> List<Cell> {
 // The vector loop, with a pixel in each lane. `out` begins at the pixel `first`, which is at
 // `middle` in the rows, and whose neighbors are at `west` and `east`.
 simd fn jump_stretch(
-  rows: Rows,
+  rows: CandidateRows,
   first: Pixel,
   west: Size,
   middle: Size,
@@ -346,16 +352,16 @@ spec fn is_row_of(cells: [Cell], pass: Pass, y: Int) -> Bool {
   cells.size == pass.width and every x in 0..cells.size { cells[x] == pass.at(x, y) }
 }
 
-spec fn Rows.size(self) -> Int { min(min(@above.size, @own.size), @below.size) }
+spec fn CandidateRows.size(self) -> Int { min(min(@above.size, @own.size), @below.size) }
 
-spec fn Rows.are_cells(self) -> Bool {
+spec fn CandidateRows.are_cells(self) -> Bool {
   (every cell in @above { is_cell(cell) })
     and (every cell in @own { is_cell(cell) })
     and every cell in @below { is_cell(cell) }
 }
 
 // The nearest to (x, y) of the cells in three columns.
-spec fn Rows.nearest_at(self, west: Int, middle: Int, east: Int, x: Int, y: Int) -> Int {
+spec fn CandidateRows.nearest_at(self, west: Int, middle: Int, east: Int, x: Int, y: Int) -> Int {
   require 0 <= min(min(west, middle), east), max(max(west, middle), east) < @size()
 
   nearest(

@@ -4,12 +4,12 @@ import ./catchments { Catchments }
 import ./grid { Grid }
 import ./legend
 import ./marks { Marks }
-import ./outlines { Pen, Tracer }
 import ./palette { Color, bands, near_bands }
 import ./plan { Limit }
 import ./rects { Rect }
 import ./runs { Rows, Run }
 import ./shading { Shading }
+import ./tracing { Pen, Tracer }
 
 // Where the grid's corner is on the canvas, and the width of a line, which text is scaled by too.
 type Layout { left: Size, top: Size, pen: Size }
