@@ -17,12 +17,12 @@ import ./flood { Cell, cell_of, no_tap }
 import ./jumping { Pass, is_cell, is_first, last_pass, one_pass, rank }
 import ./patch { Patch, Territory, padding }
 import ./pixel { Pixel, Side, max_side }
-import ./rects { Rect }
-import ./runs { Rows, Run }
-import ./shortcuts {
+import ./proofs/shortcuts {
   are_halved, doubled, has_same_taps, is_neighbor, is_quarter, is_settled, lone_tap_settles,
   order_is_ignored, quarters_are_apart, settles,
 }
+import ./rects { Rect }
+import ./runs { Rows, Run }
 
 // The state of a grid after a pass. Unless there are no taps, each pixel is in one patch or stray.
 pub type Layer {

@@ -1,7 +1,7 @@
 // Why the flood of runs may take its shortcuts. These are facts about the plain jump flood.
-import ./flood { no_tap }
-import ./jumping { Pass, distance, is_cell, is_tap, nearest, one_pass, rank }
-import ./pixel { Pixel, max_side }
+import ../flood { no_tap }
+import ../jumping { Pass, distance, is_cell, is_tap, nearest, one_pass, rank }
+import ../pixel { Pixel, max_side }
 
 // Both have the same grid and the same places with taps, in whatever order.
 pub spec fn has_same_taps(a: Pass, b: Pass) -> Bool {
