@@ -3,7 +3,7 @@ import parallel
 import random { Rng }
 import ./catchments { Catchments, pixels_in }
 import ./flood { Cell, cell_of }
-import ./pixel { Coordinate, Pixel, max_side }
+import ./pixel { Coordinate, Pixel, beyond_any_grid, max_side }
 import ./runs { count_by_runs, covers, regions_are_the_runs }
 
 // A miss is a pixel that has a nearer tap than the one it was given. `worst_excess` is the most
@@ -429,7 +429,9 @@ spec fn squared(pixel: Cell, x: Int, y: Int) -> Int {
   opaque
 
   claim result >= 0
-  claim if is_on_grid(pixel) and 0 <= x < max_side and 0 <= y < max_side { result < 1 << 29 }
+  claim if is_on_grid(pixel) and 0 <= x < max_side and 0 <= y < max_side {
+    result < beyond_any_grid
+  }
 
   (dx, dy) = (x - pixel % 65_536, y - pixel / 65_536)
   dx * dx + dy * dy

@@ -1,8 +1,8 @@
 // The pixels of the site that are beyond the limit of every tap. The flood plays no part in this.
 import ./catchments { Catchments }
-import ./grid { Grid }
-import ./pixel { Pixel }
+import ./pixel { Pixel, beyond_any_grid }
 import ./plan { Limit }
+import ./reach { half_width, radius_of, reach_of }
 import ./runs { Run, covers }
 
 pub type Dry {
@@ -40,14 +40,6 @@ spec fn has_no_empty_run(runs: [Run]) -> Bool {
   every run in runs { run.from < run.to }
 }
 
-// No two pixels are this far apart, as a squared distance.
-const beyond_any_grid = 1 << 29
-
-// The largest squared distance between pixels that's within the limit.
-pub fn reach_of(grid: Grid, limit: Limit) -> Size {
-  Int(min(grid.reach(limit * 1000), beyond_any_grid))
-}
-
 pub fn Dry.new(catchments: Catchments, limit: Limit) -> Dry {
   claim identical(result.catchments, catchments) and result.taps == catchments.taps
   claim result.reach == min(catchments.grid.reach(limit * 1000), beyond_any_grid)
@@ -55,7 +47,7 @@ pub fn Dry.new(catchments: Catchments, limit: Limit) -> Dry {
   var dry = Dry {
     catchments,
     taps: [],
-    reach: reach_of(catchments.grid, limit),
+    reach: reach_of(catchments.grid, limit * 1000),
     rows: List.filled_by(catchments.grid.height, y => copy catchments.site.row(y)),
   }
 
@@ -73,28 +65,12 @@ pub fn Dry.is_empty(self) -> Bool {
   @rows.all(row => row.is_empty())
 }
 
-// How many rows or columns a tap reaches on each side of its own.
-pub fn Dry.radius(self) -> Size {
-  claim every down: Int { (down * down <= @reach) == (-result <= down <= result) }
-
-  @reach.isqrt()
-}
-
-// How many columns a tap reaches on each side of its own, in a row that's `down` from it.
-pub fn half_width(reach: Size, down: Int) -> Size {
-  claim every across: Int {
-    (across * across + down * down <= reach) == (-result <= across <= result)
-  }
-
-  (reach - down * down).isqrt()
-}
-
 pub fn Dry.add_tap(edit self, tap: Pixel) {
   claim @taps == old @taps + [tap]
   claim identical(@catchments, old @catchments) and @reach == old @reach
 
   // The tap reaches no pixel in the rows that the loop leaves alone.
-  radius = @radius()
+  radius = radius_of(@reach)
   prove every y: Int {
     every x: Int {
       tap.y - radius <= y <= tap.y + radius or tap.squared_distance_to(x, y) > @reach

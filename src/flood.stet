@@ -6,7 +6,7 @@
 // then the one farther west. So the order in which it looks makes no difference.
 import parallel
 import ./jumping { Pass, distance, is_cell, is_first, last_pass, nearest, one_pass, rank }
-import ./pixel { Coordinate, Pixel, Side, max_side }
+import ./pixel { Coordinate, Pixel, Side, beyond_any_grid, max_side }
 
 // A tap's position, with y in the high half and x in the low one. The grid holds these in place of
 // tap numbers, so that a distance needs no lookup, and the smaller of two cells wins a tie.
@@ -376,12 +376,12 @@ spec fn CandidateRows.nearest_at(self, west: Int, middle: Int, east: Int, x: Int
 // An empty cell's distance is more than any tap's.
 spec fn Candidate.is_for(self, x: Int, y: Int) -> Bool {
   if @cell == no_tap {
-    return @squared_distance == distance(no_tap, x, y) and @squared_distance >= 1 << 29
+    return @squared_distance == distance(no_tap, x, y) and @squared_distance >= beyond_any_grid
   }
 
   is_cell(@cell)
     and @squared_distance == distance(@cell, x, y)
-    and @squared_distance < 1 << 29
+    and @squared_distance < beyond_any_grid
     and rank(@cell, x, y) == @squared_distance * (1 << 32) + @cell
 }
 

@@ -1,8 +1,9 @@
 // Works out what a new tap would gain, for a block of spots at a time.
 import ./catchments { Catchments }
-import ./dry { Dry, half_width, holds }
+import ./dry { Dry, holds }
 import ./pixel { Coordinate, Pixel, Side }
 import ./plan { Camp }
+import ./reach { half_width, radius_of }
 import ./runs { Rows, Run, each_within }
 
 pub data Gain { campers: Int = 0, pixels: Int = 0 }
@@ -75,7 +76,7 @@ pub fn Block.gains(self, dry: Dry, camping: [Camping]) -> List<Gain> {
 simd fn Block.count(self, dry: Dry, area: Rows) -> List<i32>? {
   claim if result is some(found) { @counts_only_dry(found, dry) }
 
-  radius = dry.radius()
+  radius = radius_of(dry.reach)
   (west, east) = (@left - radius, @x(side - 1) + radius + 1)
   (north, south) = (@top - radius, @y(side - 1) + radius + 1)
   var counts = List<i32>()

@@ -4,6 +4,9 @@
 // tap".
 pub const max_side = 16_384
 
+// This is more than the squared distance between any two pixels.
+pub const beyond_any_grid = 1 << 29
+
 pub type Side = Int where 1 <= it <= max_side
 pub type Coordinate = Int where 0 <= it < max_side
 pub data Pixel { x: Coordinate, y: Coordinate }
@@ -15,7 +18,7 @@ pub fn Pixel.squared_distance(self, other: Pixel) -> Size {
 }
 
 pub spec fn Pixel.squared_distance_to(self, x: Int, y: Int) -> Int {
-  claim if 0 <= x < max_side and 0 <= y < max_side { result < 1 << 29 }
+  claim if 0 <= x < max_side and 0 <= y < max_side { result < beyond_any_grid }
 
   (x - @x) * (x - @x) + (y - @y) * (y - @y)
 }

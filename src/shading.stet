@@ -2,8 +2,9 @@
 import ./canvas { Ink, block }
 import ./grid { Grid }
 import ./palette { Color, band_ink, bands, hatch_period, is_hatch, near_bands }
-import ./pixel { Pixel, max_side, squares_keep_order }
+import ./pixel { Pixel, beyond_any_grid, max_side, squares_keep_order }
 import ./plan { Limit }
+import ./reach { reach_of }
 import ./runs { Run, is_ordered }
 
 // The bands look the same around every tap, so most runs are copied from one drawing of them.
@@ -18,9 +19,6 @@ pub type Shading {
   claim every down in 0..@radius { has_ring(@rings, @radius, down, @ends) }
   claim every ink in @hatching { ink == 0 or ink == bands }
 
-// This is more than any squared distance on a grid.
-const endless = 1 << 30
-
 // The drawing reaches about a fifteenth of the way across the map, and so across most catchments.
 const radius_in_pens = 64
 
@@ -28,8 +26,8 @@ pub fn Shading.new(grid: Grid, limit: Limit, pen: Size) -> Shading {
   claim result.is_for(grid.reach(limit * 1000))
 
   ends = List.filled_by(bands, band => {
-    if band == bands - 1 { return endless }
-    Int(min(grid.reach((band + 1) * limit * 1000 / near_bands), endless))
+    if band == bands - 1 { return beyond_any_grid }
+    reach_of(grid, (band + 1) * limit * 1000 / near_bands)
   })
 
   prove every j in 0..bands - 1 {
@@ -141,7 +139,7 @@ pub simd fn Shading.hatch(self, edit out: [Ink], y: Size, spans: [Run]) {
 
 // The near bands end at a squared distance of `reach`.
 pub spec fn Shading.is_for(self, reach: Int) -> Bool {
-  @ends[near_bands - 1] == min(reach, endless)
+  @ends[near_bands - 1] == min(reach, beyond_any_grid)
 }
 
 // Each of the run's pixels has the band of its distance from the run's tap.
@@ -152,7 +150,7 @@ pub spec fn Shading.has_shaded(self, out: [Ink], y: Int, run: Run, taps: [Pixel]
 }
 
 pub spec fn Shading.is_band_of(self, ink: Ink, squared: Int) -> Bool {
-  claim if result and squared <= endless {
+  claim if result and squared <= beyond_any_grid {
     ink < bands and (ink < near_bands) == (squared <= @ends[near_bands - 1])
   }
 
@@ -166,14 +164,14 @@ pub spec fn keeps_bands(now: [Ink], before: [Ink]) -> Bool {
 }
 
 spec fn are_ends(ends: [Int]) -> Bool {
-  ends.size == bands and ends[bands - 1] == endless and every j in 0..bands {
+  ends.size == bands and ends[bands - 1] == beyond_any_grid and every j in 0..bands {
     every i in 0..j { ends[i] <= ends[j] }
   }
 }
 
 // The ink is that of the first band that reaches so far.
 spec fn is_band(ink: Ink, squared: Int, ends: [Int]) -> Bool {
-  squared > endless
+  squared > beyond_any_grid
     or (ink < ends.size and squared <= ends[ink] and (ink == 0 or squared > ends[ink - 1]))
 }
 

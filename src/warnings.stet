@@ -3,12 +3,10 @@
 import printf
 import ./catchments { Catchments }
 import ./crossings { crosses_itself }
-import ./dry { half_width, reach_of }
 import ./geometry { corners_of, doubled_area }
 import ./grid { Grid }
-import ./pixel { Pixel, max_side }
 import ./plan { Camp, Limit, Outline, Plan }
-import ./runs { Run, covers, is_ordered }
+import ./reach { is_far_from_site }
 
 pub fn write(plan: Plan, catchments: Catchments, limit: Limit) -> Text {
   // The kinds come in this order, and there's nothing else.
@@ -101,64 +99,3 @@ fn overhang(camp: Camp, pixels: Int, grid: Grid) -> (i128, i128)? {
 
 // A name can't break its line, or send escape codes to the terminal.
 fn quoted(name: Str) -> Text { "\"{printf.replace_control_chars(name)}\"" }
-
-fn is_far_from_site(tap: Pixel, catchments: Catchments, limit: Limit) -> Bool {
-  // It's beyond the limit from every pixel of the site.
-  claim result == every y: Int {
-    every x: Int {
-      if covers(catchments.site.row(y), x) {
-        tap.squared_distance_to(x, y) > catchments.grid.reach(limit * 1000)
-      }
-    }
-  }
-
-  // Most taps are on the site, so their own row settles it.
-  (site, reach) = (catchments.site, reach_of(catchments.grid, limit))
-  if reaches_row(tap, reach, site.row(tap.y), tap.y) { return false }
-
-  radius = reach.isqrt()
-  (top, bottom) = (max(tap.y - radius, Int(site.top)), min(tap.y + radius + 1, site.bottom()))
-
-  // Capping the reach changes nothing on a grid, and the rows that the loop skips are too far.
-  prove every y: Int {
-    every x: Int {
-      if covers(site.row(y), x) {
-        tap.squared_distance_to(x, y) < 1 << 29
-          and (top <= y < bottom or tap.squared_distance_to(x, y) > reach)
-      }
-    }
-  } by {
-    // Without these steps, the proof takes a long search.
-    prove if covers(site.row(y), x) { 0 <= x < max_side and 0 <= y < max_side }
-    distance_bounds(tap, x, y, reach, radius)
-  }
-
-  for y in top..bottom {
-    invariant every above in top..y {
-      every x: Int {
-        if covers(site.row(above), x) { tap.squared_distance_to(x, above) > reach }
-      }
-    }
-
-    if reaches_row(tap, reach, site.row(y), y) { return false }
-  }
-
-  true
-}
-
-fn reaches_row(tap: Pixel, reach: Size, runs: [Run], y: Int) -> Bool {
-  proved require is_ordered(runs)
-  claim result == any x: Int { covers(runs, x) and tap.squared_distance_to(x, y) <= reach }
-
-  half = half_width(reach, y - tap.y)
-  first = runs.get(runs.partition_point(run => run.to <= tap.x - half)) else return false
-  spec x = max(first.from, tap.x - half)
-  prove if first.from <= tap.x + half { covers(runs, x) and tap.squared_distance_to(x, y) <= reach }
-  first.from <= tap.x + half
-}
-
-proof fn distance_bounds(tap: Pixel, x: Int, y: Int, reach: Size, radius: Size) {
-  require reach < (radius + 1) * (radius + 1)
-  claim if 0 <= x < max_side and 0 <= y < max_side { tap.squared_distance_to(x, y) < 1 << 29 }
-  claim tap.y - radius <= y <= tap.y + radius or tap.squared_distance_to(x, y) > reach
-}
