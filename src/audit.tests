@@ -1,5 +1,5 @@
 import ./catchments { assign }
-import ./fixtures { plan_of, rectangle, strip }
+import ./fixtures { plan_of, rectangle, strip, tangled_plan }
 import ./flood { tap_of }
 import ./plain
 
@@ -40,7 +40,7 @@ test "a sample has different pixels, all in the site, and as many as were asked 
   count: u8,
   most: u8,
 ) {
-  catchments = assign(plain.tangled_plan(seed), 20)
+  catchments = assign(tangled_plan(seed), 20)
   taps = plain.pixel_taps(catchments)
   picked = sample(catchments, count, Int(most) + 1)
   expect picked.size == min(Int(count), taps.count(tap => tap is not none))

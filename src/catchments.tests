@@ -1,4 +1,4 @@
-import ./fixtures { plan_of, rectangle, strip }
+import ./fixtures { plan_of, rectangle, strip, tangled_plan }
 import ./plain
 
 test "measures each tap's ground, and ground at the limit isn't too far" {
@@ -27,7 +27,7 @@ test "a boundary with no ground in it is refused" {
 type SmallSide = Int where 20 <= it <= 80
 
 test "measuring runs matches measuring each pixel" (seed: u32, size: SmallSide, reach: u8) {
-  catchments = assign(plain.tangled_plan(seed), size)
+  catchments = assign(tangled_plan(seed), size)
   var expected = List.filled(catchments.taps.size, Ground {})
   for index, given in plain.pixel_taps(catchments) {
     tap = given else continue

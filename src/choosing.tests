@@ -1,7 +1,6 @@
 import random
 import ./catchments { assign }
-import ./fixtures { plan_of, rectangle }
-import ./plain
+import ./fixtures { plan_of, rectangle, tangled_plan }
 import ./plain_choice
 import ./plain_geometry
 import ./plan { Camp, Outline }
@@ -99,6 +98,7 @@ fn dumbbell(seed: Int) -> Plan {
   plan_of(boundary, taps, camps)
 }
 
+// The same plan, with each of its points moved.
 fn moved(plan: Plan, move: fn(Point) -> Point) -> Plan {
   plan_of(
     plan.boundary.map(point => move(point)),
@@ -152,7 +152,7 @@ test "whatever the boundary, no new tap is more than a millimeter outside it" (
   shift: (Shift, Shift)?,
 ) {
   (east_mm, north_mm) = shift else (0, 0)
-  tangled = plain.tangled_plan(seed)
+  tangled = tangled_plan(seed)
   plan = moved(
     plan_of(tangled.boundary, [tangled.boundary[0]]),
     ((x, y)) => (x / F64(shrink) + F64(east_mm) / 1000.0, y / F64(shrink) + F64(north_mm) / 1000.0),

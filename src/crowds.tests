@@ -1,5 +1,5 @@
 import ./catchments { StrandedCamp, assign }
-import ./fixtures { rectangle, strip }
+import ./fixtures { rectangle, strip, tangled_plan }
 import ./plain
 
 // A camping area across the strip, between two distances from its west end.
@@ -59,7 +59,7 @@ test "each tap's crowd is within one camper of its exact share" (
 }
 
 test "an area's pieces match a count of each pixel, in the same order" (seed: u32, reach: u8) {
-  plan = plain.tangled_plan(seed)
+  plan = tangled_plan(seed)
   catchments = assign(plan, 40)
   taps = plain.pixel_taps(catchments)
   for i, each_camp in plan.camps {

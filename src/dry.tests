@@ -1,6 +1,5 @@
 import ./catchments { assign }
-import ./fixtures { plan_of, rectangle, strip }
-import ./plain
+import ./fixtures { plan_of, rectangle, strip, tangled_plan }
 import ./plain_choice
 
 fn Dry.pixels(self) -> List<Pixel> {
@@ -37,7 +36,7 @@ test "the dry pixels are those that are beyond the limit of every tap" (
   size: SmallSide,
   limit: SmallLimit,
 ) {
-  catchments = assign(plain.tangled_plan(seed), size)
+  catchments = assign(tangled_plan(seed), size)
   expected = plain_choice.dry_pixels(catchments, limit, catchments.taps)
   dry = Dry(catchments, limit)
   expect dry.pixels() == expected and dry.is_empty() == expected.is_empty()

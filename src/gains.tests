@@ -1,7 +1,6 @@
 import ./catchments { assign }
-import ./fixtures { rectangle, strip }
+import ./fixtures { pitched_plan, rectangle, strip }
 import ./pixel { Pixel }
-import ./plain
 import ./plain_choice
 
 // What a tap in the strip's north-east corner gains at a limit of 3 m, which is 5 of its 20 pixels.
@@ -42,7 +41,7 @@ test "each spot gains what a count of the pixels gives" (
   spacing: Spacing,
   limit: SmallLimit,
 ) {
-  plan = plain.pitched_plan(seed, areas, 255)
+  plan = pitched_plan(seed, areas, 255)
   catchments = assign(plan, 20)
   dry = plain_choice.dry_pixels(catchments, limit, catchments.taps)
   block = Block { left, top, spacing }

@@ -3,7 +3,7 @@ import server/scenarios {
   CommandResult, check_all_or_nothing, main_host, read_file, read_file_bytes, run_command,
   write_file,
 }
-import ./fixtures { plan_of, rectangle }
+import ./fixtures { pitched_plan, plan_of, rectangle, tangled_plan }
 import ./plain
 import ./plain_choice
 import ./plan { Camp, Outline, Plan, Point, Tap }
@@ -630,7 +630,7 @@ test "a saved plan has all that the plan had, and map gives it the report that w
   name: Text,
   limit: SmallLimit,
 ) with scenarios {
-  var site = plain.pitched_plan(seed, 2, 255)
+  var site = pitched_plan(seed, 2, 255)
   (site.name, site.taps[0].name, site.taps[0].at) = (name, name, (1.0 / 3.0, 0.0004))
   options = "-o map.png --size 40 --limit {limit} --check 9"
   with_tool(() => {
@@ -654,7 +654,7 @@ test "however a site lies, each tap is saved where it's listed, is on the site a
   south: Thousandths,
   limit: ShortLimit,
 ) with scenarios {
-  tangled = plain.tangled_plan(seed)
+  tangled = tangled_plan(seed)
   (left, bottom) = (F64(west) / 1000.0, F64(south) / 1000.0)
   boundary: Outline = tangled.boundary.map(((x, y)) => (left + x / 16.0, bottom + y / 16.0))
   site = plan_of(boundary, [boundary[0]])

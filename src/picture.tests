@@ -1,7 +1,6 @@
 import ./catchments { assign }
-import ./fixtures { plan_of, rectangle }
+import ./fixtures { plan_of, rectangle, tangled_plan }
 import ./palette { band_ink, near_bands }
-import ./plain
 import ./plain_picture
 import ./plan { Camp, Plan, Point }
 
@@ -83,7 +82,7 @@ test "strips match a map that's drawn a pixel at a time" (
   limit: SmallLimit,
   strip_rows: SmallLimit,
 ) {
-  expect matches_plain(plain.tangled_plan(seed), size, limit, strip_rows)
+  expect matches_plain(tangled_plan(seed), size, limit, strip_rows)
 }
 
 test "so do those of a map that's long enough for a wider pen" {

@@ -1,5 +1,5 @@
 import ./catchments { assign }
-import ./fixtures { plan_of, rectangle, strip }
+import ./fixtures { pitched_plan, plan_of, rectangle, strip }
 import ./plain
 import ./plan { Camp, Point }
 import ./runs { Rows }
@@ -89,7 +89,7 @@ test "however many areas and taps there are, every figure is only rounded once" 
   most_campers: u8,
   limit: ShortLimit,
 ) {
-  plan = plain.pitched_plan(seed, areas, most_campers)
+  plan = pitched_plan(seed, areas, most_campers)
   catchments = assign(plan, 20)
   numbers = tabulate(plan, catchments, limit)
 

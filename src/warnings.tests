@@ -1,6 +1,5 @@
 import ./catchments { assign }
-import ./fixtures { plan_of, rectangle, strip }
-import ./plain
+import ./fixtures { plan_of, rectangle, strip, tangled_plan }
 import ./plain_choice
 import ./plain_geometry
 import ./report
@@ -178,7 +177,7 @@ test "a tap is named just if it's beyond the limit from every pixel of the site"
   seed: u32,
   limit: ShortLimit,
 ) {
-  plan = plain.tangled_plan(seed)
+  plan = tangled_plan(seed)
   catchments = assign(plan, 22)
   site_pixels = plain_choice.pixels_of(catchments, catchments.site).size
   var expected = List<Text>()
