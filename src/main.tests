@@ -6,7 +6,7 @@ import server/scenarios {
 import ./fixtures { pitched_plan, plan_of, rectangle, tangled_plan }
 import ./plain
 import ./plain_choice
-import ./plan { Camp, Outline, Plan, Point, Tap }
+import ./plan { Camp, Outline, Plan, Point, Tap, parse, to_json }
 
 const fair = `
   {"name": "Fair", "boundary": [[0, 0], [100, 0], [100, 20], [0, 20]],
@@ -14,9 +14,19 @@ const fair = `
   "taps": [{"name": "West", "at": [5, 15]}, {"name": "East", "at": [45, 15]}]}
   `
 
-// Runs a test's commands on a machine that has the plan above in fair.json.
-fn with_tool(scene: fn()) {
-  scenarios.run(main, autostart: false, files: [("fair.json", fair)], scene)
+// Runs a test's commands on a machine that has these contents in plan.json.
+fn with_plan(contents: [u8], scene: fn()) {
+  scenarios.run(main, autostart: false, files: [("plan.json", contents)], scene)
+}
+
+// Runs a command with `-o map.png`, and expects it to print this and save a picture.
+fn expect_printed(command: Str, expected: Str) {
+  expect run_command("{command} -o map.png") == CommandResult { stdout: expected }
+  expect has_picture()
+}
+
+fn has_picture() -> Bool {
+  read_file_bytes("map.png") is some(image) and image[1..].starts_with("PNG")
 }
 
 fn refused(exit_code: u8, message: Str) -> CommandResult {
@@ -37,11 +47,7 @@ test "maps a plan" with scenarios {
     Checked 7 of 500 pixels against an exhaustive search: none missed its nearest tap.
 
     """
-  with_tool(() => {
-    expect run_command("map fair.json -o map.png --size 50 --limit 30 --check 7")
-      == CommandResult { stdout: expected }
-    expect read_file_bytes("map.png") is some(image) and image[1..].starts_with("PNG")
-  })
+  with_plan(fair, () => expect_printed("map plan.json --size 50 --limit 30 --check 7", expected))
 }
 
 // Maps the plan with one piece of it replaced.
@@ -51,7 +57,7 @@ fn map_changed(piece: Str, replacement: Str) -> CommandResult {
 }
 
 test "a plan that can't be mapped is refused with the reason" with scenarios {
-  with_tool(() => {
+  with_plan(fair, () => {
     expect map_changed("200", "-1")
       == refused(1, `changed.json: "camps[0].campers": must be 0 to 4294967295`)
     expect map_changed(", 20]", ", 0]")
@@ -73,8 +79,7 @@ const meadow = `
 
 test "a tap that's mistyped far away is named, and there's no report" with scenarios {
   campers = each("0", "1200")  // Their area covers no pixel now, but that isn't the cause.
-  with_tool(() => {
-    write_file("plan.json", meadow.replace("260", "700000").replace("1200", campers))
+  with_plan(meadow.replace("260", "700000").replace("1200", campers), () => {
     expect run_command("map plan.json -o map.png") == refused(
       1,
       `pixels of 350 m are too coarse for a limit of 100 m: raise --size until they're at most a tenth of it, or check tap 2, "Stage", which is outside the boundary`,
@@ -97,10 +102,7 @@ test "a pixel of exactly a tenth of the limit is mapped" with scenarios {
     Checked 1,080 of 1,080 pixels against an exhaustive search: none missed its nearest tap.
 
     """
-  with_tool(() => {
-    write_file("plan.json", meadow)
-    expect run_command("map plan.json -o map.png --size 40") == CommandResult { stdout: expected }
-  })
+  with_plan(meadow, () => expect_printed("map plan.json --size 40", expected))
 }
 
 test "a wider pixel is refused by either command" with scenarios {
@@ -109,8 +111,7 @@ test "a wider pixel is refused by either command" with scenarios {
     ("map wider.json --size 40", "10.001", 100),
     ("sample --size 40", "49.668", 100),
   )
-  with_tool(() => {
-    write_file("plan.json", meadow)
+  with_plan(meadow, () => {
     write_file("wider.json", meadow.replace("400", "400.001"))
     expect run_command("{command} -o map.png") == refused(
       1,
@@ -128,8 +129,7 @@ const in_degrees = `
 const not_degrees = "the boundary is under 1 m across: points are meters, not degrees"
 
 test "a plan in degrees is refused" with scenarios {
-  with_tool(() => {
-    write_file("plan.json", in_degrees)
+  with_plan(in_degrees, () => {
     expect run_command("map plan.json -o map.png") == refused(1, not_degrees)
     expect read_file_bytes("map.png") is none
   })
@@ -148,12 +148,9 @@ test "a site of exactly a meter is mapped" with scenarios {
     Checked 50 of 50 pixels against an exhaustive search: none missed its nearest tap.
 
     """
-  var site = plan_of(rectangle(0.0, 0.0, 1.0, 0.5), [(0.25, 0.25)])
-  (site.name, site.taps[0].name) = ("One meter", "Gate")
-  with_tool(() => {
-    write_file("plan.json", plan.to_json(site))
-    expect run_command("map plan.json -o map.png --size 10") == CommandResult { stdout: expected }
-  })
+  var plan = plan_of(rectangle(0.0, 0.0, 1.0, 0.5), [(0.25, 0.25)])
+  (plan.name, plan.taps[0].name) = ("One meter", "Gate")
+  with_plan(to_json(plan), () => expect_printed("map plan.json --size 10", expected))
 }
 
 type Thousandths = Int where -180_000 <= it <= 180_000
@@ -163,11 +160,11 @@ test "degrees are the reason just if both spans are under a meter, whatever else
   south: Thousandths,
   tap: Point?,
 ) with scenarios {
-  with_tool(() => {
+  with_plan(fair, () => {
     for (across, up) in [(0, 0), (30, 20), (999, 999), (1000, 999), (999, 1000), (0, 1000)] {
       edges = [west, south, west + across, south + up].map(edge => F64(edge) / 1000.0)
       boundary = rectangle(edges[0], edges[1], edges[2], edges[3])
-      write_file("plan.json", plan.to_json(plan_of(boundary, [tap else boundary[0]])))
+      write_file("plan.json", to_json(plan_of(boundary, [tap else boundary[0]])))
       result = run_command("map plan.json -o map.png --size 10")
       expect (result == refused(1, not_degrees)) == (across < 1000 and up < 1000)
     }
@@ -176,8 +173,8 @@ test "degrees are the reason just if both spans are under a meter, whatever else
 
 test "options out of range are refused, so the comparison can't be turned off" with scenarios {
   option = each("--check 0", "--size 0", "--size 16385", "--limit 0")
-  with_tool(() => {
-    expect run_command("map fair.json -o map.png {option}").exit_code == 2
+  with_plan(fair, () => {
+    expect run_command("map plan.json -o map.png {option}").exit_code == 2
   })
 }
 
@@ -187,19 +184,17 @@ test "a damaged plan is mapped or refused, and never crashes" (position: u16, ne
   var damaged = copy fair.bytes
   index = Int(position) % damaged.size
   if new_byte is some(byte) { damaged[index] = byte } else { damaged.truncate(index) }
-  with_tool(() => {
-    write_file("damaged.json", damaged)
-
+  with_plan(damaged, () => {
     // A plan that the damage makes larger is too coarse for the first, and needs the others.
     for options in ["--size 10", "--size 100", "--size 10 --limit 100000000"] {
-      result = run_command("map damaged.json -o map.png {options}")
+      result = run_command("map plan.json -o map.png {options}")
       expect result.exit_code == if result.stdout.contains("exhaustive search") { 0 } else { 1 }
     }
   })
 }
 
 test "the sample's saved plan gives the same report as the sample" with scenarios {
-  with_tool(() => {
+  with_plan(fair, () => {
     invented =
       run_command("sample -o map.png --seed 5 --save-plan site.json --size 220 --check 1600")
     expect invented.exit_code == 0 and invented.stdout.starts_with("Sample festival 5\n")
@@ -208,53 +203,52 @@ test "the sample's saved plan gives the same report as the sample" with scenario
 }
 
 test "the map never overwrites its plan" with scenarios {
-  site = each(fair, meadow)
-  with_tool(() => {
-    write_file("plan.json", site)
+  plan = each(fair, meadow)
+  with_plan(plan, () => {
     expect run_command("map plan.json -o ./plan.json")
       == refused(2, "the map would overwrite the plan, plan.json")
-    expect read_file("plan.json") == site
+    expect read_file("plan.json") == plan
     expect run_command("sample --save-plan new -o ./new")
       == refused(2, "the map would overwrite the plan, new")
   })
 }
 
 test "a sample that's refused for naming one file twice leaves that file alone" with scenarios {
-  with_tool(() => {
-    expect run_command("sample --save-plan fair.json -o ./fair.json")
-      == refused(2, "the map would overwrite the plan, fair.json")
-    expect read_file("fair.json") == fair
+  with_plan(fair, () => {
+    expect run_command("sample --save-plan plan.json -o ./plan.json")
+      == refused(2, "the map would overwrite the plan, plan.json")
+    expect read_file("plan.json") == fair
   })
 }
 
 test "a map that can't be saved is an error" with scenarios {
-  with_tool(() => {
-    expect run_command("map fair.json -o no/map.png --size 10")
+  with_plan(fair, () => {
+    expect run_command("map plan.json -o no/map.png --size 10")
       == refused(3, `"no/map.png": no such file or folder`)
   })
 }
 
 test "a map that's denied to the user is an output that can't be written" with scenarios {
-  with_tool(() => {
+  with_plan(fair, () => {
     main_host().edit_disk(disk => { disk.denied = ["map.png"] })
-    expect run_command("map fair.json -o map.png --size 10")
+    expect run_command("map plan.json -o map.png --size 10")
       == refused(3, `"map.png": access is denied`)
   })
 }
 
 test "whichever file is denied, the exit code says if it was to be read or written" with scenarios {
   (command, denied, exit_code) = each(
-    ("map fair.json", "fair.json", 2),
-    ("map fair.json", "map.png", 3),
+    ("map plan.json", "plan.json", 2),
+    ("map plan.json", "map.png", 3),
     ("sample", "map.png", 3),
     ("sample --save-plan site.json", "map.png", 3),
     ("sample --save-plan site.json", "site.json", 3),
-    ("suggest fair.json --save-plan site.json", "fair.json", 2),
-    ("suggest fair.json --save-plan site.json", "map.png", 3),
-    ("suggest fair.json --save-plan site.json", "site.json", 3),
+    ("suggest plan.json --save-plan site.json", "plan.json", 2),
+    ("suggest plan.json --save-plan site.json", "map.png", 3),
+    ("suggest plan.json --save-plan site.json", "site.json", 3),
   )
   is_there = each(false, true)
-  with_tool(() => {
+  with_plan(fair, () => {
     if is_there { write_file(denied, fair) }
     main_host().edit_disk(disk => { disk.denied = [denied] })
     expect run_command("{command} -o map.png --size 40")
@@ -263,24 +257,14 @@ test "whichever file is denied, the exit code says if it was to be read or writt
 }
 
 test "whatever fails, the image is the old one or the new one" with scenarios {
-  with_tool(() => {
+  with_plan(fair, () => {
     write_file("map.png", "old")
-    check_all_or_nothing("map fair.json -o map.png --size 10")
-  })
-}
-
-// Runs `suggest` on a plan, and expects it to print this and save a picture.
-fn expect_suggestion(site: Str, options: Str, expected: Str) {
-  with_tool(() => {
-    write_file("plan.json", site)
-    expect run_command("suggest plan.json -o map.png {options}")
-      == CommandResult { stdout: expected }
-    expect read_file_bytes("map.png") is some(image) and image[1..].starts_with("PNG")
+    check_all_or_nothing("map plan.json -o map.png --size 10")
   })
 }
 
 test "new taps skip a name that's in use, and ties go north and then west" with scenarios {
-  site = `
+  plan = `
     {"name": "Square", "boundary": [[0, 0], [210, 0], [210, 210], [0, 210]],
     "camps": [],
     "taps": [{"name": "New 2", "at": [105, 105]}]}
@@ -309,11 +293,11 @@ test "new taps skip a name that's in use, and ties go north and then west" with 
     Checked 441 of 441 pixels against an exhaustive search: none missed its nearest tap.
 
     """
-  expect_suggestion(site, "--size 21", expected)
+  with_plan(plan, () => expect_printed("suggest plan.json --size 21", expected))
 }
 
 test "campers come before ground, in areas that overlap or cross the boundary" with scenarios {
-  site = `
+  plan = `
     {"name": "Hill", "boundary": [[-300, -100], [200, -100], [200, 60], [-300, 60]],
     "camps": [{"name": "Ash", "campers": 901, "outline": [[-400, -100], [-240, -100], [-240, -20], [-400, -20]]},
     {"name": "Elm", "campers": 2500, "outline": [[-280, -60], [-120, -60], [-120, 40], [-280, 40]]},
@@ -341,11 +325,11 @@ test "campers come before ground, in areas that overlap or cross the boundary" w
     Checked 3,399 of 3,399 pixels against an exhaustive search: none missed its nearest tap.
 
     """
-  expect_suggestion(site, "--size 103 --taps 3", expected)
+  with_plan(plan, () => expect_printed("suggest plan.json --size 103 --taps 3", expected))
 }
 
 test "a lane that has no spot still gets its taps" with scenarios {
-  site = `
+  plan = `
     {"name": "Lane", "boundary": [[358000, 139000], [358100, 139000], [358100, 139050], [358500, 139050], [358500, 139055],
     [358100, 139055], [358100, 139100], [358000, 139100]],
     "camps": [],
@@ -371,13 +355,13 @@ test "a lane that has no spot still gets its taps" with scenarios {
     Checked 480 of 480 pixels against an exhaustive search: none missed its nearest tap.
 
     """
-  expect_suggestion(site, "--size 100", expected)
+  with_plan(plan, () => expect_printed("suggest plan.json --size 100", expected))
 }
 
 test "if no pixel is dry, the usual report follows a line that says so" with scenarios {
-  with_tool(() => {
-    mapped = run_command("map fair.json -o map.png --size 50 --limit 56")
-    expect run_command("suggest fair.json -o same.png --size 50 --limit 56")
+  with_plan(fair, () => {
+    mapped = run_command("map plan.json -o map.png --size 50 --limit 56")
+    expect run_command("suggest plan.json -o same.png --size 50 --limit 56")
       == CommandResult { stdout: "No new tap is needed.\n\n{mapped.stdout}" }
     expect read_file_bytes("same.png") == read_file_bytes("map.png")
   })
@@ -385,14 +369,14 @@ test "if no pixel is dry, the usual report follows a line that says so" with sce
 
 test "from 1 to 1,000 taps may be asked for" with scenarios {
   (taps, exit_code) = each(("1", 0), ("1000", 0), ("0", 2), ("1001", 2), ("-1", 2), ("1.5", 2))
-  with_tool(() => {
-    expect run_command("suggest fair.json -o map.png --size 10 --taps {taps}").exit_code
+  with_plan(fair, () => {
+    expect run_command("suggest plan.json -o map.png --size 10 --taps {taps}").exit_code
       == exit_code
   })
 }
 
 test "suggest refuses what map refuses, in the same way" with scenarios {
-  (site, options) = each(
+  (plan, options) = each(
     (meadow, "-o map.png --size 40 --limit 99"),
     (meadow.replace("260", "700000"), "-o map.png"),
     (in_degrees, "-o map.png"),
@@ -405,14 +389,13 @@ test "suggest refuses what map refuses, in the same way" with scenarios {
     (fair, "-o ./plan.json"),
     (fair, "-o no/map.png --size 10"),
   )
-  with_tool(() => {
-    write_file("plan.json", site)
+  with_plan(plan, () => {
     refusal = run_command("map plan.json {options}")
     expect refusal.exit_code != 0
     expect run_command("suggest plan.json {options}") == refusal
     expect run_command("suggest plan.json {options} --save-plan better.json") == refusal
     expect read_file_bytes("map.png") is none and read_file_bytes("better.json") is none
-    expect read_file("plan.json") == site
+    expect read_file("plan.json") == plan
   })
 }
 
@@ -439,11 +422,9 @@ test "two taps are suggested for the meadow, and its saved plan has the same rep
     Checked 100,000 of 2,687,750 pixels against an exhaustive search: none missed its nearest tap.
 
     """
-  with_tool(() => {
-    write_file("plan.json", meadow)
-    expect run_command("suggest plan.json -o map.png --taps 2 --save-plan better.json")
-      == CommandResult { stdout: "{new_taps}\n{expected}" }
-    expect run_command("map better.json -o map.png") == CommandResult { stdout: expected }
+  with_plan(meadow, () => {
+    expect_printed("suggest plan.json --taps 2 --save-plan better.json", "{new_taps}\n{expected}")
+    expect_printed("map better.json", expected)
   })
 }
 
@@ -463,11 +444,11 @@ test "the meadow needs no new tap at a limit of 220 m" with scenarios {
     Checked 100,000 of 2,687,750 pixels against an exhaustive search: none missed its nearest tap.
 
     """
-  expect_suggestion(meadow, "--limit 220", expected)
+  with_plan(meadow, () => expect_printed("suggest plan.json --limit 220", expected))
 }
 
 fn saved_plan() -> Plan {
-  plan.parse(read_file("better.json") else panic("the plan was saved"))
+  parse(read_file("better.json") else panic("the plan was saved"))
 }
 
 test "taps at whole meters are saved, mapped at another size, and added to" with scenarios {
@@ -530,18 +511,15 @@ test "taps at whole meters are saved, mapped at another size, and added to" with
     Checked 100,000 of 542,870 pixels against an exhaustive search: none missed its nearest tap.
 
     """
-  with_tool(() => {
-    write_file("plan.json", meadow)
-    expect run_command("suggest plan.json -o map.png --size 900 --taps 3 --save-plan better.json")
-      == CommandResult { stdout: suggested }
-    expect run_command("map better.json -o map.png") == CommandResult { stdout: mapped }
-    expect run_command("suggest better.json -o map.png --size 900 --taps 2")
-      == CommandResult { stdout: added }
+  with_plan(meadow, () => {
+    expect_printed("suggest plan.json --size 900 --taps 3 --save-plan better.json", suggested)
+    expect_printed("map better.json", mapped)
+    expect_printed("suggest better.json --size 900 --taps 2", added)
   })
 }
 
 test "exactly half a meter goes west and north" with scenarios {
-  site = `
+  plan = `
     {"name": "Halves", "boundary": [[-300, -200], [100, -200], [100, 100], [-300, 100]],
     "camps": [{"name": "Low", "campers": 800, "outline": [[-280, -190], [-120, -190], [-120, -90], [-280, -90]]}],
     "taps": [{"name": "Gate", "at": [40, 60]}]}
@@ -566,11 +544,11 @@ test "exactly half a meter goes west and north" with scenarios {
     Checked 4,800 of 4,800 pixels against an exhaustive search: none missed its nearest tap.
 
     """
-  expect_suggestion(site, "--size 80 --taps 3", expected)
+  with_plan(plan, () => expect_printed("suggest plan.json --size 80 --taps 3", expected))
 }
 
 test "a plan's own tap isn't rounded, even if it's named as a new one" with scenarios {
-  site = `
+  plan = `
     {"name": "Orchard", "boundary": [[358000.4, 139000.3], [358130.9, 139004.8], [358126.2, 139090.6], [358003.1, 139084.2]],
     "camps": [{"name": "Pear", "campers": 950, "outline": [[358040.5, 139010.5], [358120.5, 139010.5], [358120.5, 139070.5], [358040.5, 139070.5]]}],
     "taps": [{"name": "New 1", "at": [358020.449, 139030.551]}]}
@@ -613,12 +591,12 @@ test "a plan's own tap isn't rounded, even if it's named as a new one" with scen
     Checked 100,000 of 2,471,187 pixels against an exhaustive search: none missed its nearest tap.
 
     """
-  with_tool(() => {
-    write_file("plan.json", site)
-    expect run_command(
-      "suggest plan.json -o map.png --size 400 --limit 30 --taps 4 --save-plan better.json"
-    ) == CommandResult { stdout: suggested }
-    expect run_command("map better.json -o map.png --limit 30") == CommandResult { stdout: mapped }
+  with_plan(plan, () => {
+    expect_printed(
+      "suggest plan.json --size 400 --limit 30 --taps 4 --save-plan better.json",
+      suggested,
+    )
+    expect_printed("map better.json --limit 30", mapped)
     expect saved_plan().taps[0] == Tap { name: "New 1", at: (358_020.449, 139_030.551) }
   })
 }
@@ -630,18 +608,17 @@ test "a saved plan has all that the plan had, and map gives it the report that w
   name: Text,
   limit: SmallLimit,
 ) with scenarios {
-  var site = pitched_plan(seed, 2, 255)
-  (site.name, site.taps[0].name, site.taps[0].at) = (name, name, (1.0 / 3.0, 0.0004))
+  var plan = pitched_plan(seed, 2, 255)
+  (plan.name, plan.taps[0].name, plan.taps[0].at) = (name, name, (1.0 / 3.0, 0.0004))
   options = "-o map.png --size 40 --limit {limit} --check 9"
-  with_tool(() => {
-    write_file("plan.json", plan.to_json(site))
+  with_plan(to_json(plan), () => {
     suggested = run_command("suggest plan.json {options} --taps 3 --save-plan better.json")
     mapped = run_command("map better.json {options}")
     expect suggested.exit_code == 0 and suggested.stdout.cut_text("\n\n").1 == mapped.stdout
-    expect read_file("plan.json") == plan.to_json(site)
+    expect read_file("plan.json") == to_json(plan)
 
     saved = saved_plan()
-    expect Plan { ..saved, taps: saved.taps.first_items(site.taps.size) } == site
+    expect Plan { ..saved, taps: saved.taps.first_items(plan.taps.size) } == plan
   })
 }
 
@@ -657,15 +634,14 @@ test "however a site lies, each tap is saved where it's listed, is on the site a
   tangled = tangled_plan(seed)
   (left, bottom) = (F64(west) / 1000.0, F64(south) / 1000.0)
   boundary: Outline = tangled.boundary.map(((x, y)) => (left + x / 16.0, bottom + y / 16.0))
-  site = plan_of(boundary, [boundary[0]])
-  before = catchments.assign(site, 40)
-  with_tool(() => {
-    write_file("plan.json", plan.to_json(site))
+  plan = plan_of(boundary, [boundary[0]])
+  before = catchments.assign(plan, 40)
+  with_plan(to_json(plan), () => {
     options = "-o map.png --size 40 --limit {limit} --save-plan better.json"
     printed = run_command("suggest plan.json {options}").stdout.lines()
     saved = saved_plan()
     after = catchments.assign(saved, 40)
-    expect after.grid == before.grid and saved.taps[0] == site.taps[0]
+    expect after.grid == before.grid and saved.taps[0] == plan.taps[0]
 
     var dry = plain_choice.dry_pixels(before, limit, before.taps).size
     for i in 1..saved.taps.size {
@@ -686,36 +662,27 @@ test "however a site lies, each tap is saved where it's listed, is on the site a
 test "a plan with new taps never replaces the plan being read, or the image" with scenarios {
   (files, message) = each(
     (
-      "-o map.png --save-plan ./fair.json",
-      "the saved plan would overwrite the plan being read, fair.json",
+      "-o map.png --save-plan ./plan.json",
+      "the saved plan would overwrite the plan being read, plan.json",
     ),
     ("-o map.png --save-plan ./map.png", "the map would overwrite the plan, ./map.png"),
     ("-o new --save-plan ./new", "the map would overwrite the plan, ./new"),
   )
-  with_tool(() => {
+  with_plan(fair, () => {
     write_file("map.png", "old")
-    expect run_command("suggest fair.json --size 10 {files}") == refused(2, message)
-    expect read_file("fair.json") == fair and read_file("map.png") == "old"
+    expect run_command("suggest plan.json --size 10 {files}") == refused(2, message)
+    expect read_file("plan.json") == fair and read_file("map.png") == "old"
     expect read_file_bytes("new") is none
   })
 }
 
 test "a plan with new taps that can't be saved is an error, with an image but no report"
     with scenarios {
-  (site, size) = each((fair, 10), (meadow, 40))
-  with_tool(() => {
-    write_file("plan.json", site)
+  (plan, size) = each((fair, 10), (meadow, 40))
+  with_plan(plan, () => {
     expect run_command("suggest plan.json -o map.png --size {size} --save-plan missing/better.json")
       == refused(3, `"missing/better.json": no such file or folder`)
-    expect read_file_bytes("map.png") is some(image) and image[1..].starts_with("PNG")
-  })
-}
-
-// Runs `map` on a plan, and expects it to print this.
-fn expect_report(site: Str, options: Str, expected: Str) {
-  with_tool(() => {
-    write_file("plan.json", site)
-    expect run_command("map plan.json -o map.png {options}") == CommandResult { stdout: expected }
+    expect has_picture()
   })
 }
 
@@ -739,7 +706,7 @@ test "a boundary that crosses itself is mapped, and pointed out" with scenarios 
     Checked 100,000 of 1,800,000 pixels against an exhaustive search: none missed its nearest tap.
 
     """
-  expect_report(swapped_corners, "", expected)
+  with_plan(swapped_corners, () => expect_printed("map plan.json", expected))
 }
 
 test "suggest points out a boundary that crosses itself too" with scenarios {
@@ -759,13 +726,13 @@ test "suggest points out a boundary that crosses itself too" with scenarios {
     Checked 18,000 of 18,000 pixels against an exhaustive search: none missed its nearest tap.
 
     """
-  expect_suggestion(swapped_corners, "--size 200", expected)
+  with_plan(swapped_corners, () => expect_printed("suggest plan.json --size 200", expected))
 }
 
 test "campers in small groups count toward a new tap" with scenarios {
-  var site = plan_of(rectangle(0.0, 0.0, 400.0, 400.0), [(100.0, 100.0)])
-  (site.name, site.taps[0].name) = ("Strips", "Gate")
-  site.camps = List.filled_by(20, i => {
+  var plan = plan_of(rectangle(0.0, 0.0, 400.0, 400.0), [(100.0, 100.0)])
+  (plan.name, plan.taps[0].name) = ("Strips", "Gate")
+  plan.camps = List.filled_by(20, i => {
     west = F64(300 + 4 * i)
     Camp { name: "Row {i + 1}", campers: 1, outline: rectangle(west, 0.0, west + 3.0, 400.0) }
   })
@@ -792,11 +759,11 @@ test "campers in small groups count toward a new tap" with scenarios {
     Checked 100,000 of 160,000 pixels against an exhaustive search: none missed its nearest tap.
 
     """
-  expect_suggestion(plan.to_json(site), "--size 400 --taps 4", expected)
+  with_plan(to_json(plan), () => expect_printed("suggest plan.json --size 400 --taps 4", expected))
 }
 
 test "a new tap isn't put beyond the boundary's line" with scenarios {
-  site = `
+  plan = `
     {"name": "Wedge", "boundary": [[0, 0], [480, 0], [10, 110]], "camps": [],
     "taps": [{"name": "Gate", "at": [100, 20]}]}
     `
@@ -824,7 +791,7 @@ test "a new tap isn't put beyond the boundary's line" with scenarios {
     Checked 100,000 of 457,667 pixels against an exhaustive search: none missed its nearest tap.
 
     """
-  expect_suggestion(site, "", expected)
+  with_plan(plan, () => expect_printed("suggest plan.json", expected))
 }
 
 test "a tap that's mistyped beyond the limit from the site is pointed out" with scenarios {
@@ -842,11 +809,11 @@ test "a tap that's mistyped beyond the limit from the site is pointed out" with 
     Checked 63,776 of 63,776 pixels against an exhaustive search: none missed its nearest tap.
 
     """
-  expect_report(meadow.replace("260", "2600"), "", expected)
+  with_plan(meadow.replace("260", "2600"), () => expect_printed("map plan.json", expected))
 }
 
 test "a tap whose pixel is exactly the limit from the site isn't pointed out" with scenarios {
-  site = `
+  plan = `
     {"name": "Reach", "boundary": [[0, 0], [200, 0], [200, 100], [0, 100]], "camps": [],
     "taps": [{"name": "Edge", "at": [297, 52]}, {"name": "Past", "at": [302, 32]}, {"name": "Corner", "at": [257, 182]},
     {"name": "Beyond", "at": [-62, 182]}, {"name": "Far", "at": [-98, 12]}]}
@@ -868,11 +835,11 @@ test "a tap whose pixel is exactly the limit from the site isn't pointed out" wi
     Checked 800 of 800 pixels against an exhaustive search: none missed its nearest tap.
 
     """
-  expect_report(site, "--size 80", expected)
+  with_plan(plan, () => expect_printed("map plan.json --size 80", expected))
 }
 
 test "crossed outlines and then distant taps come before the other lines" with scenarios {
-  site = `
+  plan = `
     {"name": "Pond", "boundary": [[0, 0], [200, 0], [200, 100], [0, 100], [0, 50], [80, 50], [80, 70], [120, 70],
     [120, 30], [80, 30], [80, 50], [0, 50], [0, 0]],
     "camps": [{"name": "Touch", "campers": 40, "outline": [[130, 10], [190, 10], [190, 60], [160, 10], [130, 60]]},
@@ -898,11 +865,11 @@ test "crossed outlines and then distant taps come before the other lines" with s
     Checked 1,150 of 1,150 pixels against an exhaustive search: none missed its nearest tap.
 
     """
-  expect_report(site, "--size 100", expected)
+  with_plan(plan, () => expect_printed("map plan.json --size 100", expected))
 }
 
 test "a miss of the flood is reported" with scenarios {
-  site = `
+  plan = `
     {"name": "Paddock", "boundary": [[0, 0], [160, 0], [160, 80], [0, 80]],
     "camps": [{"name": "Oak", "campers": 640, "outline": [[0, 0], [80, 0], [80, 40], [0, 40]]}],
     "taps": [{"name": "Gate", "at": [102, 33]}, {"name": "Bar", "at": [132, 78]}, {"name": "Barn", "at": [62, 73]},
@@ -923,12 +890,12 @@ test "a miss of the flood is reported" with scenarios {
     Checked 512 of 512 pixels against an exhaustive search: 6 missed the nearest tap, by at most 8.94 m.
 
     """
-  expect_report(site, "--size 32 --limit 50", expected)
+  with_plan(plan, () => expect_printed("map plan.json --size 32 --limit 50", expected))
 }
 
 test "ties go north and then west, and areas may overlap or be empty and off the site"
     with scenarios {
-  site = `
+  plan = `
     {"name": "Ties", "boundary": [[0, 0], [210, 0], [210, 210], [0, 210]],
     "camps": [{"name": "Oak", "campers": 441, "outline": [[0, 0], [210, 0], [210, 210], [0, 210]]},
     {"name": "Oak", "campers": 100, "outline": [[0, 110], [100, 110], [100, 210], [0, 210]]},
@@ -951,11 +918,11 @@ test "ties go north and then west, and areas may overlap or be empty and off the
     Checked 7 of 441 pixels against an exhaustive search: none missed its nearest tap.
 
     """
-  expect_report(site, "--size 21 --check 7", expected)
+  with_plan(plan, () => expect_printed("map plan.json --size 21 --check 7", expected))
 }
 
 test "taps in a lane that has no whole meter are listed to the millimeter" with scenarios {
-  site = `
+  plan = `
     {"name": "Towpath", "boundary": [[0, 0], [20, 0], [20, 10.2], [80, 10.2], [80, 10.8], [20, 10.8], [20, 20], [0, 20]],
     "camps": [], "taps": [{"name": "Yard", "at": [10, 10]}]}
     `
@@ -979,19 +946,18 @@ test "taps in a lane that has no whole meter are listed to the millimeter" with 
     Checked 2,650 of 2,650 pixels against an exhaustive search: none missed its nearest tap.
 
     """
-  expect_suggestion(site, "--size 200 --limit 20", expected)
+  with_plan(plan, () => expect_printed("suggest plan.json --size 200 --limit 20", expected))
 }
 
 test "an area that's off the site is refused even for one camper" with scenarios {
-  var site = plan.parse(meadow)
-  site.camps.push(Camp {
+  var plan = parse(meadow)
+  plan.camps.push(Camp {
     name: "Overflow",
     campers: 1,
     outline: rectangle(500.0, 0.0, 600.0, 100.0),
   })
 
-  with_tool(() => {
-    write_file("plan.json", plan.to_json(site))
+  with_plan(to_json(plan), () => {
     expect run_command("map plan.json -o map.png") == refused(
       1,
       `the camping area "Overflow" covers no pixel of the site: check its outline, or raise --size`,
@@ -1001,10 +967,10 @@ test "an area that's off the site is refused even for one camper" with scenarios
 }
 
 test "a sample's plan is saved even if its pixels are then refused" with scenarios {
-  with_tool(() => {
+  with_plan(fair, () => {
     refusal = run_command("sample -o map.png --size 40 --save-plan sample.json")
     expect refusal.exit_code == 1 and refusal.stdout == "" and refusal.stderr.contains("coarse")
-    expect read_file("sample.json") == plan.to_json(sample.invent(1))
+    expect read_file("sample.json") == to_json(sample.invent(1))
     expect run_command("map sample.json -o map.png --size 40") == refusal
     expect read_file_bytes("map.png") is none
   })
