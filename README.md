@@ -271,7 +271,7 @@ generated inputs. The scripts in test/ run on real vector instructions. floods.s
 about a thousand layouts, some of them at full size, that are chosen to make the flood miss.
 reference.py compares the built program's report and colors with a separate flood in Python, and
 choices.py compares its new taps with a search of every spot. outlines.py maps outlines of 100,000
-corners, and keeping.py appends a run's streams to its plan.
+corners, and appending_to_plan.py appends a run's streams to its plan.
 
     stet prove --thorough
     stet test --thorough --scripts
