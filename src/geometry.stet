@@ -1,10 +1,12 @@
 // A plan's points and outlines, exactly, in whole millimeters. None of this needs a grid.
 import ./plan { Meters, Outline, Point }
 
-type Millimeters = Int where -100_000_000_000 <= it <= 100_000_000_000
+const max_mm = 100_000_000_000
 
-pub fn millimeters(meters: Meters) -> Int {
-  (meters * 1000.0).round().to_int() else panic("Meters is a narrow range")
+pub type Millimeters = Int where -max_mm <= it <= max_mm
+
+pub fn millimeters(meters: Meters) -> Millimeters {
+  (meters * 1000.0).round().to_int(-max_mm, max_mm) else panic("Meters is a narrow range")
 }
 
 // A point, rounded to millimeters.
@@ -48,10 +50,11 @@ pub fn extremes(numbers: [Int]) -> (Int, Int) {
 
 // Returns twice an outline's area in square millimeters, which is whole, by the shoelace formula.
 pub fn doubled_area(outline: Outline) -> i128 {
-  var sum: i128 = 0
-  for i, corner in outline {
-    (a, b) = (position_of(corner), position_of(outline[(i + 1) % outline.size]))
-    sum += i128(a.east) * b.north - i128(b.east) * a.north
+  var sum: i128 = 0, from = position_of(outline[outline.size - 1])
+  for corner in outline {
+    to = position_of(corner)
+    sum += i128(from.east) * to.north - i128(to.east) * from.north
+    from = to
   }
 
   sum.abs()
