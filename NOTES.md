@@ -54,6 +54,9 @@
 - Warnings come between the table and the verdict, in this order: a crossed boundary, crossed camping
   areas, taps that are far from the site, taps that share a pixel, and areas that are under half mapped.
   Each kind is in the plan's order, and one tap or area may get several kinds.
+- Two edges cross if they share exactly one point, and it's an end of neither, judged exactly in
+  millimeters. An outline gets one warning, however many of its edges cross.
+- A tap is far from the site if its pixel is beyond the limit from every pixel of the site.
 - An area with no campers is warned of if it crosses itself, but not if it's under half mapped. The half
   is judged before any rounding, and the line's two figures are then rounded to the nearest, halves up.
 - A line break or other control character in a name prints as U+FFFD.
@@ -62,6 +65,9 @@
 
 ### The map
 - Tap numbers are left off the map if the average catchment is too small to hold one.
+- In the plan's order, a number goes below its dot, or else above, to the right or to the left. It takes
+  the first place that's wholly in the picture, off the legend and every dot, and a digit's width clear
+  of the numbers so far.
 - When a number is placed, it counts as a rectangle that includes its white edge, and a dot as the
   square around its white ring. The one exception is that a very small dot may hide a pixel's width of
   its own number's edge.
@@ -71,13 +77,18 @@
 ### New taps
 - The spots for a new tap are the site's pixels whose column and row, counted from 0 at the grid's
   north-west corner, are both multiples of the number of whole pixels in a tenth of the limit.
+- Of spots that gain the same, the farthest from its nearest tap wins, then the northern, then the
+  western. If no spot gains a pixel, as in a narrow lane, the dry pixel that's farthest from its nearest
+  tap is chosen.
 - A new tap's campers gained are each camping area's campers, times the share of that area's pixels in
   the site that it gains, added together and then rounded once, to the nearest, halves up. With several
   areas, a sum within a hundredth of a half may go either way. The taps' gains needn't add up to the
   change in the report's campers too far. A new tap's area gained is rounded in the same way.
-- A new tap's position starts as the center of the pixel that was chosen, with half a millimeter rounded
-  west and north. Of two whole-meter points that are equally near it, the northern is tried first, and
-  then the western. Its gains, and the next choice, are counted from the pixel that holds its position.
+- A new tap starts at the center of the pixel that was chosen, with half a millimeter rounded west and
+  north. It moves to the nearest point at whole meters, or else to the nearest of the eight around that,
+  which keeps rule 9 and is inside the boundary by the even-odd rule or exactly on its line. Ties go north
+  and then west. If no point will do, it stays at the center. Its gains, and the next choice, are counted
+  from the pixel that holds its position.
 - The table of new taps writes a whole number of meters with no decimal point, no commas and never as
   -0, and any other number with three decimals.
 - A new tap goes after the other taps, and takes the first of the names "New 1", "New 2" and so on that

@@ -8,11 +8,8 @@ pub const fair = `
   "taps": [{"name": "West", "at": [5, 15]}, {"name": "East", "at": [45, 15]}]}
   `
 
-pub const meadow = `
-  {"name": "Meadow Fair", "boundary": [[0, 0], [400, 0], [400, 250], [100, 300], [0, 200]],
-  "camps": [{"name": "Oak", "campers": 1200, "outline": [[20, 20], [300, 20], [300, 120], [20, 120]]}],
-  "taps": [{"name": "Gate", "at": [80, 90]}, {"name": "Stage", "at": [260, 170]}]}
-  `
+// README.md shows this plan's report, and its first two new taps.
+pub const meadow: Str = embed "../examples/fair.json"
 
 pub const swapped_corners = `
   {"name": "Field", "boundary": [[0, 0], [180, 0], [0, 200], [180, 200]], "camps": [],

@@ -21,6 +21,23 @@ test "maps a plan" with scenarios {
   with_plan(fair, () => expect_printed("map plan.json --size 50 --limit 30 --check 7", expected))
 }
 
+test "maps the example in README.md" with scenarios {
+  expected = """
+    Meadow Fair
+    2000 x 1500 pixels of 0.2 m, which can put a distance off by 0.29 m
+
+    #  Tap            Pixels  Area m²  Campers  Farthest m  Too far m²  Campers too far
+    1  Gate        1,084,170   43,367      757      206.82      14,206              100
+    2  Stage       1,603,580   64,143      443      219.95      32,764              230
+       Whole site  2,687,750  107,510    1,200      219.95      46,970              330
+
+    43.7% of the ground is more than 100 m from a tap, with 330 of the campers.
+    Checked 100,000 of 2,687,750 pixels against an exhaustive search: none missed its nearest tap.
+
+    """
+  with_plan(meadow, () => expect_printed("map plan.json", expected))
+}
+
 test "ties go north and then west, and areas may overlap or be empty and off the site"
     with scenarios {
   plan = `
