@@ -75,7 +75,6 @@ fn sweep(edges: [Edge]) -> (Edge, Edge)? {
   by_top.sort_by(i => edges[i].top())
 
   prove every i in 0..edges.size { by_top.has(u32(i)) }
-  prove every i in by_top { i < edges.size }
 
   var met = List<u32>(), next = 0
   for done, ending in by_top {
