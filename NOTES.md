@@ -10,8 +10,8 @@
 5. A pixel that's too far from water is never shaded or counted as near.
 6. A plan that can't be mapped is refused with the reason, and no report comes from pixels wider than
    a tenth of the limit.
-7. Once its command line is accepted, a run never changes the plan file that it's given by name, and
-   never overwrites a plan that it saves with its map.
+7. Once its command line is accepted, neither `map` nor `suggest` changes the plan file that it reads
+   by name, and no command overwrites the plan that it saves with its map.
 8. No tap's number overlaps another number or a dot.
 9. Every new tap is on a pixel of the site, is at most a millimeter outside the boundary, and gains a
    dry pixel. `suggest` adds fewer than `--taps` only if no pixel is left dry.
